@@ -1,0 +1,21 @@
+# Notes
+
+## Open questions about the spec
+- **Where do the shards live?** The spec doesn't mention disks or a network, so they're all in the
+  memory of the program that holds the map. Marking one as lost erases every byte that's on it.
+- **Can the map's own bookkeeping be lost?** It's taken to survive. It holds each piece's shard and
+  sizes, and a 64-bit fingerprint of each key, but no bytes of any key or value.
+- **May a caller write off a loss?** The spec says that a possibly lost key is *never* called
+  absent, so there's no call that forgets an unrecoverable stripe. To be rid of one, copy the
+  readable entries to a new map.
+
+## Rules that must always hold
+1. No stripe has two pieces on one shard.
+2. If I lose any one shard, I can still read every key and value, byte for byte.
+3. Whatever is lost, a read never gives me a wrong, stale or removed value.
+4. A key that may have been lost is never called absent, and I'm told of every stripe that can't be
+   recovered.
+5. Once a rebuild has finished, everything that I can read survives the loss of another shard.
+6. A call that fails changes nothing.
+7. Parity costs me far less than a second copy: a stripe's entries are of similar length, and thin
+   stripes don't pile up.
