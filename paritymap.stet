@@ -1,3 +1,147 @@
 // A map of byte keys and values that survives the loss of any one of its shards.
+//
+// Entries of similar length are gathered into stripes. Each member of a stripe is on a different
+// shard, and their exclusive-or is on yet another.
 
 pub module
+
+import siphash
+import ./index { Index }
+import ./shards { Shards }
+import ./stripe { Entry, Stripe, StripeId }
+import ./thin { ThinStripes, length_class }
+
+// An entry and its parity need a shard each.
+pub type ShardCount = Size where it >= 2
+
+// The most entries that share one parity record.
+pub type Width = Size where it >= 1
+
+pub data Usage { stripes: Size, entry_bytes: Size, parity_bytes: Size, bytes_by_shard: List<Size> }
+
+pub type ParityMap {
+  pub readonly size: Size,
+  max_width: Width,
+  hash: fn([u8]) -> u64,
+  stripes: Map<StripeId, Stripe>,
+  next_id: StripeId,
+  index: Index,
+  // These follow the stripes, so every change to a stripe goes between `untrack` and `track`.
+  shards: Shards,
+  thin: ThinStripes,
+}
+
+// A member of a stripe.
+data Place { id: StripeId, at: Size }
+
+// A wider stripe spends less on parity, but is slower to recover and likelier to be hit by two
+// losses. A stripe never has more than `shard_count - 1` entries, whatever `max_width` is.
+//
+// `hash` makes the fingerprint of a key. If keys share one, that only makes them slower to find.
+pub fn ParityMap.new(
+  shard_count: ShardCount,
+  max_width: Width = 8,
+  take hash: fn([u8]) -> u64 = default_hash,
+) -> ParityMap {
+  ParityMap {
+    size: 0,
+    max_width: min(max_width, shard_count - 1),
+    hash,
+    stripes: Map(),
+    next_id: 0,
+    index: Index.new(),
+    shards: Shards.new(shard_count),
+    thin: ThinStripes.new(),
+  }
+}
+
+fn default_hash(key: [u8]) -> u64 { siphash.siphash13([0; 16], 0, key) }
+
+// Returns a copy of the key's value, or none if the key is absent.
+pub fn ParityMap.get(self, key: [u8]) -> List<u8>? {
+  place = try @find(key, @hash(key))
+  @stripes[place.id].value(place.at)
+}
+
+// Stores a value, in place of any that the key had.
+pub fn ParityMap.put(edit self, key: [u8], value: [u8]) {
+  fingerprint = @hash(key)
+  if @find(key, fingerprint) is some(place) { _ = @detach(place) }
+  @attach(Entry.of(fingerprint, key, value))
+}
+
+// Removes a key, and says whether it was there.
+pub fn ParityMap.remove(edit self, key: [u8]) -> Bool {
+  place = @find(key, @hash(key)) else return false
+  _ = @detach(place)
+  true
+}
+
+// Counts the bytes that the shards hold. It looks at every stripe.
+pub fn ParityMap.usage(self) -> Usage {
+  var parity_bytes: Size = 0
+  for _, stripe in @stripes { parity_bytes += stripe.parity_size() }
+  bytes_by_shard = @shards.bytes()
+  entry_bytes = bytes_by_shard.sum() - parity_bytes
+  Usage { stripes: @stripes.size, entry_bytes, parity_bytes, bytes_by_shard }
+}
+
+fn ParityMap.find(self, key: [u8], fingerprint: u64) -> Place? {
+  for id in @index.stripes_with(fingerprint) {
+    stripe = @stripes[id]
+    for at, member in stripe.members {
+      if member.fingerprint == fingerprint and stripe.has_key_at(at, key) {
+        return Place { id, at }
+      }
+    }
+  }
+
+  none
+}
+
+// Puts an entry in the fullest stripe of its length that has room, or else in a new one.
+fn ParityMap.attach(edit self, take entry: Entry) {
+  id = @thin.fullest(length_class(entry.bytes.size), @max_width) else @start_stripe()
+  shard = @shards.emptiest_outside(@stripes[id]) else panic("a thin stripe leaves a shard free")
+  @index.add(entry.fingerprint, id)
+  @size += 1
+  @untrack(id)
+  @stripes[id].add(shard, entry)
+  @track(id)
+}
+
+fn ParityMap.detach(edit self, place: Place) -> Entry {
+  @untrack(place.id)
+  entry = @stripes[place.id].remove(place.at)
+  @track(place.id)
+  @index.remove(entry.fingerprint, place.id)
+  @size -= 1
+  entry
+}
+
+fn ParityMap.start_stripe(edit self) -> StripeId {
+  id = @next_id
+  @next_id += 1
+  @stripes[id] = Stripe.new(@shards.emptiest() else panic("there are shards"))
+  id
+}
+
+// Takes a stripe out of the totals and the lists, so that it can be changed.
+fn ParityMap.untrack(edit self, id: StripeId) {
+  stripe = @stripes[id]
+  if stripe.members.is_empty() { return }
+  @shards.remove_pieces(stripe)
+  @thin.remove(id, stripe)
+}
+
+// Puts it back after the change, or drops it if it's empty.
+fn ParityMap.track(edit self, id: StripeId) {
+  if @stripes[id].members.is_empty() {
+    @stripes.swap_remove(id)
+    return
+  }
+
+  stripe = @stripes[id]
+  @shards.add_pieces(stripe)
+  if stripe.members.size < @max_width { @thin.add(id, stripe) }
+}

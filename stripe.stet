@@ -3,8 +3,18 @@
 
 import ./parity { xor_into }
 
+pub type StripeId = Size
+
 // A key followed by its value.
 pub data Entry { fingerprint: u64, key_size: Size, bytes: List<u8> } where key_size <= bytes.size
+
+pub fn Entry.of(fingerprint: u64, key: [u8], value: [u8]) -> Entry {
+  var bytes = List<u8>()
+  bytes.reserve_exact(key.size + value.size)
+  bytes.extend(key)
+  bytes.extend(value)
+  Entry { fingerprint, key_size: key.size, bytes }
+}
 
 // An entry in a stripe. Only `bytes` is on the shard, and it's none once that has been lost.
 pub type Member {
@@ -33,6 +43,18 @@ pub fn Stripe.has_piece_on(self, shard: Size) -> Bool {
   @parity_shard == shard or @members.any(member => member.shard == shard)
 }
 
+pub fn Stripe.parity_size(self) -> Size {
+  if @parity is some(parity) { parity.size } else { 0 }
+}
+
+// Calls `visit` with the shard and the size of each piece that isn't lost.
+pub fn Stripe.each_held_piece(self, visit: fn(Size, Size)) {
+  if @parity is some(parity) { visit(@parity_shard, parity.size) }
+  for member in @members {
+    if not member.is_lost() { visit(member.shard, member.size) }
+  }
+}
+
 // Whether no piece is lost.
 pub fn Stripe.is_whole(self) -> Bool { @parity is not none and not @has_lost_member() }
 
@@ -45,6 +67,11 @@ pub fn Stripe.can_read(self, at: Size) -> Bool {
   require at < @members.size
 
   not @members[at].is_lost() or @parity is not none
+}
+
+pub fn Stripe.has_key_at(self, at: Size, key: [u8]) -> Bool {
+  member = @members[at]
+  if member.bytes is some(bytes) { bytes[..member.key_size] == key } else { @key(at) == key }
 }
 
 pub fn Stripe.key(self, at: Size) -> List<u8> { @read(at, 0, @members[at].key_size) }

@@ -3,11 +3,7 @@ type Pair { key: List<u8>, value: List<u8> }
 // The parity is on shard 0, and the members are on the shards after it.
 fn stripe_of(pairs: [Pair]) -> Stripe {
   var stripe = Stripe.new(0)
-  for at, pair in pairs {
-    entry = Entry { fingerprint: 0, key_size: pair.key.size, bytes: pair.key + pair.value }
-    stripe.add(at + 1, entry)
-  }
-
+  for at, pair in pairs { stripe.add(at + 1, Entry.of(0, pair.key, pair.value)) }
   stripe
 }
 

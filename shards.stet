@@ -1,0 +1,41 @@
+// Knows how full each shard is, and chooses where a new piece goes.
+
+import ./stripe { Stripe }
+
+type Shard { bytes: Size = 0 }
+
+pub type Shards { all: List<Shard> }
+
+pub fn Shards.new(count: Size) -> Shards { Shards { all: List.filled(count, Shard {}) } }
+
+pub fn Shards.count(self) -> Size { @all.size }
+
+pub fn Shards.bytes(self) -> List<Size> { @all.map(shard => shard.bytes) }
+
+pub fn Shards.add_pieces(edit self, stripe: Stripe) {
+  stripe.each_held_piece((shard, size) => { @all[shard].bytes += size })
+}
+
+pub fn Shards.remove_pieces(edit self, stripe: Stripe) {
+  stripe.each_held_piece((shard, size) => { @all[shard].bytes -= size })
+}
+
+pub fn Shards.emptiest(self) -> Size? { @emptiest_where(_ => true) }
+
+// Returns the emptiest shard that holds no piece of the stripe.
+pub fn Shards.emptiest_outside(self, stripe: Stripe) -> Size? {
+  var is_taken = List.filled(@all.size, false)
+  stripe.each_held_piece((shard, _) => { is_taken[shard] = true })
+  @emptiest_where(shard => not is_taken[shard])
+}
+
+fn Shards.emptiest_where(self, is_allowed: fn(Size) -> Bool) -> Size? {
+  var best: Size? = none
+  for number, shard in @all {
+    if not is_allowed(number) { continue }
+    if best is some(other) and @all[other].bytes <= shard.bytes { continue }
+    best = number
+  }
+
+  best
+}
