@@ -66,14 +66,15 @@ pub fn ParityMap.get(self, key: [u8]) -> List<u8>? {
 // Stores a value, in place of any that the key had.
 pub fn ParityMap.put(edit self, key: [u8], value: [u8]) {
   fingerprint = @hash(key)
-  if @find(key, fingerprint) is some(place) { _ = @detach(place) }
+  replaced = @find(key, fingerprint).map(place => @detach(place))
   @attach(Entry.of(fingerprint, key, value))
+  if replaced is some(entry) { @fill_gap_left_by(entry) }
 }
 
 // Removes a key, and says whether it was there.
 pub fn ParityMap.remove(edit self, key: [u8]) -> Bool {
   place = @find(key, @hash(key)) else return false
-  _ = @detach(place)
+  @fill_gap_left_by(@detach(place))
   true
 }
 
@@ -118,6 +119,14 @@ fn ParityMap.detach(edit self, place: Place) -> Entry {
   @size -= 1
   entry
 }
+
+// Moving one entry for each that leaves is enough to keep each class down to one thin stripe.
+fn ParityMap.fill_gap_left_by(edit self, entry: Entry) {
+  id = @thin.to_empty(length_class(entry.bytes.size), @max_width) else return
+  @move(Place { id, at: 0 })
+}
+
+fn ParityMap.move(edit self, place: Place) { @attach(@detach(place)) }
 
 fn ParityMap.start_stripe(edit self) -> StripeId {
   id = @next_id

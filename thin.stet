@@ -33,4 +33,11 @@ pub fn ThinStripes.fullest(self, class: Size, width: Size) -> StripeId? {
   none
 }
 
+// Returns the thinnest stripe of a class, if another one has room for one of its entries.
+pub fn ThinStripes.to_empty(self, class: Size, width: Size) -> StripeId? {
+  fullest = try @fullest(class, width)
+  (_, thinnest) = try @by_class[class].first()
+  if thinnest != fullest { thinnest } else { none }
+}
+
 fn class_of(stripe: Stripe) -> Size { length_class(stripe.members[0].size) }
