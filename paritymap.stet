@@ -17,22 +17,47 @@ pub type ShardCount = Size where it >= 2
 // The most entries that share one parity record.
 pub type Width = Size where it >= 1
 
+// The key isn't among the entries that can be read, but it may have been in this stripe, which
+// can't be recovered.
+pub data PossiblyLost { stripe: Size }
+
+PossiblyLost is Shown {
+  fn text(self) -> Text { "the key may have been lost with stripe {@stripe}" }
+}
+
+pub data TooFewShards {}
+
+TooFewShards is Shown {
+  fn text(self) -> Text { "an entry and its parity need two shards that aren't lost" }
+}
+
+pub data NoSuchShard { shard: Int }
+
+NoSuchShard is Shown {
+  fn text(self) -> Text { "the map has no shard {@shard}" }
+}
+
+// A stripe that can't be recovered. It lost one entry on each of these shards.
+pub data LostStripe { stripe: Size, shards: List<Size> }
+
 pub data Usage { stripes: Size, entry_bytes: Size, parity_bytes: Size, bytes_by_shard: List<Size> }
 
 pub type ParityMap {
-  pub readonly size: Size,
   max_width: Width,
   hash: fn([u8]) -> u64,
   stripes: Map<StripeId, Stripe>,
   next_id: StripeId,
   index: Index,
   // These follow the stripes, so every change to a stripe goes between `untrack` and `track`.
+  pub readonly size: Size,  // The number of entries that can be read.
   shards: Shards,
   thin: ThinStripes,
 }
 
 // A member of a stripe.
 data Place { id: StripeId, at: Size }
+
+type Lookup = found(Place) | absent | possibly_lost(StripeId)
 
 // A wider stripe spends less on parity, but is slower to recover and likelier to be hit by two
 // losses. A stripe never has more than `shard_count - 1` entries, whatever `max_width` is.
@@ -44,12 +69,12 @@ pub fn ParityMap.new(
   take hash: fn([u8]) -> u64 = default_hash,
 ) -> ParityMap {
   ParityMap {
-    size: 0,
     max_width: min(max_width, shard_count - 1),
     hash,
     stripes: Map(),
     next_id: 0,
     index: Index.new(),
+    size: 0,
     shards: Shards.new(shard_count),
     thin: ThinStripes.new(),
   }
@@ -57,25 +82,52 @@ pub fn ParityMap.new(
 
 fn default_hash(key: [u8]) -> u64 { siphash.siphash13([0; 16], 0, key) }
 
-// Returns a copy of the key's value, or none if the key is absent.
-pub fn ParityMap.get(self, key: [u8]) -> List<u8>? {
-  place = try @find(key, @hash(key))
+// Returns a copy of the key's value, which is recovered from its stripe if its shard was lost.
+// It returns none only if the key is certain to be absent.
+pub fn ParityMap.get(self, key: [u8]) -> List<u8>? fails PossiblyLost {
+  place = try @locate(key)
   @stripes[place.id].value(place.at)
 }
 
-// Stores a value, in place of any that the key had.
-pub fn ParityMap.put(edit self, key: [u8], value: [u8]) {
+// Stores a value, in place of any that the key had, even one that was lost. The new entry goes in
+// a stripe that has all of its pieces, so it's protected at once.
+pub fn ParityMap.put(edit self, key: [u8], value: [u8]) fails TooFewShards {
+  if @width() == 0 { fail TooFewShards {} }
+
   fingerprint = @hash(key)
-  replaced = @find(key, fingerprint).map(place => @detach(place))
+  replaced = if @find(key, fingerprint) is :found(place) { some(@detach(place)) } else { none }
   @attach(Entry.of(fingerprint, key, value))
   if replaced is some(entry) { @fill_gap_left_by(entry) }
 }
 
 // Removes a key, and says whether it was there.
-pub fn ParityMap.remove(edit self, key: [u8]) -> Bool {
-  place = @find(key, @hash(key)) else return false
+pub fn ParityMap.remove(edit self, key: [u8]) -> Bool fails PossiblyLost {
+  place = @locate(key) else return false
   @fill_gap_left_by(@detach(place))
   true
+}
+
+// Erases everything on a shard, and stops using it. Shards are numbered from 0. It looks at every
+// stripe.
+pub fn ParityMap.mark_lost(edit self, shard: Int) fails NoSuchShard {
+  @check_shard(shard)
+  @shards.set_lost(shard, true)
+  for id in @stripes.keys() {
+    if not @stripes[id].has_piece_on(shard) { continue }
+    @untrack(id)
+    @stripes[id].erase(shard)
+    @track(id)
+  }
+}
+
+// Lists the stripes that have lost entries for good. It looks at every stripe.
+pub fn ParityMap.lost_stripes(self) -> List<LostStripe> {
+  var lost = List<LostStripe>()
+  for id, stripe in @stripes {
+    if stripe.is_unrecoverable() { lost.push(LostStripe { stripe: id, shards: stripe.gaps() }) }
+  }
+
+  lost
 }
 
 // Counts the bytes that the shards hold. It looks at every stripe.
@@ -87,25 +139,44 @@ pub fn ParityMap.usage(self) -> Usage {
   Usage { stripes: @stripes.size, entry_bytes, parity_bytes, bytes_by_shard }
 }
 
-fn ParityMap.find(self, key: [u8], fingerprint: u64) -> Place? {
+fn ParityMap.check_shard(self, shard: Int) fails NoSuchShard {
+  if not 0 <= shard < @shards.count() { fail NoSuchShard { shard } }
+}
+
+// The most entries that a stripe can have on the shards that are left.
+fn ParityMap.width(self) -> Size { min(@max_width, max(@shards.live_count() - 1, 0)) }
+
+fn ParityMap.locate(self, key: [u8]) -> Place? fails PossiblyLost {
+  match @find(key, @hash(key)) {
+    :found(place) => place
+    :absent => none
+    :possibly_lost(stripe) => fail PossiblyLost { stripe }
+  }
+}
+
+// An entry that can be read wins over a lost one, since that's either another key's or older.
+fn ParityMap.find(self, key: [u8], fingerprint: u64) -> Lookup {
+  var otherwise = Lookup.absent
   for id in @index.stripes_with(fingerprint) {
     stripe = @stripes[id]
     for at, member in stripe.members {
-      if member.fingerprint == fingerprint and stripe.has_key_at(at, key) {
-        return Place { id, at }
+      if member.fingerprint != fingerprint { continue }
+      if not stripe.can_read(at) {
+        otherwise = :possibly_lost(id)
+      } else if stripe.has_key_at(at, key) {
+        return :found(Place { id, at })
       }
     }
   }
 
-  none
+  otherwise
 }
 
 // Puts an entry in the fullest stripe of its length that has room, or else in a new one.
 fn ParityMap.attach(edit self, take entry: Entry) {
-  id = @thin.fullest(length_class(entry.bytes.size), @max_width) else @start_stripe()
+  id = @thin.fullest(length_class(entry.bytes.size), @width()) else @start_stripe()
   shard = @shards.emptiest_outside(@stripes[id]) else panic("a thin stripe leaves a shard free")
   @index.add(entry.fingerprint, id)
-  @size += 1
   @untrack(id)
   @stripes[id].add(shard, entry)
   @track(id)
@@ -116,13 +187,12 @@ fn ParityMap.detach(edit self, place: Place) -> Entry {
   entry = @stripes[place.id].remove(place.at)
   @track(place.id)
   @index.remove(entry.fingerprint, place.id)
-  @size -= 1
   entry
 }
 
 // Moving one entry for each that leaves is enough to keep each class down to one thin stripe.
 fn ParityMap.fill_gap_left_by(edit self, entry: Entry) {
-  id = @thin.to_empty(length_class(entry.bytes.size), @max_width) else return
+  id = @thin.to_empty(length_class(entry.bytes.size), @width()) else return
   @move(Place { id, at: 0 })
 }
 
@@ -131,7 +201,7 @@ fn ParityMap.move(edit self, place: Place) { @attach(@detach(place)) }
 fn ParityMap.start_stripe(edit self) -> StripeId {
   id = @next_id
   @next_id += 1
-  @stripes[id] = Stripe.new(@shards.emptiest() else panic("there are shards"))
+  @stripes[id] = Stripe.new(@shards.emptiest() else panic("two shards are live"))
   id
 }
 
@@ -139,6 +209,7 @@ fn ParityMap.start_stripe(edit self) -> StripeId {
 fn ParityMap.untrack(edit self, id: StripeId) {
   stripe = @stripes[id]
   if stripe.members.is_empty() { return }
+  @size -= stripe.readable_count()
   @shards.remove_pieces(stripe)
   @thin.remove(id, stripe)
 }
@@ -151,6 +222,7 @@ fn ParityMap.track(edit self, id: StripeId) {
   }
 
   stripe = @stripes[id]
+  @size += stripe.readable_count()
   @shards.add_pieces(stripe)
-  if stripe.members.size < @max_width { @thin.add(id, stripe) }
+  if stripe.is_whole() and stripe.members.size < @max_width { @thin.add(id, stripe) }
 }

@@ -68,19 +68,89 @@ test "so do values that change their length" {
   expect map.usage().stripes == 13 + 13
 }
 
+test "every entry is read through the gap that any one shard leaves" {
+  var map = filled(5, 50)
+  shard = each(0..5)
+  map.mark_lost(shard)
+  map.mark_lost(shard)
+  expect map.usage().bytes_by_shard[shard] == 0 and map.lost_stripes().is_empty()
+  for n in 0..50 { expect map.get(key_of(n)) == value_of(n) }
+  expect map.get(key_of(50)) is none and map.size == 50
+}
+
+test "what's written while a shard is lost survives the loss of another" {
+  var map = filled(4, 30)
+  map.mark_lost(0)
+  for n in 0..30 { map.put(key_of(n), value_of(n + 100)) }
+  map.mark_lost(each(1..4))
+  for n in 0..30 { expect map.get(key_of(n)) == value_of(n + 100) }
+}
+
+// It has one stripe, with its parity on shard 0 and keys 0 to 2 on shards 1 to 3.
+fn after_losing(shards: [Int]) -> ParityMap {
+  var map = filled(5, 3)
+  for shard in shards { map.mark_lost(shard) }
+  map
+}
+
+test "after two losses, the stripe is reported and its lost keys aren't called absent" {
+  var map = after_losing([1, 3])
+  expect map.lost_stripes() == [LostStripe { stripe: 0, shards: [1, 3] }] and map.size == 1
+  expect map.get(key_of(0)) fails PossiblyLost { stripe: 0 }
+  expect map.remove(key_of(2)) fails PossiblyLost { stripe: 0 }
+  expect map.get(key_of(1)) == value_of(1) and map.get(key_of(3)) is none
+}
+
+test "losing the parity and one entry loses that entry" {
+  map = after_losing(each([0, 2], [2, 0]))
+  expect map.lost_stripes() == [LostStripe { stripe: 0, shards: [2] }] and map.size == 2
+  expect map.get(key_of(1)) fails PossiblyLost { stripe: 0 }
+}
+
+test "a lost key can be stored again, and its old value never comes back" {
+  var map = after_losing([1, 3])
+  map.put(key_of(0), "new")
+  expect map.get(key_of(0))?.utf8() == "new"
+  expect map.remove(key_of(0))
+  expect map.get(key_of(0)) fails PossiblyLost { stripe: 0 }
+}
+
+test "with one shard left, a write is refused and the old value stays" {
+  var map = filled(2, 1)
+  map.mark_lost(each(0, 1))
+  expect map.put(key_of(0), "new") fails TooFewShards {}
+  expect map.get(key_of(0)) == value_of(0)
+}
+
+test "a shard that doesn't exist is refused" {
+  var map = filled(3, 1)
+  shard = each(-1, 3)
+  expect map.mark_lost(shard) fails NoSuchShard { shard }
+}
+
 // The rest of this file runs random steps on a map and on a plain model.
 
 type TestShards = Int where 2 <= it <= 6
 type TestWidth = Int where 1 <= it <= 5
 type KeyNumber = Int where 0 <= it < 40
-type Step = put(KeyNumber, List<u8>) | remove(KeyNumber)
+type ShardPick = Int where 0 <= it < 6
+type Step = put(KeyNumber, List<u8>) | remove(KeyNumber) | lose(ShardPick)
 
 // With the weak hash, most keys share a fingerprint with others.
 type Setup { shards: TestShards, width: TestWidth, has_weak_hash: Bool }
 
 fn weak_hash(key: [u8]) -> u64 { u64(key.last() else 0) % 3 }
 
-type Trial { map: ParityMap, setup: Setup, values: Map<List<u8>, List<u8>> }
+type Trial {
+  map: ParityMap,
+  setup: Setup,
+  values: Map<List<u8>, List<u8>> = Map(),
+  lost_shards: Set<Int> = Set(),
+  // The key and the stripe of each entry that was lost for good.
+  lost_entries: List<(List<u8>, Size)> = [],
+  // Whether no shard has been lost.
+  is_settled: Bool = true,
+}
 
 fn Trial.new(setup: Setup) -> Trial {
   map = if setup.has_weak_hash {
@@ -89,16 +159,22 @@ fn Trial.new(setup: Setup) -> Trial {
     ParityMap.new(setup.shards, setup.width)
   }
 
-  Trial { map, setup, values: Map() }
+  Trial { map, setup }
+}
+
+fn Trial.live_shards(self) -> Int { @setup.shards - @lost_shards.size }
+
+fn Trial.may_be_lost(self, key: [u8]) -> Bool {
+  not @values.has(key) and @lost_entries.any(((lost, _)) => {
+    if @setup.has_weak_hash { weak_hash(lost) == weak_hash(key) } else { lost == key }
+  })
 }
 
 fn Trial.run(edit self, step: Step) {
   match step {
-    :put(n, value) => {
-      @map.put(key_of(n), value)
-      @values[key_of(n)] = value
-    }
-    :remove(n) => expect @map.remove(key_of(n)) == (@values.swap_remove(key_of(n)) is not none)
+    :put(n, value) => @put(key_of(n), value)
+    :remove(n) => @remove(key_of(n))
+    :lose(pick) => @lose(pick % @setup.shards)
   }
 
   @check_reads()
@@ -106,9 +182,58 @@ fn Trial.run(edit self, step: Step) {
   @check_space()
 }
 
+fn Trial.put(edit self, key: [u8], value: [u8]) {
+  if @live_shards() < 2 {
+    expect @map.put(key, value) fails TooFewShards {}
+  } else {
+    @map.put(key, value)
+    @values[key] = value
+  }
+}
+
+fn Trial.remove(edit self, key: [u8]) {
+  if @may_be_lost(key) {
+    expect @map.remove(key) fails PossiblyLost { .. }
+  } else {
+    expect @map.remove(key) == (@values.swap_remove(key) is not none)
+  }
+}
+
+// An entry is gone when its own piece and another piece of its stripe are both lost.
+fn Trial.lose(edit self, shard: Int) {
+  var gone = List<(List<u8>, Size)>()
+  for id, stripe in @map.stripes {
+    var pieces_left = 0
+    stripe.each_held_piece((on, _) => if on != shard { pieces_left += 1 })
+    if pieces_left >= stripe.members.size { continue }
+    for at, member in stripe.members {
+      if stripe.can_read(at) and (member.is_lost() or member.shard == shard) {
+        gone.push((stripe.key(at), id))
+      }
+    }
+  }
+
+  if @is_settled { expect gone.is_empty() }
+  for (key, _) in gone { @values.swap_remove(key) }
+  @lost_entries.append(gone)
+  @lost_shards.add(shard)
+  @is_settled = false
+  @map.mark_lost(shard)
+}
+
 fn Trial.check_reads(self) {
   expect @map.size == @values.size
-  for n in 0..40 { expect @map.get(key_of(n)) == @values.get(key_of(n)) }
+  for n in 0..40 {
+    key = key_of(n)
+    if @may_be_lost(key) {
+      expect @map.get(key) fails PossiblyLost { .. }
+    } else {
+      expect @map.get(key) == @values.get(key)
+    }
+  }
+
+  reported = @map.lost_stripes().flat_map(lost => lost.shards.map(_ => lost.stripe))
+  expect reported.sorted() == @lost_entries.map(((_, id)) => id).sorted()
 }
 
 fn Trial.check_layout(self) {
@@ -117,17 +242,24 @@ fn Trial.check_layout(self) {
     shards = stripe.members.map(member => member.shard) + [stripe.parity_shard]
     expect Set.of(shards).size == shards.size
     expect 1 <= stripe.members.size <= @setup.width
-    stripe.each_held_piece((shard, size) => { bytes_by_shard[shard] += size })
+    stripe.each_held_piece((shard, size) => {
+      expect not @lost_shards.has(shard)
+      bytes_by_shard[shard] += size
+    })
   }
 
   expect @map.usage().bytes_by_shard == bytes_by_shard
 }
 
 fn Trial.check_space(self) {
-  width = min(@setup.width, @setup.shards - 1)
-  var thin_classes = Set<Size>()
   for _, stripe in @map.stripes {
     expect stripe.members.all(member => 4 * stripe.parity_size() <= 5 * member.size)
+  }
+
+  if not @is_settled { return }
+  width = min(@setup.width, @live_shards() - 1)
+  var thin_classes = Set<Size>()
+  for _, stripe in @map.stripes {
     if stripe.members.size < width {
       expect thin_classes.add(length_class(stripe.members[0].size))
     }
@@ -151,6 +283,7 @@ fn random_step(edit rng: random.Rng) -> Step {
   key = rng.below(40)
   match rng.below(100) {
     0..=69 => :put(key, rng.bytes(if rng.chance(0.8) { rng.between(8, 12) } else { rng.below(40) }))
+    70..=71 => :lose(rng.below(6))
     else => :remove(key)
   }
 }

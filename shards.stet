@@ -1,14 +1,18 @@
-// Knows how full each shard is, and chooses where a new piece goes.
+// Knows which shards are lost and how full the others are, and chooses where a new piece goes.
 
 import ./stripe { Stripe }
 
-type Shard { bytes: Size = 0 }
+type Shard { is_lost: Bool = false, bytes: Size = 0 }
 
 pub type Shards { all: List<Shard> }
 
 pub fn Shards.new(count: Size) -> Shards { Shards { all: List.filled(count, Shard {}) } }
 
 pub fn Shards.count(self) -> Size { @all.size }
+
+pub fn Shards.live_count(self) -> Size { @all.count(shard => not shard.is_lost) }
+
+pub fn Shards.set_lost(edit self, shard: Size, is_lost: Bool) { @all[shard].is_lost = is_lost }
 
 pub fn Shards.bytes(self) -> List<Size> { @all.map(shard => shard.bytes) }
 
@@ -22,7 +26,7 @@ pub fn Shards.remove_pieces(edit self, stripe: Stripe) {
 
 pub fn Shards.emptiest(self) -> Size? { @emptiest_where(_ => true) }
 
-// Returns the emptiest shard that holds no piece of the stripe.
+// Returns the emptiest live shard that holds no piece of the stripe.
 pub fn Shards.emptiest_outside(self, stripe: Stripe) -> Size? {
   var is_taken = List.filled(@all.size, false)
   stripe.each_held_piece((shard, _) => { is_taken[shard] = true })
@@ -32,7 +36,7 @@ pub fn Shards.emptiest_outside(self, stripe: Stripe) -> Size? {
 fn Shards.emptiest_where(self, is_allowed: fn(Size) -> Bool) -> Size? {
   var best: Size? = none
   for number, shard in @all {
-    if not is_allowed(number) { continue }
+    if shard.is_lost or not is_allowed(number) { continue }
     if best is some(other) and @all[other].bytes <= shard.bytes { continue }
     best = number
   }

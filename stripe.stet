@@ -69,6 +69,14 @@ pub fn Stripe.can_read(self, at: Size) -> Bool {
   not @members[at].is_lost() or @parity is not none
 }
 
+// The shards that its unrecoverable members were on.
+pub fn Stripe.gaps(self) -> List<Size> {
+  if @parity is not none { return [] }
+  @members.filter_map(member => if member.is_lost() { member.shard } else { none })
+}
+
+pub fn Stripe.readable_count(self) -> Size { @members.size - @gaps().size }
+
 pub fn Stripe.has_key_at(self, at: Size, key: [u8]) -> Bool {
   member = @members[at]
   if member.bytes is some(bytes) { bytes[..member.key_size] == key } else { @key(at) == key }

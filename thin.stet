@@ -1,4 +1,5 @@
-// Keeps track of the stripes that have room for another entry, by length and by how full they are.
+// Keeps track of the whole stripes that have room for another entry, by length and by how full they
+// are.
 
 import sorted { SortedSet }
 import ./stripe { Stripe, StripeId }
