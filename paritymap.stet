@@ -17,6 +17,8 @@ pub type ShardCount = Size where it >= 2
 // The most entries that share one parity record.
 pub type Width = Size where it >= 1
 
+pub type StepCount = Size where it >= 1
+
 // The key isn't among the entries that can be read, but it may have been in this stripe, which
 // can't be recovered.
 pub data PossiblyLost { stripe: Size }
@@ -52,6 +54,7 @@ pub type ParityMap {
   pub readonly size: Size,  // The number of entries that can be read.
   shards: Shards,
   thin: ThinStripes,
+  damaged: Set<StripeId>,  // The stripes that lack a piece and still have an entry to protect.
 }
 
 // A member of a stripe.
@@ -77,6 +80,7 @@ pub fn ParityMap.new(
     size: 0,
     shards: Shards.new(shard_count),
     thin: ThinStripes.new(),
+    damaged: Set(),
   }
 }
 
@@ -107,8 +111,8 @@ pub fn ParityMap.remove(edit self, key: [u8]) -> Bool fails PossiblyLost {
   true
 }
 
-// Erases everything on a shard, and stops using it. Shards are numbered from 0. It looks at every
-// stripe.
+// Erases everything on a shard, and stops using it until `mark_replaced`. Shards are numbered
+// from 0. It looks at every stripe.
 pub fn ParityMap.mark_lost(edit self, shard: Int) fails NoSuchShard {
   @check_shard(shard)
   @shards.set_lost(shard, true)
@@ -119,6 +123,37 @@ pub fn ParityMap.mark_lost(edit self, shard: Int) fails NoSuchShard {
     @track(id)
   }
 }
+
+// Says that an empty shard has taken the place of a lost one. It does nothing to a shard that isn't
+// lost.
+pub fn ParityMap.mark_replaced(edit self, shard: Int) fails NoSuchShard {
+  @check_shard(shard)
+  @shards.set_lost(shard, false)
+}
+
+// Does up to `max_steps` steps of work, and says whether the rebuild has finished. A step restores
+// one piece or moves one entry. Protection comes first, and then merging thin stripes.
+//
+// It uses the shards that are live, so it needn't wait for a replacement. Other calls may come
+// between its calls. It finishes even if some entries are lost for good: see `lost_stripes`.
+pub fn ParityMap.rebuild(edit self, max_steps: StepCount) -> Bool fails TooFewShards {
+  if @width() == 0 and not @damaged.is_empty() { fail TooFewShards {} }
+
+  for _ in 0..max_steps {
+    if not @damaged.is_empty() {
+      @repair(@damaged.key_at(@damaged.size - 1))
+    } else if @thin.any_to_empty(@width()) is some(id) {
+      @move(Place { id, at: 0 })
+    } else {
+      return true
+    }
+  }
+
+  @damaged.is_empty() and @thin.any_to_empty(@width()) is none
+}
+
+// The number of stripes that another loss could cost an entry, until they're rebuilt.
+pub fn ParityMap.unprotected_stripes(self) -> Size { @damaged.size }
 
 // Lists the stripes that have lost entries for good. It looks at every stripe.
 pub fn ParityMap.lost_stripes(self) -> List<LostStripe> {
@@ -196,6 +231,23 @@ fn ParityMap.fill_gap_left_by(edit self, entry: Entry) {
   @move(Place { id, at: 0 })
 }
 
+// Takes one step toward protecting a damaged stripe's entries.
+fn ParityMap.repair(edit self, id: StripeId) {
+  stripe = @stripes[id]
+  if stripe.is_unrecoverable() {
+    // The survivors leave, and the stripe stays behind as the record of what was lost.
+    @move(Place { id, at: stripe.held_member() else panic("a damaged stripe has an entry") })
+  } else if @shards.emptiest_outside(stripe) is some(shard) {
+    @untrack(id)
+    @stripes[id].restore(shard)
+    @track(id)
+  } else {
+    // It's on every live shard, so it has to get narrower. If the parity is what's lost, any
+    // member will do, and the next step puts the parity on that member's shard.
+    @move(Place { id, at: stripe.lost_member() else 0 })
+  }
+}
+
 fn ParityMap.move(edit self, place: Place) { @attach(@detach(place)) }
 
 fn ParityMap.start_stripe(edit self) -> StripeId {
@@ -212,6 +264,7 @@ fn ParityMap.untrack(edit self, id: StripeId) {
   @size -= stripe.readable_count()
   @shards.remove_pieces(stripe)
   @thin.remove(id, stripe)
+  @damaged.swap_remove(id)
 }
 
 // Puts it back after the change, or drops it if it's empty.
@@ -225,4 +278,5 @@ fn ParityMap.track(edit self, id: StripeId) {
   @size += stripe.readable_count()
   @shards.add_pieces(stripe)
   if stripe.is_whole() and stripe.members.size < @max_width { @thin.add(id, stripe) }
+  if not stripe.is_whole() and stripe.readable_count() > 0 { @damaged.add(id) }
 }

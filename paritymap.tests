@@ -126,6 +126,71 @@ test "a shard that doesn't exist is refused" {
   var map = filled(3, 1)
   shard = each(-1, 3)
   expect map.mark_lost(shard) fails NoSuchShard { shard }
+  expect map.mark_replaced(shard) fails NoSuchShard { shard }
+}
+
+test "a replaced shard is filled again, one piece for each step" {
+  var map = filled(5, 100)
+  before = map.usage()
+  shard = each(0..5)
+  map.mark_lost(shard)
+  map.mark_replaced(shard)
+  expect map.unprotected_stripes() == 25
+  expect not map.rebuild(10) and map.unprotected_stripes() == 15
+  expect map.rebuild(15) and map.usage() == before
+}
+
+test "with a rebuild after each, shards can be lost until one is left" {
+  var map = filled(6, 60)
+  for shard in 0..4 {
+    map.mark_lost(shard)
+    while not map.rebuild(7) {}
+    expect map.usage().stripes == 60 / (4 - shard)
+  }
+
+  map.mark_lost(4)
+  expect map.rebuild(1) fails TooFewShards {}
+  for n in 0..60 { expect map.get(key_of(n)) == value_of(n) }
+}
+
+test "stripes that were narrowed are merged when the shard comes back" {
+  var map = filled(5, 120)
+  map.mark_lost(2)
+  expect map.rebuild(1000) and map.usage().stripes == 40
+  map.mark_replaced(2)
+  expect map.rebuild(30) and map.usage() == filled(5, 120).usage()
+}
+
+test "a second loss during a rebuild only hurts the stripes that it hadn't reached" {
+  var map = filled(5, 100)
+  map.mark_lost(0)
+  map.mark_replaced(0)
+  expect not map.rebuild(22)
+  map.mark_lost(1)
+  expect map.lost_stripes().size == 3
+}
+
+test "a rebuild protects a lost stripe's survivors, and keeps its report" {
+  var map = after_losing([1, 3])
+  expect map.rebuild(1)
+  map.mark_lost(each(0..5))
+  expect map.get(key_of(1)) == value_of(1)
+  expect map.lost_stripes() == [LostStripe { stripe: 0, shards: [1, 3] }]
+  expect map.get(key_of(0)) fails PossiblyLost { stripe: 0 }
+}
+
+test "after every shard is lost and replaced, no key is called absent" {
+  var map = filled(3, 10)
+  for shard in 0..3 { map.mark_lost(shard) }
+  for shard in 0..3 { map.mark_replaced(shard) }
+  expect map.rebuild(1) and map.size == 0 and map.lost_stripes().size == 5
+  for n in 0..10 { expect map.get(key_of(n)) fails PossiblyLost { .. } }
+}
+
+test "marking a live shard as replaced erases nothing" {
+  var map = filled(3, 10)
+  map.mark_replaced(1)
+  expect map.usage() == filled(3, 10).usage() and map.unprotected_stripes() == 0
 }
 
 // The rest of this file runs random steps on a map and on a plain model.
@@ -134,7 +199,15 @@ type TestShards = Int where 2 <= it <= 6
 type TestWidth = Int where 1 <= it <= 5
 type KeyNumber = Int where 0 <= it < 40
 type ShardPick = Int where 0 <= it < 6
-type Step = put(KeyNumber, List<u8>) | remove(KeyNumber) | lose(ShardPick)
+type FewSteps = Int where 1 <= it <= 4
+
+type Step =
+  | put(KeyNumber, List<u8>)
+  | remove(KeyNumber)
+  | lose(ShardPick)
+  | replace(ShardPick)
+  | rebuild(FewSteps)
+  | finish_rebuild
 
 // With the weak hash, most keys share a fingerprint with others.
 type Setup { shards: TestShards, width: TestWidth, has_weak_hash: Bool }
@@ -148,7 +221,7 @@ type Trial {
   lost_shards: Set<Int> = Set(),
   // The key and the stripe of each entry that was lost for good.
   lost_entries: List<(List<u8>, Size)> = [],
-  // Whether no shard has been lost.
+  // Whether a rebuild has finished since the shards last changed.
   is_settled: Bool = true,
 }
 
@@ -175,6 +248,12 @@ fn Trial.run(edit self, step: Step) {
     :put(n, value) => @put(key_of(n), value)
     :remove(n) => @remove(key_of(n))
     :lose(pick) => @lose(pick % @setup.shards)
+    :replace(pick) => @replace(pick % @setup.shards)
+    :rebuild(steps) => @rebuild(steps)
+    :finish_rebuild => {
+      @rebuild(3 * @values.size + 1)
+      expect @is_settled or @live_shards() < 2
+    }
   }
 
   @check_reads()
@@ -221,6 +300,19 @@ fn Trial.lose(edit self, shard: Int) {
   @map.mark_lost(shard)
 }
 
+fn Trial.replace(edit self, shard: Int) {
+  if @lost_shards.swap_remove(shard) { @is_settled = false }
+  @map.mark_replaced(shard)
+}
+
+fn Trial.rebuild(edit self, steps: Int) {
+  if @live_shards() < 2 and not @values.is_empty() {
+    expect @map.rebuild(steps) fails TooFewShards {}
+  } else if @map.rebuild(steps) {
+    @is_settled = true
+  }
+}
+
 fn Trial.check_reads(self) {
   expect @map.size == @values.size
   for n in 0..40 {
@@ -260,6 +352,8 @@ fn Trial.check_space(self) {
   width = min(@setup.width, @live_shards() - 1)
   var thin_classes = Set<Size>()
   for _, stripe in @map.stripes {
+    if stripe.readable_count() == 0 { continue }
+    expect stripe.is_whole()
     if stripe.members.size < width {
       expect thin_classes.add(length_class(stripe.members[0].size))
     }
@@ -282,8 +376,11 @@ test "it agrees with a plain map on long runs" (setup: Setup, seed: u32) {
 fn random_step(edit rng: random.Rng) -> Step {
   key = rng.below(40)
   match rng.below(100) {
-    0..=69 => :put(key, rng.bytes(if rng.chance(0.8) { rng.between(8, 12) } else { rng.below(40) }))
-    70..=71 => :lose(rng.below(6))
+    0..=59 => :put(key, rng.bytes(if rng.chance(0.8) { rng.between(8, 12) } else { rng.below(40) }))
+    60..=63 => :lose(rng.below(6))
+    64..=73 => :replace(rng.below(6))
+    74..=80 => :rebuild(1 + rng.below(4))
+    81..=84 => :finish_rebuild
     else => :remove(key)
   }
 }

@@ -43,6 +43,12 @@ pub fn Stripe.has_piece_on(self, shard: Size) -> Bool {
   @parity_shard == shard or @members.any(member => member.shard == shard)
 }
 
+// The same, but leaving out lost pieces.
+fn Stripe.holds_piece_on(self, shard: Size) -> Bool {
+  (@parity_shard == shard and @parity is not none)
+    or @members.any(member => member.shard == shard and not member.is_lost())
+}
+
 pub fn Stripe.parity_size(self) -> Size {
   if @parity is some(parity) { parity.size } else { 0 }
 }
@@ -62,6 +68,10 @@ pub fn Stripe.is_whole(self) -> Bool { @parity is not none and not @has_lost_mem
 pub fn Stripe.is_unrecoverable(self) -> Bool { @parity is none and @has_lost_member() }
 
 fn Stripe.has_lost_member(self) -> Bool { @members.any(member => member.is_lost()) }
+
+pub fn Stripe.lost_member(self) -> Size? { @members.find_where(member => member.is_lost()) }
+
+pub fn Stripe.held_member(self) -> Size? { @members.find_where(member => not member.is_lost()) }
 
 pub fn Stripe.can_read(self, at: Size) -> Bool {
   require at < @members.size
@@ -138,6 +148,21 @@ pub fn Stripe.erase(edit self, shard: Size) {
   if @members[at].is_lost() { return }
   if @has_lost_member() { @parity = none }
   @members[at].bytes = none
+}
+
+// Works out the one lost piece, and puts it on a shard that holds none of the others.
+pub fn Stripe.restore(edit self, shard: Size) {
+  require not @is_whole(), not @is_unrecoverable(), not @holds_piece_on(shard)
+
+  if @lost_member() is some(at) {
+    @members[at].bytes = @read(at, 0, @members[at].size)
+    @members[at].shard = shard
+  } else {
+    var parity = List.filled(longest(@members), u8(0))
+    xor_held_members(edit parity, @members, 0)
+    @parity = parity
+    @parity_shard = shard
+  }
 }
 
 fn xor_held_members(edit target: [u8], members: [Member], from: Size) {

@@ -35,6 +35,19 @@ test "every member can be read after any one piece is erased" (pairs: List<Pair>
   }
 }
 
+test "a restored piece protects the others, on its old shard or a new one" (pairs: List<Pair>) {
+  for lost in 0..=min(pairs.size, 3) {
+    for home in [lost, pairs.size + 1] {
+      var stripe = stripe_of(pairs)
+      stripe.erase(lost)
+      stripe.restore(home)
+      expect stripe.is_whole() and stripe.has_piece_on(home)
+      stripe.erase(if lost == 1 { 2 } else { 1 })
+      expect stripe.pairs() == pairs
+    }
+  }
+}
+
 test "a member can be removed while any one piece is lost" {
   var stripe = sample(), pairs = sample().pairs()
   stripe.erase(each(0..4))

@@ -41,4 +41,13 @@ pub fn ThinStripes.to_empty(self, class: Size, width: Size) -> StripeId? {
   if thinnest != fullest { thinnest } else { none }
 }
 
+// The same, for any class.
+pub fn ThinStripes.any_to_empty(self, width: Size) -> StripeId? {
+  for class, _ in @by_class {
+    if @to_empty(class, width) is some(id) { return id }
+  }
+
+  none
+}
+
 fn class_of(stripe: Stripe) -> Size { length_class(stripe.members[0].size) }
