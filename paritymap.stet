@@ -27,6 +27,15 @@ PossiblyLost is Shown {
   fn text(self) -> Text { "the key may have been lost with stripe {@stripe}" }
 }
 
+// A listing would leave out the entries that these stripes lost.
+pub data Incomplete { lost_stripes: Size }
+
+Incomplete is Shown {
+  fn text(self) -> Text {
+    "{@lost_stripes.with_noun("stripe", "stripes")} can't be recovered"
+  }
+}
+
 pub data TooFewShards {}
 
 TooFewShards is Shown {
@@ -109,6 +118,23 @@ pub fn ParityMap.remove(edit self, key: [u8]) -> Bool fails PossiblyLost {
   place = @locate(key) else return false
   @fill_gap_left_by(@detach(place))
   true
+}
+
+// Calls `visit` with each key and value, in no particular order. If any entry has been lost for
+// good, it fails before the first call, so that a partial listing isn't taken for a whole one.
+pub fn ParityMap.each<E>(self, visit: fn([u8], [u8]) fails E) fails Incomplete | E {
+  lost_stripes = @lost_stripes().size
+  if lost_stripes > 0 { fail Incomplete { lost_stripes } }
+  @each_readable(visit)
+}
+
+// The same, but it passes over the entries that have been lost for good.
+pub fn ParityMap.each_readable<E>(self, visit: fn([u8], [u8]) fails E) fails E {
+  for _, stripe in @stripes {
+    for at in 0..stripe.members.size {
+      if stripe.can_read(at) { visit(stripe.key(at), stripe.value(at)) }
+    }
+  }
 }
 
 // Erases everything on a shard, and stops using it until `mark_replaced`. Shards are numbered

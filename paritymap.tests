@@ -193,6 +193,33 @@ test "marking a live shard as replaced erases nothing" {
   expect map.usage() == filled(3, 10).usage() and map.unprotected_stripes() == 0
 }
 
+test "a listing recovers the keys of a lost shard" {
+  var keys = List<List<u8>>()
+  after_losing([each(0..5)]).each((key, _) => keys.push(copy key))
+  expect keys.sorted() == [key_of(0), key_of(1), key_of(2)]
+}
+
+test "a listing that would have gaps is refused, unless that's what was asked for" {
+  map = after_losing([1, 3])
+  var keys = List<List<u8>>()
+  expect map.each((key, _) => keys.push(copy key)) fails Incomplete { lost_stripes: 1 }
+  map.each_readable((key, _) => keys.push(copy key))
+  expect keys == [key_of(1)]
+}
+
+data Stop {}
+
+test "a listing passes on its closure's failure" {
+  expect filled(3, 5).each((_, _) => fail Stop {}) fails Stop {}
+}
+
+test "each failure says what went wrong" {
+  expect PossiblyLost { stripe: 4 }.text() == "the key may have been lost with stripe 4"
+  expect Incomplete { lost_stripes: 2 }.text() == "2 stripes can't be recovered"
+  expect TooFewShards {}.text() == "an entry and its parity need two shards that aren't lost"
+  expect NoSuchShard { shard: -1 }.text() == "the map has no shard -1"
+}
+
 // The rest of this file runs random steps on a map and on a plain model.
 
 type TestShards = Int where 2 <= it <= 6
@@ -323,6 +350,10 @@ fn Trial.check_reads(self) {
       expect @map.get(key) == @values.get(key)
     }
   }
+
+  var listed = Map<List<u8>, List<u8>>()
+  @map.each_readable((key, value) => expect listed.put(copy key, copy value) is none)
+  expect listed == @values
 
   reported = @map.lost_stripes().flat_map(lost => lost.shards.map(_ => lost.stripe))
   expect reported.sorted() == @lost_entries.map(((_, id)) => id).sorted()
