@@ -28,12 +28,15 @@ pub fn Shards.emptiest(self) -> Size? { @emptiest_where(_ => true) }
 
 // Returns the emptiest live shard that holds no piece of the stripe.
 pub fn Shards.emptiest_outside(self, stripe: Stripe) -> Size? {
-  var is_taken = List.filled(@all.size, false)
-  stripe.each_held_piece((shard, _) => { is_taken[shard] = true })
-  @emptiest_where(shard => not is_taken[shard])
+  claim if result is some(shard) { not stripe.has_piece_on(shard) }
+
+  in_use = stripe.shards_in_use(@all.size)
+  @emptiest_where(shard => not in_use[shard])
 }
 
 fn Shards.emptiest_where(self, is_allowed: fn(Size) -> Bool) -> Size? {
+  claim if result is some(shard) { shard < @all.size and is_allowed(shard) }
+
   var best: Size? = none
   for number, shard in @all {
     if shard.is_lost or not is_allowed(number) { continue }

@@ -1,7 +1,9 @@
 // A stripe is a few entries and their parity record, each on a different shard. Those are its
 // pieces, and any one of them can be worked out from the others.
 
-import ./parity { xor_into }
+part proofs/stripe
+
+import ./parity { byte_at, xor_into }
 
 pub type StripeId = Size
 
@@ -9,6 +11,9 @@ pub type StripeId = Size
 pub data Entry { fingerprint: u64, key_size: Size, bytes: List<u8> } where key_size <= bytes.size
 
 pub fn Entry.of(fingerprint: u64, key: [u8], value: [u8]) -> Entry {
+  claim result.fingerprint == fingerprint
+  claim result.bytes[..result.key_size] == key and result.bytes[result.key_size..] == value
+
   var bytes = List<u8>()
   bytes.reserve_exact(key.size + value.size)
   bytes.extend(key)
@@ -27,26 +32,41 @@ pub type Member {
 
 pub fn Member.is_lost(self) -> Bool { @bytes is none }
 
+fn Member.is_on(self, shard: Size) -> Bool { @shard == shard and not @is_lost() }
+
 // The parity is as long as the longest member. It's none if its shard was lost, and also once two
 // members have been, since it's then of no use.
 pub type Stripe {
   pub readonly members: List<Member>,
   pub readonly parity_shard: Size,
   parity: List<u8>?,
+  // The entries as they were added, lost or not. It's only for the proofs, and is never stored.
+  pub readonly written: ProofOnly<List<Entry>>,
 }
+  // No two pieces are on one shard.
+  claim every i, member in @members {
+    every j in 0..i {
+      not (@members[j].is_on(member.shard) and not member.is_lost())
+    }
+  }
+  claim if @parity is not none {
+    every member in @members { not member.is_on(@parity_shard) }
+  }
+  // Each member is what was written, and the parity is the exclusive-or of all that was.
+  claim match_written(@members, @written)
+  claim if @parity is some(parity) {
+    is_parity_of(parity, @written) and one_lost_at_most(@members)
+  }
 
 pub fn Stripe.new(parity_shard: Size) -> Stripe {
-  Stripe { members: [], parity_shard, parity: some([]) }
+  claim result.written.is_empty() and result.is_whole()
+
+  Stripe { members: [], parity_shard, parity: some([]), written: proof_only([]) }
 }
 
+// A piece that's lost isn't on any shard.
 pub fn Stripe.has_piece_on(self, shard: Size) -> Bool {
-  @parity_shard == shard or @members.any(member => member.shard == shard)
-}
-
-// The same, but leaving out lost pieces.
-fn Stripe.holds_piece_on(self, shard: Size) -> Bool {
-  (@parity_shard == shard and @parity is not none)
-    or @members.any(member => member.shard == shard and not member.is_lost())
+  (@parity_shard == shard and @parity is not none) or @members.any(member => member.is_on(shard))
 }
 
 pub fn Stripe.parity_size(self) -> Size {
@@ -59,6 +79,22 @@ pub fn Stripe.each_held_piece(self, visit: fn(Size, Size)) {
   for member in @members {
     if not member.is_lost() { visit(member.shard, member.size) }
   }
+}
+
+// Says for each shard whether it holds a piece.
+pub fn Stripe.shards_in_use(self, shard_count: Size) -> List<Bool> {
+  claim result.size == shard_count
+  claim every shard in 0..shard_count {
+    if @has_piece_on(shard) { result[shard] }
+  }
+
+  var in_use = List.filled(shard_count, false)
+  if @parity is not none { in_use[@parity_shard] = true }
+  for member in @members {
+    if not member.is_lost() { in_use[member.shard] = true }
+  }
+
+  in_use
 }
 
 // Whether no piece is lost.
@@ -88,36 +124,60 @@ pub fn Stripe.gaps(self) -> List<Size> {
 pub fn Stripe.readable_count(self) -> Size { @members.size - @gaps().size }
 
 pub fn Stripe.has_key_at(self, at: Size, key: [u8]) -> Bool {
+  require at < @members.size, @can_read(at)
+  claim result == (key_of(@written[at]) == key)
+
   member = @members[at]
   if member.bytes is some(bytes) { bytes[..member.key_size] == key } else { @key(at) == key }
 }
 
-pub fn Stripe.key(self, at: Size) -> List<u8> { @read(at, 0, @members[at].key_size) }
+pub fn Stripe.key(self, at: Size) -> List<u8> {
+  require at < @members.size, @can_read(at)
+  claim result == key_of(@written[at])
+
+  @read(at, 0, @members[at].key_size)
+}
 
 pub fn Stripe.value(self, at: Size) -> List<u8> {
+  require at < @members.size, @can_read(at)
+  claim result == value_of(@written[at])
+
   @read(at, @members[at].key_size, @members[at].size)
 }
 
 // Returns part of a member. If the member is lost, that's worked out from the other pieces.
 fn Stripe.read(self, at: Size, from: Size, to: Size) -> List<u8> {
-  require at < @members.size, from <= to <= @members[at].size
+  require at < @members.size, from <= to <= @members[at].size, @can_read(at)
+  claim result == @written[at].bytes[from..to]
+  claim never panics
 
   if @members[at].bytes is some(bytes) { return copy bytes[from..to] }
 
-  parity = @parity else panic("the member can't be recovered")
+  parity = @parity else panic("a lost member is read only while there's a parity")
   var part = copy parity[from..to]
   xor_held_members(edit part, @members, from)
+  prove every i in 0..part.size { part[i] == @written[at].bytes[from + i] } by {
+    held_xor_with_one_lost(@members, @written, at, from + i)
+  }
+
   part
 }
 
 pub fn Stripe.add(edit self, shard: Size, take entry: Entry) {
-  require not @has_piece_on(shard)
+  proved require not @has_piece_on(shard)
+  claim @written == old @written + [old entry]
+  claim @is_whole() == (old self).is_whole()
 
+  @written = proof_only(@written + [entry])
   Entry { fingerprint, key_size, bytes } = take entry
   if edit @parity is some(parity) {
     if bytes.size > parity.size {
       parity.reserve_exact(bytes.size - parity.size)
       parity.grow_to(bytes.size, 0)
+    }
+
+    prove every i in 0..parity.size { parity[i] == xor_at(old @written, i) } by {
+      if i >= (old self).parity_size() { xor_past_the_end(old @written, i) }
     }
 
     xor_into(edit parity, bytes, 0)
@@ -129,13 +189,19 @@ pub fn Stripe.add(edit self, shard: Size, take entry: Entry) {
 // Takes a member out, after recovering it if it's lost.
 pub fn Stripe.remove(edit self, at: Size) -> Entry {
   require at < @members.size, @can_read(at)
+  claim result == (old @written)[at] and @written == (old @written).without(at)
+  claim if not (old self).is_unrecoverable() { not @is_unrecoverable() }
 
   if @members[at].is_lost() { @members[at].bytes = @read(at, 0, @members[at].size) }
   Member { fingerprint, key_size, bytes: held, .. } = @members.remove(at)
   bytes = held else panic("the member was just recovered")
+  @written = proof_only(@written.without(at))
   if edit @parity is some(parity) {
     xor_into(edit parity, bytes, 0)
     parity.truncate(longest(@members))
+    prove every i in 0..parity.size { parity[i] == xor_at(@written, i) } by {
+      xor_without(old @written, at, i)
+    }
   }
 
   Entry { fingerprint, key_size, bytes }
@@ -143,16 +209,19 @@ pub fn Stripe.remove(edit self, at: Size) -> Entry {
 
 // Throws away the piece that's on a shard, if there is one.
 pub fn Stripe.erase(edit self, shard: Size) {
+  claim not @has_piece_on(shard) and @written == old @written
+  claim if (old self).is_whole() { not @is_unrecoverable() }
+
   if @parity_shard == shard { @parity = none }
-  at = @members.find_where(member => member.shard == shard) else return
-  if @members[at].is_lost() { return }
-  if @has_lost_member() { @parity = none }
+  at = @members.find_where(member => member.is_on(shard)) else return
+  if @members.any(member => member.is_lost()) { @parity = none }
   @members[at].bytes = none
 }
 
 // Works out the one lost piece, and puts it on a shard that holds none of the others.
 pub fn Stripe.restore(edit self, shard: Size) {
-  require not @is_whole(), not @is_unrecoverable(), not @holds_piece_on(shard)
+  proved require not @is_unrecoverable() and not @has_piece_on(shard)
+  claim @is_whole() and @written == old @written
 
   if @lost_member() is some(at) {
     @members[at].bytes = @read(at, 0, @members[at].size)
@@ -160,19 +229,55 @@ pub fn Stripe.restore(edit self, shard: Size) {
   } else {
     var parity = List.filled(longest(@members), u8(0))
     xor_held_members(edit parity, @members, 0)
+    prove every i in 0..parity.size { parity[i] == xor_at(@written, i) } by {
+      held_xor_with_none_lost(@members, @written, i)
+    }
+
     @parity = parity
     @parity_shard = shard
   }
 }
 
 fn xor_held_members(edit target: [u8], members: [Member], from: Size) {
-  for member in members {
+  claim every i in 0..target.size { target[i] == (old target)[i] ^ held_xor(members, from + i) }
+
+  for at, member in members {
+    invariant every i in 0..target.size {
+      target[i] == (old target)[i] ^ held_xor(members[..at], from + i)
+    }
+
     if member.bytes is some(bytes) { xor_into(edit target, bytes, from) }
   }
 }
 
 fn longest(members: [Member]) -> Size {
+  claim every member in members { member.size <= result }
+
   var size: Size = 0
   for member in members { size = max(size, member.size) }
   size
+}
+
+pub spec fn key_of(entry: Entry) -> [u8] { entry.bytes[..entry.key_size] }
+
+pub spec fn value_of(entry: Entry) -> [u8] { entry.bytes[entry.key_size..] }
+
+spec fn match_written(members: [Member], written: [Entry]) -> Bool {
+  members.size == written.size and every i, member in members {
+    member.fingerprint == written[i].fingerprint
+      and member.key_size == written[i].key_size
+      and member.size == written[i].bytes.size
+      and (if member.bytes is some(bytes) { bytes == written[i].bytes } else { true })
+  }
+}
+
+spec fn is_parity_of(parity: [u8], written: [Entry]) -> Bool {
+  (every entry in written { entry.bytes.size <= parity.size })
+    and every i in 0..parity.size { parity[i] == xor_at(written, i) }
+}
+
+spec fn one_lost_at_most(members: [Member]) -> Bool {
+  every i, member in members {
+    every j in 0..i { not (member.is_lost() and members[j].is_lost()) }
+  }
 }
