@@ -125,7 +125,7 @@ pub fn Stripe.readable_count(self) -> Size { @members.size - @gaps().size }
 
 pub fn Stripe.has_key_at(self, at: Size, key: [u8]) -> Bool {
   require at < @members.size, @can_read(at)
-  claim result == (key_of(@written[at]) == key)
+  claim result == (@written[at].key() == key)
 
   member = @members[at]
   if member.bytes is some(bytes) { bytes[..member.key_size] == key } else { @key(at) == key }
@@ -133,14 +133,14 @@ pub fn Stripe.has_key_at(self, at: Size, key: [u8]) -> Bool {
 
 pub fn Stripe.key(self, at: Size) -> List<u8> {
   require at < @members.size, @can_read(at)
-  claim result == key_of(@written[at])
+  claim result == @written[at].key()
 
   @read(at, 0, @members[at].key_size)
 }
 
 pub fn Stripe.value(self, at: Size) -> List<u8> {
   require at < @members.size, @can_read(at)
-  claim result == value_of(@written[at])
+  claim result == @written[at].value()
 
   @read(at, @members[at].key_size, @members[at].size)
 }
@@ -258,9 +258,9 @@ fn longest(members: [Member]) -> Size {
   size
 }
 
-pub spec fn key_of(entry: Entry) -> [u8] { entry.bytes[..entry.key_size] }
+pub spec fn Entry.key(self) -> [u8] { @bytes[..@key_size] }
 
-pub spec fn value_of(entry: Entry) -> [u8] { entry.bytes[entry.key_size..] }
+pub spec fn Entry.value(self) -> [u8] { @bytes[@key_size..] }
 
 spec fn match_written(members: [Member], written: [Entry]) -> Bool {
   members.size == written.size and every i, member in members {
