@@ -7,9 +7,9 @@ pub module
 
 import siphash
 import ./index { Index }
-import ./shards { Shards }
 import ./stripe { Entry, Stripe, StripeId }
-import ./thin { ThinStripes, length_class }
+import ./tally { Tally }
+import ./thin { length_class }
 
 // An entry and its parity need a shard each.
 pub type ShardCount = Size where it >= 2
@@ -54,16 +54,12 @@ pub data LostStripe { stripe: Size, shards: List<Size> }
 pub data Usage { stripes: Size, entry_bytes: Size, parity_bytes: Size, bytes_by_shard: List<Size> }
 
 pub type ParityMap {
-  max_width: Width,
+  pub readonly size: Size,  // The number of entries that can be read.
   hash: fn([u8]) -> u64,
   stripes: Map<StripeId, Stripe>,
   next_id: StripeId,
   index: Index,
-  // These follow the stripes, so every change to a stripe goes between `untrack` and `track`.
-  pub readonly size: Size,  // The number of entries that can be read.
-  shards: Shards,
-  thin: ThinStripes,
-  damaged: Set<StripeId>,  // The stripes that lack a piece and still have an entry to protect.
+  tally: Tally,
 }
 
 // A member of a stripe.
@@ -81,15 +77,12 @@ pub fn ParityMap.new(
   take hash: fn([u8]) -> u64 = default_hash,
 ) -> ParityMap {
   ParityMap {
-    max_width: min(max_width, shard_count - 1),
+    size: 0,
     hash,
     stripes: Map(),
     next_id: 0,
     index: Index.new(),
-    size: 0,
-    shards: Shards.new(shard_count),
-    thin: ThinStripes.new(),
-    damaged: Set(),
+    tally: Tally.new(shard_count, min(max_width, shard_count - 1)),
   }
 }
 
@@ -105,7 +98,7 @@ pub fn ParityMap.get(self, key: [u8]) -> List<u8>? fails PossiblyLost {
 // Stores a value, in place of any that the key had, even one that was lost. The new entry goes in
 // a stripe that has all of its pieces, so it's protected at once.
 pub fn ParityMap.put(edit self, key: [u8], value: [u8]) fails TooFewShards {
-  if @width() == 0 { fail TooFewShards {} }
+  if @tally.width() == 0 { fail TooFewShards {} }
 
   fingerprint = @hash(key)
   replaced = if @find(key, fingerprint) is :found(place) { some(@detach(place)) } else { none }
@@ -141,20 +134,15 @@ pub fn ParityMap.each_readable<E>(self, visit: fn([u8], [u8]) fails E) fails E {
 // from 0. It looks at every stripe.
 pub fn ParityMap.mark_lost(edit self, shard: Int) fails NoSuchShard {
   @check_shard(shard)
-  @shards.set_lost(shard, true)
-  for id in @stripes.keys() {
-    if not @stripes[id].has_piece_on(shard) { continue }
-    @untrack(id)
-    @stripes[id].erase(shard)
-    @track(id)
-  }
+  @tally.shards.set_lost(shard, true)
+  for id in @stripes.keys() { @erase(id, shard) }
 }
 
 // Says that an empty shard has taken the place of a lost one. It does nothing to a shard that isn't
 // lost.
 pub fn ParityMap.mark_replaced(edit self, shard: Int) fails NoSuchShard {
   @check_shard(shard)
-  @shards.set_lost(shard, false)
+  @tally.shards.set_lost(shard, false)
 }
 
 // Does up to `max_steps` steps of work, and says whether the rebuild has finished. A step restores
@@ -163,23 +151,23 @@ pub fn ParityMap.mark_replaced(edit self, shard: Int) fails NoSuchShard {
 // It uses the shards that are live, so it needn't wait for a replacement. Other calls may come
 // between its calls. It finishes even if some entries are lost for good: see `lost_stripes`.
 pub fn ParityMap.rebuild(edit self, max_steps: StepCount) -> Bool fails TooFewShards {
-  if @width() == 0 and not @damaged.is_empty() { fail TooFewShards {} }
+  if @tally.width() == 0 and not @tally.damaged.is_empty() { fail TooFewShards {} }
 
   for _ in 0..max_steps {
-    if not @damaged.is_empty() {
-      @repair(@damaged.key_at(@damaged.size - 1))
-    } else if @thin.any_to_empty(@width()) is some(id) {
+    if not @tally.damaged.is_empty() {
+      @repair(@tally.damaged.key_at(@tally.damaged.size - 1))
+    } else if @tally.thin.any_to_empty(@tally.width()) is some(id) {
       @move(Place { id, at: 0 })
     } else {
       return true
     }
   }
 
-  @damaged.is_empty() and @thin.any_to_empty(@width()) is none
+  @tally.damaged.is_empty() and @tally.thin.any_to_empty(@tally.width()) is none
 }
 
 // The number of stripes that another loss could cost an entry, until they're rebuilt.
-pub fn ParityMap.unprotected_stripes(self) -> Size { @damaged.size }
+pub fn ParityMap.unprotected_stripes(self) -> Size { @tally.damaged.size }
 
 // Lists the stripes that have lost entries for good. It looks at every stripe.
 pub fn ParityMap.lost_stripes(self) -> List<LostStripe> {
@@ -195,17 +183,14 @@ pub fn ParityMap.lost_stripes(self) -> List<LostStripe> {
 pub fn ParityMap.usage(self) -> Usage {
   var parity_bytes: Size = 0
   for _, stripe in @stripes { parity_bytes += stripe.parity_size() }
-  bytes_by_shard = @shards.bytes()
+  bytes_by_shard = @tally.shards.bytes()
   entry_bytes = bytes_by_shard.sum() - parity_bytes
   Usage { stripes: @stripes.size, entry_bytes, parity_bytes, bytes_by_shard }
 }
 
 fn ParityMap.check_shard(self, shard: Int) fails NoSuchShard {
-  if not 0 <= shard < @shards.count() { fail NoSuchShard { shard } }
+  if not 0 <= shard < @tally.shards.count() { fail NoSuchShard { shard } }
 }
-
-// The most entries that a stripe can have on the shards that are left.
-fn ParityMap.width(self) -> Size { min(@max_width, max(@shards.live_count() - 1, 0)) }
 
 fn ParityMap.locate(self, key: [u8]) -> Place? fails PossiblyLost {
   match @find(key, @hash(key)) {
@@ -235,38 +220,54 @@ fn ParityMap.find(self, key: [u8], fingerprint: u64) -> Lookup {
 
 // Puts an entry in the fullest stripe of its length that has room, or else in a new one.
 fn ParityMap.attach(edit self, take entry: Entry) {
-  id = @thin.fullest(length_class(entry.bytes.size), @width()) else @start_stripe()
-  shard = @shards.emptiest_outside(@stripes[id]) else panic("a thin stripe leaves a shard free")
+  id = @tally.thin.fullest(length_class(entry.bytes.size), @tally.width()) else @start_stripe()
+  shard =
+    @tally.shards.emptiest_outside(@stripes[id]) else panic("a thin stripe leaves a shard free")
+  @size += 1
   @index.add(entry.fingerprint, id)
-  @untrack(id)
-  @stripes[id].add(shard, entry)
-  @track(id)
+  edit stripe = @stripes[id]
+  @tally.remove(id, stripe)
+  stripe.add(shard, entry)
+  @tally.add(id, stripe)
 }
 
 fn ParityMap.detach(edit self, place: Place) -> Entry {
-  @untrack(place.id)
-  entry = @stripes[place.id].remove(place.at)
-  @track(place.id)
+  edit stripe = @stripes[place.id]
+  @tally.remove(place.id, stripe)
+  entry = stripe.remove(place.at)
+  @tally.add(place.id, stripe)
+  if stripe.members.is_empty() { @stripes.swap_remove(place.id) }
   @index.remove(entry.fingerprint, place.id)
+  @size -= 1
   entry
+}
+
+fn ParityMap.erase(edit self, id: StripeId, shard: Size) {
+  edit stripe = @stripes[id]
+  if not stripe.has_piece_on(shard) { return }
+  readable_before = stripe.readable_count()
+  @tally.remove(id, stripe)
+  stripe.erase(shard)
+  @tally.add(id, stripe)
+  @size -= readable_before - stripe.readable_count()
 }
 
 // Moving one entry for each that leaves is enough to keep each class down to one thin stripe.
 fn ParityMap.fill_gap_left_by(edit self, entry: Entry) {
-  id = @thin.to_empty(length_class(entry.bytes.size), @width()) else return
+  id = @tally.thin.to_empty(length_class(entry.bytes.size), @tally.width()) else return
   @move(Place { id, at: 0 })
 }
 
 // Takes one step toward protecting a damaged stripe's entries.
 fn ParityMap.repair(edit self, id: StripeId) {
-  stripe = @stripes[id]
+  edit stripe = @stripes[id]
   if stripe.is_unrecoverable() {
     // The survivors leave, and the stripe stays behind as the record of what was lost.
     @move(Place { id, at: stripe.held_member() else panic("a damaged stripe has an entry") })
-  } else if @shards.emptiest_outside(stripe) is some(shard) {
-    @untrack(id)
-    @stripes[id].restore(shard)
-    @track(id)
+  } else if @tally.shards.emptiest_outside(stripe) is some(shard) {
+    @tally.remove(id, stripe)
+    stripe.restore(shard)
+    @tally.add(id, stripe)
   } else {
     // It's on every live shard, so it has to get narrower. If the parity is what's lost, any
     // member will do, and the next step puts the parity on that member's shard.
@@ -279,30 +280,6 @@ fn ParityMap.move(edit self, place: Place) { @attach(@detach(place)) }
 fn ParityMap.start_stripe(edit self) -> StripeId {
   id = @next_id
   @next_id += 1
-  @stripes[id] = Stripe.new(@shards.emptiest() else panic("two shards are live"))
+  @stripes[id] = Stripe.new(@tally.shards.emptiest() else panic("two shards are live"))
   id
-}
-
-// Takes a stripe out of the totals and the lists, so that it can be changed.
-fn ParityMap.untrack(edit self, id: StripeId) {
-  stripe = @stripes[id]
-  if stripe.members.is_empty() { return }
-  @size -= stripe.readable_count()
-  @shards.remove_pieces(stripe)
-  @thin.remove(id, stripe)
-  @damaged.swap_remove(id)
-}
-
-// Puts it back after the change, or drops it if it's empty.
-fn ParityMap.track(edit self, id: StripeId) {
-  if @stripes[id].members.is_empty() {
-    @stripes.swap_remove(id)
-    return
-  }
-
-  stripe = @stripes[id]
-  @size += stripe.readable_count()
-  @shards.add_pieces(stripe)
-  if stripe.is_whole() and stripe.members.size < @max_width { @thin.add(id, stripe) }
-  if not stripe.is_whole() and stripe.readable_count() > 0 { @damaged.add(id) }
 }

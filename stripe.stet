@@ -103,6 +103,11 @@ pub fn Stripe.is_whole(self) -> Bool { @parity is not none and not @has_lost_mem
 // Whether some member is gone for good.
 pub fn Stripe.is_unrecoverable(self) -> Bool { @parity is none and @has_lost_member() }
 
+// Whether it lacks a piece, and still has an entry to protect.
+pub fn Stripe.is_damaged(self) -> Bool {
+  if @parity is none { @held_member() is not none } else { @has_lost_member() }
+}
+
 fn Stripe.has_lost_member(self) -> Bool { @members.any(member => member.is_lost()) }
 
 pub fn Stripe.lost_member(self) -> Size? { @members.find_where(member => member.is_lost()) }

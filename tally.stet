@@ -1,0 +1,34 @@
+// What the map needs to know about its stripes without looking at all of them. A stripe is removed
+// from the tally before it's changed, and added again afterward.
+
+import ./shards { Shards }
+import ./stripe { Stripe, StripeId }
+import ./thin { ThinStripes }
+
+pub type Tally {
+  pub shards: Shards,
+  pub readonly thin: ThinStripes,
+  pub readonly damaged: Set<StripeId>,
+  max_width: Size,
+}
+
+pub fn Tally.new(shard_count: Size, max_width: Size) -> Tally {
+  Tally { shards: Shards.new(shard_count), thin: ThinStripes.new(), damaged: Set(), max_width }
+}
+
+// The most entries that a stripe can have on the shards that are left.
+pub fn Tally.width(self) -> Size { min(@max_width, max(@shards.live_count() - 1, 0)) }
+
+pub fn Tally.add(edit self, id: StripeId, stripe: Stripe) {
+  if stripe.members.is_empty() { return }
+  @shards.add_pieces(stripe)
+  if stripe.is_whole() and stripe.members.size < @max_width { @thin.add(id, stripe) }
+  if stripe.is_damaged() { @damaged.add(id) }
+}
+
+pub fn Tally.remove(edit self, id: StripeId, stripe: Stripe) {
+  if stripe.members.is_empty() { return }
+  @shards.remove_pieces(stripe)
+  @thin.remove(id, stripe)
+  @damaged.swap_remove(id)
+}
