@@ -60,7 +60,38 @@ pub type ParityMap {
   next_id: StripeId,
   index: Index,
   tally: Tally,
+  // These two are only for the proofs, and are never stored. They're what a plain map would hold
+  // after the same calls, and the stripe that each of its entries was last put in.
+  contents: ProofOnly<SpecMap<List<u8>, List<u8>>>,
+  homes: ProofOnly<SpecMap<List<u8>, StripeId>>,
 }
+  claim every id, _ in @stripes { id < @next_id }
+  claim every id, stripe in @stripes {
+    if stripe.is_damaged() { @tally.damaged.has(id) }
+  }
+  // The index leads to every entry, even a lost one.
+  claim every _, stripe in @stripes {
+    every entry in stripe.written { entry.fingerprint == @hash(entry.key()) }
+  }
+  claim every id, stripe in @stripes {
+    every fingerprint: u64 {
+      stripe.written.count(entry => entry.fingerprint == fingerprint)
+        <= @index.count(fingerprint, id)
+    }
+  }
+  // Every entry that can be read is current, and every current entry is in a stripe.
+  claim every id, stripe in @stripes {
+    every at, entry in stripe.written {
+      if stripe.can_read(at) {
+        @homes.get(entry.key()) == id and @contents.get(entry.key()) == entry.value()
+      }
+    }
+  }
+  claim every key: List<u8> {
+    if @contents.has(key) {
+      @homes.get(key) is some(id) and @stripes.has(id) and @stripes[id].has_written(key)
+    }
+  }
 
 // A member of a stripe.
 data Place { id: StripeId, at: Size }
@@ -76,6 +107,9 @@ pub fn ParityMap.new(
   max_width: Width = 8,
   take hash: fn([u8]) -> u64 = default_hash,
 ) -> ParityMap {
+  claim every key: List<u8> { result.stored(key) is none }
+  claim result.is_protected() and result.is_recoverable()
+
   ParityMap {
     size: 0,
     hash,
@@ -83,6 +117,8 @@ pub fn ParityMap.new(
     next_id: 0,
     index: Index.new(),
     tally: Tally.new(shard_count, min(max_width, shard_count - 1)),
+    contents: proof_only(SpecMap<List<u8>, List<u8>>()),
+    homes: proof_only(SpecMap<List<u8>, StripeId>()),
   }
 }
 
@@ -91,6 +127,9 @@ fn default_hash(key: [u8]) -> u64 { siphash.siphash13([0; 16], 0, key) }
 // Returns a copy of the key's value, which is recovered from its stripe if its shard was lost.
 // It returns none only if the key is certain to be absent.
 pub fn ParityMap.get(self, key: [u8]) -> List<u8>? fails PossiblyLost {
+  claim if succeeds { result == @stored(key) }
+  claim if @is_readable(key) or @is_recoverable() { succeeds }
+
   place = try @locate(key)
   @stripes[place.id].value(place.at)
 }
@@ -98,6 +137,15 @@ pub fn ParityMap.get(self, key: [u8]) -> List<u8>? fails PossiblyLost {
 // Stores a value, in place of any that the key had, even one that was lost. The new entry goes in
 // a stripe that has all of its pieces, so it's protected at once.
 pub fn ParityMap.put(edit self, key: [u8], value: [u8]) fails TooFewShards {
+  claim fails == (old @tally.width() == 0)
+  claim if succeeds {
+    @stored(key) == value and @is_readable(key)
+  } else {
+    identical(self, old self)
+  }
+
+  claim keeps_others(old self, self, key)
+
   if @tally.width() == 0 { fail TooFewShards {} }
 
   fingerprint = @hash(key)
@@ -108,6 +156,15 @@ pub fn ParityMap.put(edit self, key: [u8], value: [u8]) fails TooFewShards {
 
 // Removes a key, and says whether it was there.
 pub fn ParityMap.remove(edit self, key: [u8]) -> Bool fails PossiblyLost {
+  claim if succeeds {
+    result == ((old self).stored(key) is not none) and @stored(key) is none
+  } else {
+    identical(self, old self)
+  }
+
+  claim if (old self).is_readable(key) or (old self).is_recoverable() { succeeds }
+  claim keeps_others(old self, self, key)
+
   place = @locate(key) else return false
   @fill_gap_left_by(@detach(place))
   true
@@ -133,14 +190,39 @@ pub fn ParityMap.each_readable<E>(self, visit: fn([u8], [u8]) fails E) fails E {
 // Erases everything on a shard, and stops using it until `mark_replaced`. Shards are numbered
 // from 0. It looks at every stripe.
 pub fn ParityMap.mark_lost(edit self, shard: Int) fails NoSuchShard {
+  claim if succeeds {
+    every _, stripe in @stripes { not stripe.has_piece_on(shard) }
+  } else {
+    identical(self, old self)
+  }
+
+  claim every key: List<u8> { @stored(key) == (old self).stored(key) }
+  claim if (old self).is_protected() { loses_nothing(old self, self) }
+
   @check_shard(shard)
   @tally.shards.set_lost(shard, true)
-  for id in @stripes.keys() { @erase(id, shard) }
+  ids = @stripes.keys()
+  for done, id in ids {
+    invariant identical(@contents, old @contents) and identical(@homes, old @homes)
+    invariant every other: StripeId { @stripes.has(other) == (old @stripes).has(other) }
+    invariant every other, stripe in @stripes {
+      if ids[..done].has(other) {
+        is_erased((old @stripes)[other], stripe, shard)
+      } else {
+        identical(stripe, (old @stripes)[other])
+      }
+    }
+
+    @erase(id, shard)
+  }
 }
 
 // Says that an empty shard has taken the place of a lost one. It does nothing to a shard that isn't
 // lost.
 pub fn ParityMap.mark_replaced(edit self, shard: Int) fails NoSuchShard {
+  claim keeps_all(old self, self)
+  claim if fails { identical(self, old self) }
+
   @check_shard(shard)
   @tally.shards.set_lost(shard, false)
 }
@@ -151,9 +233,15 @@ pub fn ParityMap.mark_replaced(edit self, shard: Int) fails NoSuchShard {
 // It uses the shards that are live, so it needn't wait for a replacement. Other calls may come
 // between its calls. It finishes even if some entries are lost for good: see `lost_stripes`.
 pub fn ParityMap.rebuild(edit self, max_steps: StepCount) -> Bool fails TooFewShards {
+  claim keeps_all(old self, self)
+  claim if succeeds and result { @is_protected() }
+  claim if fails { @tally.width() == 0 and identical(self, old self) }
+
   if @tally.width() == 0 and not @tally.damaged.is_empty() { fail TooFewShards {} }
 
   for _ in 0..max_steps {
+    invariant keeps_all(old self, self)
+
     if not @tally.damaged.is_empty() {
       @repair(@tally.damaged.key_at(@tally.damaged.size - 1))
     } else if @tally.thin.any_to_empty(@tally.width()) is some(id) {
@@ -171,6 +259,16 @@ pub fn ParityMap.unprotected_stripes(self) -> Size { @tally.damaged.size }
 
 // Lists the stripes that have lost entries for good. It looks at every stripe.
 pub fn ParityMap.lost_stripes(self) -> List<LostStripe> {
+  claim every id, stripe in @stripes {
+    if stripe.is_unrecoverable() {
+      any lost in result { lost.stripe == id }
+    }
+  }
+
+  claim every lost in result {
+    @stripes.has(lost.stripe) and @stripes[lost.stripe].is_unrecoverable()
+  }
+
   var lost = List<LostStripe>()
   for id, stripe in @stripes {
     if stripe.is_unrecoverable() { lost.push(LostStripe { stripe: id, shards: stripe.gaps() }) }
@@ -202,10 +300,36 @@ fn ParityMap.locate(self, key: [u8]) -> Place? fails PossiblyLost {
 
 // An entry that can be read wins over a lost one, since that's either another key's or older.
 fn ParityMap.find(self, key: [u8], fingerprint: u64) -> Lookup {
+  proved require fingerprint == @hash(key)
+  claim match result {
+    :found(place) => @has_key_at(place, key)
+    :absent => @stored(key) is none
+    :possibly_lost(_) => not @is_readable(key) and not @is_recoverable()
+  }
+
   var otherwise = Lookup.absent
-  for id in @index.stripes_with(fingerprint) {
+  ids = @index.stripes_with(fingerprint)
+  prove every id, stripe in @stripes {
+    if stripe.has_written(key) { ids.has(id) }
+  }
+
+  for done, id in ids {
+    invariant otherwise is :absent or (otherwise is :possibly_lost(_) and not @is_recoverable())
+    invariant every seen in ids[..done] {
+      @stripes.has(seen)
+        and not @stripes[seen].has_readable(key)
+        and (otherwise is not :absent or not @stripes[seen].has_written(key))
+    }
+
     stripe = @stripes[id]
+    spec before = otherwise
     for at, member in stripe.members {
+      invariant otherwise == before
+        or (otherwise is :possibly_lost(_) and stripe.is_unrecoverable())
+      invariant every i in 0..at {
+        if stripe.written[i].key() == key { not stripe.can_read(i) and otherwise is not :absent }
+      }
+
       if member.fingerprint != fingerprint { continue }
       if not stripe.can_read(at) {
         otherwise = :possibly_lost(id)
@@ -218,31 +342,57 @@ fn ParityMap.find(self, key: [u8], fingerprint: u64) -> Lookup {
   otherwise
 }
 
-// Puts an entry in the fullest stripe of its length that has room, or else in a new one.
 fn ParityMap.attach(edit self, take entry: Entry) {
-  id = @tally.thin.fullest(length_class(entry.bytes.size), @tally.width()) else @start_stripe()
-  shard =
-    @tally.shards.emptiest_outside(@stripes[id]) else panic("a thin stripe leaves a shard free")
+  proved require entry.fingerprint == @hash(entry.key()) and not @is_readable(entry.key())
+  claim @stored((old entry).key()) == (old entry).value() and @is_readable((old entry).key())
+  claim keeps_others(old self, self, (old entry).key())
+
+  id = @stripe_with_room(length_class(entry.bytes.size))
+  prove every _, stripe in @stripes { not stripe.has_readable(entry.key()) }
   @size += 1
+  @contents = proof_only(@contents.with_entry(entry.key(), entry.value()))
+  @homes = proof_only(@homes.with_entry(entry.key(), id))
   @index.add(entry.fingerprint, id)
   edit stripe = @stripes[id]
+  shard = @tally.shards.emptiest_outside(stripe) else panic("a thin stripe leaves a shard free")
   @tally.remove(id, stripe)
+
+  // allow(slow-guard): Seeing that the stripe is whole costs no more than tallying it.
   stripe.add(shard, entry)
   @tally.add(id, stripe)
 }
 
 fn ParityMap.detach(edit self, place: Place) -> Entry {
+  claim (old self).has_key_at(place, result.key()) and result.fingerprint == @hash(result.key())
+  claim (old self).stored(result.key()) == result.value() and @stored(result.key()) is none
+  claim keeps_others(old self, self, result.key())
+
   edit stripe = @stripes[place.id]
   @tally.remove(place.id, stripe)
   entry = stripe.remove(place.at)
   @tally.add(place.id, stripe)
+  prove every id, other in @stripes {
+    if other.is_damaged() { @tally.damaged.has(id) }
+  } by {
+    cases id == place.id
+  }
+
   if stripe.members.is_empty() { @stripes.swap_remove(place.id) }
   @index.remove(entry.fingerprint, place.id)
   @size -= 1
+  @contents = proof_only(@contents.without(entry.key()))
   entry
 }
 
 fn ParityMap.erase(edit self, id: StripeId, shard: Size) {
+  claim identical(@contents, old @contents) and identical(@homes, old @homes)
+  claim @stripes.has(id)
+    and (old @stripes).has(id)
+    and is_erased((old @stripes)[id], @stripes[id], shard)
+  claim every other: StripeId {
+    other == id or identical(@stripes.get(other), (old @stripes).get(other))
+  }
+
   edit stripe = @stripes[id]
   if not stripe.has_piece_on(shard) { return }
   readable_before = stripe.readable_count()
@@ -254,12 +404,16 @@ fn ParityMap.erase(edit self, id: StripeId, shard: Size) {
 
 // Moving one entry for each that leaves is enough to keep each class down to one thin stripe.
 fn ParityMap.fill_gap_left_by(edit self, entry: Entry) {
+  claim keeps_all(old self, self)
+
   id = @tally.thin.to_empty(length_class(entry.bytes.size), @tally.width()) else return
   @move(Place { id, at: 0 })
 }
 
 // Takes one step toward protecting a damaged stripe's entries.
 fn ParityMap.repair(edit self, id: StripeId) {
+  claim keeps_all(old self, self)
+
   edit stripe = @stripes[id]
   if stripe.is_unrecoverable() {
     // The survivors leave, and the stripe stays behind as the record of what was lost.
@@ -275,11 +429,75 @@ fn ParityMap.repair(edit self, id: StripeId) {
   }
 }
 
-fn ParityMap.move(edit self, place: Place) { @attach(@detach(place)) }
+fn ParityMap.move(edit self, place: Place) {
+  claim keeps_all(old self, self)
 
-fn ParityMap.start_stripe(edit self) -> StripeId {
+  @attach(@detach(place))
+}
+
+// Returns the fullest stripe of a class that has room, or else a new one.
+fn ParityMap.stripe_with_room(edit self, class: Size) -> StripeId {
+  claim keeps_all(old self, self)
+
+  if @tally.thin.fullest(class, @tally.width()) is some(id) { return id }
   id = @next_id
   @next_id += 1
   @stripes[id] = Stripe.new(@tally.shards.emptiest() else panic("two shards are live"))
   id
+}
+
+// The claims above are written in terms of these definitions, which are never compiled.
+
+// The last value that was put under a key and not removed, even if it has since been lost.
+pub spec fn ParityMap.stored(self, key: [u8]) -> List<u8>? { @contents.get(key) }
+
+// Whether the key's entry is on a live shard, or can be worked out from its stripe.
+pub spec fn ParityMap.is_readable(self, key: [u8]) -> Bool {
+  @homes.get(key) is some(id) and @stripes.has(id) and @stripes[id].has_readable(key)
+}
+
+// Whether no entry has been lost for good.
+pub spec fn ParityMap.is_recoverable(self) -> Bool {
+  every _, stripe in @stripes { not stripe.is_unrecoverable() }
+}
+
+// Whether every entry that can be read is in a stripe that has all of its pieces.
+pub spec fn ParityMap.is_protected(self) -> Bool {
+  every _, stripe in @stripes { not stripe.is_damaged() }
+}
+
+spec fn ParityMap.has_key_at(self, place: Place, key: [u8]) -> Bool {
+  @stripes.get(place.id) is some(stripe)
+    and place.at < stripe.members.size
+    and stripe.can_read(place.at)
+    and stripe.written[place.at].key() == key
+}
+
+spec fn is_erased(before: Stripe, after: Stripe, shard: Size) -> Bool {
+  not after.has_piece_on(shard)
+    and (before.is_damaged()
+      or (after.is_unrecoverable() == before.is_unrecoverable()
+        and every key: List<u8> { after.has_readable(key) == before.has_readable(key) }))
+}
+
+spec fn loses_nothing(before: ParityMap, after: ParityMap) -> Bool {
+  after.is_recoverable() == before.is_recoverable()
+    and every key: List<u8> { after.is_readable(key) == before.is_readable(key) }
+}
+
+spec fn keeps_all(before: ParityMap, after: ParityMap) -> Bool {
+  is_as_safe(before, after) and every key: List<u8> { keeps(before, after, key) }
+}
+
+spec fn keeps_others(before: ParityMap, after: ParityMap, changed: [u8]) -> Bool {
+  is_as_safe(before, after) and every key: List<u8> { key == changed or keeps(before, after, key) }
+}
+
+spec fn keeps(before: ParityMap, after: ParityMap, key: [u8]) -> Bool {
+  after.stored(key) == before.stored(key) and after.is_readable(key) == before.is_readable(key)
+}
+
+spec fn is_as_safe(before: ParityMap, after: ParityMap) -> Bool {
+  (after.is_recoverable() or not before.is_recoverable())
+    and (after.is_protected() or not before.is_protected())
 }

@@ -57,6 +57,8 @@ pub type Stripe {
   claim if @parity is some(parity) {
     is_parity_of(parity, @written) and one_lost_at_most(@members)
   }
+  // No key can be read from it twice.
+  claim @has_distinct_keys()
 
 pub fn Stripe.new(parity_shard: Size) -> Stripe {
   claim result.written.is_empty() and result.is_whole()
@@ -169,25 +171,26 @@ fn Stripe.read(self, at: Size, from: Size, to: Size) -> List<u8> {
 }
 
 pub fn Stripe.add(edit self, shard: Size, take entry: Entry) {
-  proved require not @has_piece_on(shard)
-  claim @written == old @written + [old entry]
-  claim @is_whole() == (old self).is_whole()
+  require @is_whole()
+  proved require not @has_piece_on(shard) and not @has_readable(entry.key())
+  claim @is_whole() and @written == old @written + [old entry]
+  claim every key: List<u8> {
+    @has_readable(key) == ((old self).has_readable(key) or key == (old entry).key())
+  }
 
   @written = proof_only(@written + [entry])
   Entry { fingerprint, key_size, bytes } = take entry
-  if edit @parity is some(parity) {
-    if bytes.size > parity.size {
-      parity.reserve_exact(bytes.size - parity.size)
-      parity.grow_to(bytes.size, 0)
-    }
-
-    prove every i in 0..parity.size { parity[i] == xor_at(old @written, i) } by {
-      if i >= (old self).parity_size() { xor_past_the_end(old @written, i) }
-    }
-
-    xor_into(edit parity, bytes, 0)
+  edit parity = @parity else panic("a whole stripe has its parity")
+  if bytes.size > parity.size {
+    parity.reserve_exact(bytes.size - parity.size)
+    parity.grow_to(bytes.size, 0)
   }
 
+  prove every i in 0..parity.size { parity[i] == xor_at(old @written, i) } by {
+    if i >= (old self).parity_size() { xor_past_the_end(old @written, i) }
+  }
+
+  xor_into(edit parity, bytes, 0)
   @members.push(Member { shard, fingerprint, key_size, size: bytes.size, bytes })
 }
 
@@ -195,7 +198,15 @@ pub fn Stripe.add(edit self, shard: Size, take entry: Entry) {
 pub fn Stripe.remove(edit self, at: Size) -> Entry {
   require at < @members.size, @can_read(at)
   claim result == (old @written)[at] and @written == (old @written).without(at)
-  claim if not (old self).is_unrecoverable() { not @is_unrecoverable() }
+  claim @is_unrecoverable() == (old self).is_unrecoverable()
+  claim if @is_damaged() { (old self).is_damaged() }
+  claim every i in 0..@members.size {
+    @can_read(i) == (old self).can_read(if i < at { i } else { i + 1 })
+  }
+
+  claim every key: List<u8> {
+    @has_readable(key) == ((old self).has_readable(key) and key != result.key())
+  }
 
   if @members[at].is_lost() { @members[at].bytes = @read(at, 0, @members[at].size) }
   Member { fingerprint, key_size, bytes: held, .. } = @members.remove(at)
@@ -216,6 +227,13 @@ pub fn Stripe.remove(edit self, at: Size) -> Entry {
 pub fn Stripe.erase(edit self, shard: Size) {
   claim not @has_piece_on(shard) and @written == old @written
   claim if (old self).is_whole() { not @is_unrecoverable() }
+  claim every at in 0..@members.size {
+    if @can_read(at) { (old self).can_read(at) }
+  }
+
+  claim if not (old self).is_damaged() {
+    every at in 0..@members.size { @can_read(at) == (old self).can_read(at) }
+  }
 
   if @parity_shard == shard { @parity = none }
   at = @members.find_where(member => member.is_on(shard)) else return
@@ -266,6 +284,22 @@ fn longest(members: [Member]) -> Size {
 pub spec fn Entry.key(self) -> [u8] { @bytes[..@key_size] }
 
 pub spec fn Entry.value(self) -> [u8] { @bytes[@key_size..] }
+
+pub spec fn Stripe.has_written(self, key: [u8]) -> Bool {
+  any entry in @written { entry.key() == key }
+}
+
+pub spec fn Stripe.has_readable(self, key: [u8]) -> Bool {
+  any at, entry in @written { entry.key() == key and @can_read(at) }
+}
+
+spec fn Stripe.has_distinct_keys(self) -> Bool {
+  every i, entry in @written {
+    every j in 0..i {
+      if @can_read(i) and @can_read(j) { entry.key() != @written[j].key() }
+    }
+  }
+}
 
 spec fn match_written(members: [Member], written: [Entry]) -> Bool {
   members.size == written.size and every i, member in members {

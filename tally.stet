@@ -20,6 +20,9 @@ pub fn Tally.new(shard_count: Size, max_width: Size) -> Tally {
 pub fn Tally.width(self) -> Size { min(@max_width, max(@shards.live_count() - 1, 0)) }
 
 pub fn Tally.add(edit self, id: StripeId, stripe: Stripe) {
+  claim if stripe.is_damaged() { @damaged.has(id) }
+  claim every other in old @damaged { @damaged.has(other) }
+
   if stripe.members.is_empty() { return }
   @shards.add_pieces(stripe)
   if stripe.is_whole() and stripe.members.size < @max_width { @thin.add(id, stripe) }
@@ -27,6 +30,8 @@ pub fn Tally.add(edit self, id: StripeId, stripe: Stripe) {
 }
 
 pub fn Tally.remove(edit self, id: StripeId, stripe: Stripe) {
+  claim every other in old @damaged { other == id or @damaged.has(other) }
+
   if stripe.members.is_empty() { return }
   @shards.remove_pieces(stripe)
   @thin.remove(id, stripe)
