@@ -1,0 +1,39 @@
+// Laws about several calls. This file is only here for its proofs, and users can't import it.
+
+import ./paritymap { ParityMap, ShardCount }
+
+pub type Change = put(List<u8>, List<u8>) | remove(List<u8>) | lose_and_rebuild(Int) | replace(Int)
+
+// Shards can be lost any number of times, as long as a rebuild finishes after each loss. A value
+// that's left alone can still be read after one more.
+pub fn put_then_lose(
+  shard_count: ShardCount,
+  key: [u8],
+  value: [u8],
+  changes: [Change],
+  last_loss: Int,
+) -> List<u8>? {
+  claim if succeeds { result == value }
+  claim never fails paritymap.PossiblyLost
+
+  var map = ParityMap.new(shard_count)
+  map.put(key, value)
+  for change in changes {
+    invariant map.is_protected() and map.is_recoverable() and map.stored(key) == value
+
+    match change {
+      :put(other, other_value) => if other != key { map.put(other, other_value) }
+      :remove(other) => if other != key { _ = map.remove(other) }
+      :lose_and_rebuild(shard) => {
+        map.mark_lost(shard)
+        while not map.rebuild(1) {
+          invariant map.is_recoverable() and map.stored(key) == value
+        }
+      }
+      :replace(shard) => map.mark_replaced(shard)
+    }
+  }
+
+  map.mark_lost(last_loss)
+  map.get(key)
+}
