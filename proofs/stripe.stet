@@ -28,8 +28,6 @@ proof fn xor_without(entries: [Entry], at: Int, i: Int) {
     prove entries.without(at)
       == entries[..entries.size - 1].without(at) + [entries[entries.size - 1]]
     xor_with(entries[..entries.size - 1].without(at), entries[entries.size - 1], i)
-  } else {
-    prove entries.without(at) == entries[..entries.size - 1]
   }
 }
 
