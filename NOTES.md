@@ -19,3 +19,17 @@
 6. A call that fails changes nothing.
 7. Parity costs me far less than a second copy: a stripe's entries are of similar length, and thin
    stripes don't pile up.
+
+## Other rules that a user would notice
+- A key is possibly lost if it can't be read and has the fingerprint of an entry that was lost for
+  good. Other missing keys are still called absent.
+- A lost key can be put again, and then reads normally. Its stripe is still reported, `each` still
+  fails, and if the key is then removed, it goes back to being possibly lost.
+- An unrecoverable stripe keeps its number. Its surviving entries stay readable, and a rebuild moves
+  them to other stripes.
+- An entry's length is its key's plus its value's. Lengths are similar if they agree in their top
+  three bits and their number of bits. After a rebuild, each such class has at most one thin stripe.
+- A new piece goes on the live shard that has the fewest bytes and no piece of its stripe. Full
+  stripes aren't moved just to even out the shards.
+- Marking a lost shard as lost, or a live one as replaced, does nothing.
+- Keys and values may be empty, and have no limit on their size.

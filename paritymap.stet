@@ -101,7 +101,8 @@ type Lookup = found(Place) | absent | possibly_lost(StripeId)
 // A wider stripe spends less on parity, but is slower to recover and likelier to be hit by two
 // losses. A stripe never has more than `shard_count - 1` entries, whatever `max_width` is.
 //
-// `hash` makes the fingerprint of a key. If keys share one, that only makes them slower to find.
+// `hash` makes the fingerprint of a key. Keys that share one are slower to find, and if one of them
+// is lost for good, none of the others is called absent.
 pub fn ParityMap.new(
   shard_count: ShardCount,
   max_width: Width = 8,
