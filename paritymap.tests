@@ -43,6 +43,16 @@ test "narrow stripes are spread over all of the shards" {
   expect filled(5, 10, max_width: 2).usage().bytes_by_shard == [60, 60, 60, 60, 60]
 }
 
+test "a stripe holds eight entries unless the caller says otherwise" {
+  var map = ParityMap.new(12)
+  for n in 0..24 { map.put(key_of(n), value_of(n)) }
+  expect map.usage().stripes == 3 and map.usage().parity_bytes == 60
+  map.put(key_of(24), value_of(24))
+  expect map.usage().stripes == 4
+  map.mark_lost(each(0..12))
+  for n in 0..25 { expect map.get(key_of(n)) == value_of(n) }
+}
+
 test "long entries don't share a stripe with short ones" {
   var map = ParityMap.new(3)
   for n in 0..4 {
@@ -224,8 +234,10 @@ test "each failure says what went wrong" {
 
 type TestShards = Int where 2 <= it <= 6
 type TestWidth = Int where 1 <= it <= 5
+type ManyShards = Int where 9 <= it <= 14
+type GreatWidth = Int where 6 <= it <= 12
 type KeyNumber = Int where 0 <= it < 40
-type ShardPick = Int where 0 <= it < 6
+type ShardPick = Int where 0 <= it < 14
 type FewSteps = Int where 1 <= it <= 4
 
 type Step =
@@ -237,7 +249,20 @@ type Step =
   | finish_rebuild
 
 // With the weak hash, most keys share a fingerprint with others.
-type Setup { shards: TestShards, width: TestWidth, has_weak_hash: Bool }
+type Setup { shards: ShardCount, width: Width, has_weak_hash: Bool }
+type SmallSetup { shards: TestShards, width: TestWidth, has_weak_hash: Bool }
+type WideSetup { shards: ManyShards, width: GreatWidth, has_weak_hash: Bool }
+
+fn SmallSetup.trial(self) -> Trial {
+  Trial.new(Setup { shards: @shards, width: @width, has_weak_hash: @has_weak_hash })
+}
+
+fn WideSetup.trial(self) -> Trial {
+  Trial.new(Setup { shards: @shards, width: @width, has_weak_hash: @has_weak_hash })
+}
+
+// These have 0 to 10 bytes. Many begin with one another, and some are all zeros, as padding is.
+fn trial_key(n: Int) -> List<u8> { List.filled((n + 3) / 4, u8(n % 4)) }
 
 fn weak_hash(key: [u8]) -> u64 { u64(key.last() else 0) % 3 }
 
@@ -250,6 +275,8 @@ type Trial {
   lost_entries: List<(List<u8>, Size)> = [],
   // Whether a rebuild has finished since the shards last changed.
   is_settled: Bool = true,
+  // For each key, how many shards have been lost since it was put or a rebuild finished.
+  losses_seen: Map<List<u8>, Int> = Map(),
 }
 
 fn Trial.new(setup: Setup) -> Trial {
@@ -272,8 +299,8 @@ fn Trial.may_be_lost(self, key: [u8]) -> Bool {
 
 fn Trial.run(edit self, step: Step) {
   match step {
-    :put(n, value) => @put(key_of(n), value)
-    :remove(n) => @remove(key_of(n))
+    :put(n, value) => @put(trial_key(n), value)
+    :remove(n) => @remove(trial_key(n))
     :lose(pick) => @lose(pick % @setup.shards)
     :replace(pick) => @replace(pick % @setup.shards)
     :rebuild(steps) => @rebuild(steps)
@@ -294,6 +321,7 @@ fn Trial.put(edit self, key: [u8], value: [u8]) {
   } else {
     @map.put(key, value)
     @values[key] = value
+    @losses_seen[key] = 0
   }
 }
 
@@ -319,6 +347,12 @@ fn Trial.lose(edit self, shard: Int) {
     }
   }
 
+  // Whatever the stripes say, it takes two losses to cost an entry.
+  if not @lost_shards.has(shard) {
+    for key, _ in @values { @losses_seen.increment(key) }
+  }
+
+  for (key, _) in gone { expect @losses_seen[key] >= 2 }
   if @is_settled { expect gone.is_empty() }
   for (key, _) in gone { @values.swap_remove(key) }
   @lost_entries.append(gone)
@@ -337,13 +371,14 @@ fn Trial.rebuild(edit self, steps: Int) {
     expect @map.rebuild(steps) fails TooFewShards {}
   } else if @map.rebuild(steps) {
     @is_settled = true
+    @losses_seen.clear()
   }
 }
 
 fn Trial.check_reads(self) {
   expect @map.size == @values.size
   for n in 0..40 {
-    key = key_of(n)
+    key = trial_key(n)
     if @may_be_lost(key) {
       expect @map.get(key) fails PossiblyLost { .. }
     } else {
@@ -393,25 +428,81 @@ fn Trial.check_space(self) {
   expect @map.usage().entry_bytes == @values.map((key, value) => key.size + value.size).sum()
 }
 
-test "it agrees with a plain map" (setup: Setup, steps: List<Step>) {
-  var trial = Trial.new(setup)
+test "it agrees with a plain map" (setup: SmallSetup, steps: List<Step>) {
+  var trial = setup.trial()
   for step in steps { trial.run(step) }
 }
 
 // Generated lists are too short to fill many stripes, so this makes longer ones.
-test "it agrees with a plain map on long runs" (setup: Setup, seed: u32) {
-  var trial = Trial.new(setup), rng = random.new(seed)
-  for _ in 0..120 { trial.run(random_step(edit rng)) }
+test "it agrees with a plain map on long runs" (setup: SmallSetup, seed: u32) {
+  var trial = setup.trial(), rng = random.new(seed)
+  for _ in 0..120 { trial.run(random_step(edit rng, setup.shards)) }
 }
 
-fn random_step(edit rng: random.Rng) -> Step {
+test "it agrees with a plain map when wide stripes start out full" (setup: WideSetup, seed: u32) {
+  var trial = setup.trial(), rng = random.new(seed)
+  for n in 0..40 {
+    trial.put(trial_key(n), rng.bytes(rng.between(16, 19) - trial_key(n).size))
+  }
+
+  expect trial.map.usage().stripes == 40.ceil_div(min(setup.width, setup.shards - 1))
+  for _ in 0..80 { trial.run(random_step(edit rng, setup.shards)) }
+}
+
+// Most entries have 16 to 20 bytes in all, so that they share stripes.
+fn random_step(edit rng: random.Rng, shards: ShardCount) -> Step {
   key = rng.below(40)
+  size = if rng.chance(0.8) { rng.between(16, 20) - trial_key(key).size } else { rng.below(40) }
   match rng.below(100) {
-    0..=59 => :put(key, rng.bytes(if rng.chance(0.8) { rng.between(8, 12) } else { rng.below(40) }))
-    60..=63 => :lose(rng.below(6))
-    64..=73 => :replace(rng.below(6))
+    0..=59 => :put(key, rng.bytes(size))
+    60..=63 => :lose(rng.below(shards))
+    64..=73 => :replace(rng.below(shards))
     74..=80 => :rebuild(1 + rng.below(4))
     81..=84 => :finish_rebuild
     else => :remove(key)
   }
+}
+
+// This uses only what a caller can. Losing every pair of shards in turn, each on a copy of the map,
+// shows which pairs are fatal to a key: its own shard, with any other shard of its stripe.
+fn check_cost_of_losses(map: ParityMap, setup: Setup, keys: [List<u8>], edit rng: random.Rng) {
+  var fatal_pairs = Map.of(keys, key => (copy key, List<(Int, Int)>()))
+  for a in 0..setup.shards {
+    for b in 0..=a {
+      for key in lost_keys(map, keys, [a, b]) { fatal_pairs[key].push((a, b)) }
+    }
+  }
+
+  for _, pairs in fatal_pairs {
+    expect 1 <= pairs.size <= setup.width and pairs.all(((a, b)) => a != b)
+    expect [pairs[0].0, pairs[0].1].any(own => pairs.all(((a, b)) => a == own or b == own))
+  }
+
+  // More losses cost no more than their pairs do, in whatever order they come.
+  for _ in 0..5 {
+    losses = List.filled_by(rng.between(3, 6), _ => rng.below(setup.shards))
+    expect lost_keys(map, keys, losses) == keys.filter(key => {
+      fatal_pairs[key].any(((a, b)) => losses.has(a) and losses.has(b))
+    })
+  }
+}
+
+fn lost_keys(map: ParityMap, keys: [List<u8>], losses: [Int]) -> List<List<u8>> {
+  var after = copy map
+  for shard in losses { after.mark_lost(shard) }
+  keys.filter(key => {
+    value = after.get(key) catch PossiblyLost(_) { return true }
+    expect value == map.get(key)
+    false
+  })
+}
+
+test "a key is lost only with its own shard and another of its stripe's" (seed: u32) {
+  var rng = random.new(seed)
+  setup = Setup { shards: rng.between(2, 11), width: rng.between(1, 9), has_weak_hash: false }
+  var trial = Trial.new(setup)
+  for _ in 0..60 { trial.run(random_step(edit rng, setup.shards)) }
+  for shard in 0..setup.shards { trial.replace(shard) }
+  trial.run(:finish_rebuild)
+  check_cost_of_losses(trial.map, setup, trial.values.keys(), edit rng)
 }
