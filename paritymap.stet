@@ -69,6 +69,8 @@ pub type ParityMap {
   claim every id, stripe in @stripes {
     if stripe.is_damaged() { @tally.damaged.has(id) }
   }
+  // No piece is on a shard that's marked as lost.
+  claim every _, stripe in @stripes { stripe.avoids(@tally.shards.is_lost) }
   // The index leads to every entry, even a lost one.
   claim every _, stripe in @stripes {
     every entry in stripe.written { entry.fingerprint == @hash(entry.key()) }
@@ -110,6 +112,7 @@ pub fn ParityMap.new(
 ) -> ParityMap {
   claim every key: List<u8> { result.stored(key) is none }
   claim result.is_protected() and result.is_recoverable()
+  claim result.lost_shards().size == shard_count and not result.lost_shards().has(true)
 
   ParityMap {
     size: 0,
@@ -138,7 +141,7 @@ pub fn ParityMap.get(self, key: [u8]) -> List<u8>? fails PossiblyLost {
 // Stores a value, in place of any that the key had, even one that was lost. The new entry goes in
 // a stripe that has all of its pieces, so it's protected at once.
 pub fn ParityMap.put(edit self, key: [u8], value: [u8]) fails TooFewShards {
-  claim fails == (old @tally.width() == 0)
+  claim fails == ((old self).live_shards() < 2)
   claim if succeeds {
     @stored(key) == value and @is_readable(key)
   } else {
@@ -191,8 +194,10 @@ pub fn ParityMap.each_readable<E>(self, visit: fn([u8], [u8]) fails E) fails E {
 // Erases everything on a shard, and stops using it until `mark_replaced`. Shards are numbered
 // from 0. It looks at every stripe.
 pub fn ParityMap.mark_lost(edit self, shard: Int) fails NoSuchShard {
+  claim fails == not 0 <= shard < (old self).lost_shards().size
   claim if succeeds {
-    every _, stripe in @stripes { not stripe.has_piece_on(shard) }
+    @lost_shards() == (old self).lost_shards().with_item_at(shard, true)
+      and every _, stripe in @stripes { not stripe.has_piece_on(shard) }
   } else {
     identical(self, old self)
   }
@@ -201,10 +206,10 @@ pub fn ParityMap.mark_lost(edit self, shard: Int) fails NoSuchShard {
   claim if (old self).is_protected() { loses_nothing(old self, self) }
 
   @check_shard(shard)
-  @tally.shards.set_lost(shard, true)
   ids = @stripes.keys()
   for done, id in ids {
     invariant identical(@contents, old @contents) and identical(@homes, old @homes)
+    invariant @lost_shards() == (old self).lost_shards()
     invariant every other: StripeId { @stripes.has(other) == (old @stripes).has(other) }
     invariant every other, stripe in @stripes {
       if ids[..done].has(other) {
@@ -216,16 +221,24 @@ pub fn ParityMap.mark_lost(edit self, shard: Int) fails NoSuchShard {
 
     @erase(id, shard)
   }
+
+  @tally.set_lost(shard, true)
 }
 
 // Says that an empty shard has taken the place of a lost one. It does nothing to a shard that isn't
 // lost.
 pub fn ParityMap.mark_replaced(edit self, shard: Int) fails NoSuchShard {
-  claim keeps_all(old self, self)
-  claim if fails { identical(self, old self) }
+  claim fails == not 0 <= shard < (old self).lost_shards().size
+  claim if succeeds {
+    @lost_shards() == (old self).lost_shards().with_item_at(shard, false)
+  } else {
+    identical(self, old self)
+  }
+
+  claim is_as_safe(old self, self) and every key: List<u8> { keeps(old self, self, key) }
 
   @check_shard(shard)
-  @tally.shards.set_lost(shard, false)
+  @tally.set_lost(shard, false)
 }
 
 // Does up to `max_steps` steps of work, and says whether the rebuild has finished. A step restores
@@ -236,7 +249,7 @@ pub fn ParityMap.mark_replaced(edit self, shard: Int) fails NoSuchShard {
 pub fn ParityMap.rebuild(edit self, max_steps: StepCount) -> Bool fails TooFewShards {
   claim keeps_all(old self, self)
   claim if succeeds and result { @is_protected() }
-  claim if fails { @tally.width() == 0 and identical(self, old self) }
+  claim if fails { @live_shards() < 2 and identical(self, old self) }
 
   if @tally.width() == 0 and not @tally.damaged.is_empty() { fail TooFewShards {} }
 
@@ -282,7 +295,7 @@ pub fn ParityMap.lost_stripes(self) -> List<LostStripe> {
 pub fn ParityMap.usage(self) -> Usage {
   var parity_bytes: Size = 0
   for _, stripe in @stripes { parity_bytes += stripe.parity_size() }
-  bytes_by_shard = @tally.shards.bytes()
+  bytes_by_shard = copy @tally.shards.bytes
   entry_bytes = bytes_by_shard.sum() - parity_bytes
   Usage { stripes: @stripes.size, entry_bytes, parity_bytes, bytes_by_shard }
 }
@@ -387,6 +400,7 @@ fn ParityMap.detach(edit self, place: Place) -> Entry {
 
 fn ParityMap.erase(edit self, id: StripeId, shard: Size) {
   claim identical(@contents, old @contents) and identical(@homes, old @homes)
+  claim @lost_shards() == (old self).lost_shards()
   claim @stripes.has(id)
     and (old @stripes).has(id)
     and is_erased((old @stripes)[id], @stripes[id], shard)
@@ -467,6 +481,11 @@ pub spec fn ParityMap.is_protected(self) -> Bool {
   every _, stripe in @stripes { not stripe.is_damaged() }
 }
 
+// Says for each shard whether it's marked as lost.
+pub spec fn ParityMap.lost_shards(self) -> [Bool] { @tally.shards.is_lost }
+
+pub spec fn ParityMap.live_shards(self) -> Int { @lost_shards().count(is_lost => not is_lost) }
+
 spec fn ParityMap.has_key_at(self, place: Place, key: [u8]) -> Bool {
   @stripes.get(place.id) is some(stripe)
     and place.at < stripe.members.size
@@ -487,11 +506,15 @@ spec fn loses_nothing(before: ParityMap, after: ParityMap) -> Bool {
 }
 
 spec fn keeps_all(before: ParityMap, after: ParityMap) -> Bool {
-  is_as_safe(before, after) and every key: List<u8> { keeps(before, after, key) }
+  after.lost_shards() == before.lost_shards()
+    and is_as_safe(before, after)
+    and every key: List<u8> { keeps(before, after, key) }
 }
 
 spec fn keeps_others(before: ParityMap, after: ParityMap, changed: [u8]) -> Bool {
-  is_as_safe(before, after) and every key: List<u8> { key == changed or keeps(before, after, key) }
+  after.lost_shards() == before.lost_shards()
+    and is_as_safe(before, after)
+    and every key: List<u8> { key == changed or keeps(before, after, key) }
 }
 
 spec fn keeps(before: ParityMap, after: ParityMap, key: [u8]) -> Bool {

@@ -2,47 +2,60 @@
 
 import ./stripe { Stripe }
 
-type Shard { is_lost: Bool = false, bytes: Size = 0 }
+pub type Shards { pub readonly is_lost: List<Bool>, pub readonly bytes: List<Size> }
+  claim @bytes.size == @is_lost.size
 
-pub type Shards { all: List<Shard> }
+pub fn Shards.new(count: Size) -> Shards {
+  claim result.count() == count and every shard in 0..count { result.is_live(shard) }
 
-pub fn Shards.new(count: Size) -> Shards { Shards { all: List.filled(count, Shard {}) } }
+  Shards { is_lost: List.filled(count, false), bytes: List.filled(count, Size(0)) }
+}
 
-pub fn Shards.count(self) -> Size { @all.size }
+pub fn Shards.count(self) -> Size { @is_lost.size }
 
-pub fn Shards.live_count(self) -> Size { @all.count(shard => not shard.is_lost) }
+pub fn Shards.live_count(self) -> Size { @is_lost.count(is_lost => not is_lost) }
 
-pub fn Shards.set_lost(edit self, shard: Size, is_lost: Bool) { @all[shard].is_lost = is_lost }
-
-pub fn Shards.bytes(self) -> List<Size> { @all.map(shard => shard.bytes) }
+pub fn Shards.set_lost(edit self, shard: Size, is_lost: Bool) { @is_lost[shard] = is_lost }
 
 pub fn Shards.add_pieces(edit self, stripe: Stripe) {
-  stripe.each_held_piece((shard, size) => { @all[shard].bytes += size })
+  claim identical(@is_lost, old @is_lost)
+
+  stripe.each_held_piece((shard, size) => { @bytes[shard] += size })
 }
 
 pub fn Shards.remove_pieces(edit self, stripe: Stripe) {
-  stripe.each_held_piece((shard, size) => { @all[shard].bytes -= size })
+  claim identical(@is_lost, old @is_lost)
+
+  stripe.each_held_piece((shard, size) => { @bytes[shard] -= size })
 }
 
-pub fn Shards.emptiest(self) -> Size? { @emptiest_where(_ => true) }
+pub fn Shards.emptiest(self) -> Size? {
+  claim if result is some(shard) { @is_live(shard) }
+
+  @emptiest_where(_ => true)
+}
 
 // Returns the emptiest live shard that holds no piece of the stripe.
 pub fn Shards.emptiest_outside(self, stripe: Stripe) -> Size? {
-  claim if result is some(shard) { not stripe.has_piece_on(shard) }
+  claim if result is some(shard) { @is_live(shard) and not stripe.has_piece_on(shard) }
 
-  in_use = stripe.shards_in_use(@all.size)
+  in_use = stripe.shards_in_use(@count())
   @emptiest_where(shard => not in_use[shard])
 }
 
 fn Shards.emptiest_where(self, is_allowed: fn(Size) -> Bool) -> Size? {
-  claim if result is some(shard) { shard < @all.size and is_allowed(shard) }
+  claim if result is some(shard) { @is_live(shard) and is_allowed(shard) }
 
   var best: Size? = none
-  for number, shard in @all {
-    if shard.is_lost or not is_allowed(number) { continue }
-    if best is some(other) and @all[other].bytes <= shard.bytes { continue }
-    best = number
+  for shard, is_lost in @is_lost {
+    if is_lost or not is_allowed(shard) { continue }
+    if best is some(other) and @bytes[other] <= @bytes[shard] { continue }
+    best = shard
   }
 
   best
+}
+
+pub spec fn Shards.is_live(self, shard: Int) -> Bool {
+  0 <= shard < @is_lost.size and not @is_lost[shard]
 }

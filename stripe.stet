@@ -62,6 +62,7 @@ pub type Stripe {
 
 pub fn Stripe.new(parity_shard: Size) -> Stripe {
   claim result.written.is_empty() and result.is_whole()
+  claim every shard: Size { result.has_piece_on(shard) == (shard == parity_shard) }
 
   Stripe { members: [], parity_shard, parity: some([]), written: proof_only([]) }
 }
@@ -174,6 +175,10 @@ pub fn Stripe.add(edit self, shard: Size, take entry: Entry) {
   require @is_whole()
   proved require not @has_piece_on(shard) and not @has_readable(entry.key())
   claim @is_whole() and @written == old @written + [old entry]
+  claim every other: Size {
+    @has_piece_on(other) == (other == shard or (old self).has_piece_on(other))
+  }
+
   claim every key: List<u8> {
     @has_readable(key) == ((old self).has_readable(key) or key == (old entry).key())
   }
@@ -200,6 +205,10 @@ pub fn Stripe.remove(edit self, at: Size) -> Entry {
   claim result == (old @written)[at] and @written == (old @written).without(at)
   claim @is_unrecoverable() == (old self).is_unrecoverable()
   claim if @is_damaged() { (old self).is_damaged() }
+  claim every shard: Size {
+    if @has_piece_on(shard) { (old self).has_piece_on(shard) }
+  }
+
   claim every i in 0..@members.size {
     @can_read(i) == (old self).can_read(if i < at { i } else { i + 1 })
   }
@@ -226,6 +235,10 @@ pub fn Stripe.remove(edit self, at: Size) -> Entry {
 // Throws away the piece that's on a shard, if there is one.
 pub fn Stripe.erase(edit self, shard: Size) {
   claim not @has_piece_on(shard) and @written == old @written
+  claim every other: Size {
+    if @has_piece_on(other) { (old self).has_piece_on(other) }
+  }
+
   claim if (old self).is_whole() { not @is_unrecoverable() }
   claim every at in 0..@members.size {
     if @can_read(at) { (old self).can_read(at) }
@@ -245,6 +258,9 @@ pub fn Stripe.erase(edit self, shard: Size) {
 pub fn Stripe.restore(edit self, shard: Size) {
   proved require not @is_unrecoverable() and not @has_piece_on(shard)
   claim @is_whole() and @written == old @written
+  claim every other: Size {
+    if @has_piece_on(other) { other == shard or (old self).has_piece_on(other) }
+  }
 
   if @lost_member() is some(at) {
     @members[at].bytes = @read(at, 0, @members[at].size)
@@ -284,6 +300,13 @@ fn longest(members: [Member]) -> Size {
 pub spec fn Entry.key(self) -> [u8] { @bytes[..@key_size] }
 
 pub spec fn Entry.value(self) -> [u8] { @bytes[@key_size..] }
+
+// Whether each piece that isn't lost is on a shard that exists, and isn't marked as lost.
+pub spec fn Stripe.avoids(self, is_lost: [Bool]) -> Bool {
+  every shard: Size {
+    if @has_piece_on(shard) { shard < is_lost.size and not is_lost[shard] }
+  }
+}
 
 pub spec fn Stripe.has_written(self, key: [u8]) -> Bool {
   any entry in @written { entry.key() == key }

@@ -6,20 +6,26 @@ import ./stripe { Stripe, StripeId }
 import ./thin { ThinStripes }
 
 pub type Tally {
-  pub shards: Shards,
+  pub readonly shards: Shards,
   pub readonly thin: ThinStripes,
   pub readonly damaged: Set<StripeId>,
-  max_width: Size,
+  pub readonly max_width: Size,
 }
+  claim @max_width >= 1
 
 pub fn Tally.new(shard_count: Size, max_width: Size) -> Tally {
+  proved require max_width >= 1
+
   Tally { shards: Shards.new(shard_count), thin: ThinStripes.new(), damaged: Set(), max_width }
 }
 
 // The most entries that a stripe can have on the shards that are left.
 pub fn Tally.width(self) -> Size { min(@max_width, max(@shards.live_count() - 1, 0)) }
 
+pub fn Tally.set_lost(edit self, shard: Size, is_lost: Bool) { @shards.set_lost(shard, is_lost) }
+
 pub fn Tally.add(edit self, id: StripeId, stripe: Stripe) {
+  claim identical(@shards.is_lost, old @shards.is_lost)
   claim if stripe.is_damaged() { @damaged.has(id) }
   claim every other in old @damaged { @damaged.has(other) }
 
@@ -30,6 +36,7 @@ pub fn Tally.add(edit self, id: StripeId, stripe: Stripe) {
 }
 
 pub fn Tally.remove(edit self, id: StripeId, stripe: Stripe) {
+  claim identical(@shards.is_lost, old @shards.is_lost)
   claim every other in old @damaged { other == id or @damaged.has(other) }
 
   if stripe.members.is_empty() { return }
