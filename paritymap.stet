@@ -66,26 +66,30 @@ pub type ParityMap {
   homes: ProofOnly<SpecMap<List<u8>, StripeId>>,
 }
   claim every id, _ in @stripes { id < @next_id }
-  claim every id, stripe in @stripes {
-    if stripe.is_damaged() { @tally.damaged.has(id) }
-  }
+  claim every _, stripe in @stripes { stripe.members.size > 0 }
+  claim every id: StripeId { identical(@tally.counted.get(id), @stripes.get(id)) }
   // No piece is on a shard that's marked as lost.
   claim every _, stripe in @stripes { stripe.avoids(@tally.shards.is_lost) }
-  // The index leads to every entry, even a lost one.
+  // The index leads to every entry, even a lost one, and to nothing else.
   claim every _, stripe in @stripes {
     every entry in stripe.written { entry.fingerprint == @hash(entry.key()) }
   }
-  claim every id, stripe in @stripes {
+  claim every id: StripeId {
     every fingerprint: u64 {
-      stripe.written.count(entry => entry.fingerprint == fingerprint)
-        <= @index.count(fingerprint, id)
+      @index.count(fingerprint, id)
+        == if @stripes.get(id) is some(stripe) { stripe.count_with(fingerprint) } else { 0 }
     }
   }
   // Every entry that can be read is current, and every current entry is in a stripe.
   claim every id, stripe in @stripes {
-    every at, entry in stripe.written {
-      if stripe.can_read(at) {
-        @homes.get(entry.key()) == id and @contents.get(entry.key()) == entry.value()
+    every key: List<u8> {
+      if stripe.has_readable(key) { @homes.get(key) == id }
+    }
+  }
+  claim every _, stripe in @stripes {
+    every key: List<u8> {
+      every value: List<u8> {
+        if stripe.holds(key, value) { @contents.get(key) == value }
       }
     }
   }
@@ -258,8 +262,8 @@ pub fn ParityMap.rebuild(edit self, max_steps: StepCount) -> Bool fails TooFewSh
 
     if not @tally.damaged.is_empty() {
       @repair(@tally.damaged.key_at(@tally.damaged.size - 1))
-    } else if @tally.thin.any_to_empty(@tally.width()) is some(id) {
-      @move(Place { id, at: 0 })
+    } else if @tally.thin.any_to_empty(@tally.width()) is some(thinnest) {
+      @move(Place { id: thinnest.id, at: 0 })
     } else {
       return true
     }
@@ -356,20 +360,28 @@ fn ParityMap.find(self, key: [u8], fingerprint: u64) -> Lookup {
   otherwise
 }
 
+// Puts an entry in the fullest stripe of its class that has room, or else in a new one.
 fn ParityMap.attach(edit self, take entry: Entry) {
   proved require entry.fingerprint == @hash(entry.key()) and not @is_readable(entry.key())
   claim @stored((old entry).key()) == (old entry).value() and @is_readable((old entry).key())
   claim keeps_others(old self, self, (old entry).key())
 
-  id = @stripe_with_room(length_class(entry.bytes.size))
   prove every _, stripe in @stripes { not stripe.has_readable(entry.key()) }
+  fullest = @tally.thin.fullest(length_class(entry.bytes.size), @tally.width())
+  id = fullest?.id else @next_id
+  if fullest is none {
+    @next_id += 1
+    @stripes[id] = Stripe.new(@tally.shards.emptiest() else panic("two shards are live"))
+  } else {
+    @tally.remove(id, @stripes[id])
+  }
+
   @size += 1
   @contents = proof_only(@contents.with_entry(entry.key(), entry.value()))
   @homes = proof_only(@homes.with_entry(entry.key(), id))
   @index.add(entry.fingerprint, id)
   edit stripe = @stripes[id]
   shard = @tally.shards.emptiest_outside(stripe) else panic("a thin stripe leaves a shard free")
-  @tally.remove(id, stripe)
 
   // allow(slow-guard): Seeing that the stripe is whole costs no more than tallying it.
   stripe.add(shard, entry)
@@ -384,14 +396,12 @@ fn ParityMap.detach(edit self, place: Place) -> Entry {
   edit stripe = @stripes[place.id]
   @tally.remove(place.id, stripe)
   entry = stripe.remove(place.at)
-  @tally.add(place.id, stripe)
-  prove every id, other in @stripes {
-    if other.is_damaged() { @tally.damaged.has(id) }
-  } by {
-    cases id == place.id
+  if stripe.members.is_empty() {
+    @stripes.swap_remove(place.id)
+  } else {
+    @tally.add(place.id, stripe)
   }
 
-  if stripe.members.is_empty() { @stripes.swap_remove(place.id) }
   @index.remove(entry.fingerprint, place.id)
   @size -= 1
   @contents = proof_only(@contents.without(entry.key()))
@@ -421,8 +431,8 @@ fn ParityMap.erase(edit self, id: StripeId, shard: Size) {
 fn ParityMap.fill_gap_left_by(edit self, entry: Entry) {
   claim keeps_all(old self, self)
 
-  id = @tally.thin.to_empty(length_class(entry.bytes.size), @tally.width()) else return
-  @move(Place { id, at: 0 })
+  thinnest = @tally.thin.to_empty(length_class(entry.bytes.size), @tally.width()) else return
+  @move(Place { id: thinnest.id, at: 0 })
 }
 
 // Takes one step toward protecting a damaged stripe's entries.
@@ -448,17 +458,6 @@ fn ParityMap.move(edit self, place: Place) {
   claim keeps_all(old self, self)
 
   @attach(@detach(place))
-}
-
-// Returns the fullest stripe of a class that has room, or else a new one.
-fn ParityMap.stripe_with_room(edit self, class: Size) -> StripeId {
-  claim keeps_all(old self, self)
-
-  if @tally.thin.fullest(class, @tally.width()) is some(id) { return id }
-  id = @next_id
-  @next_id += 1
-  @stripes[id] = Stripe.new(@tally.shards.emptiest() else panic("two shards are live"))
-  id
 }
 
 // The claims above are written in terms of these definitions, which are never compiled.
@@ -491,6 +490,8 @@ spec fn ParityMap.has_key_at(self, place: Place, key: [u8]) -> Bool {
     and place.at < stripe.members.size
     and stripe.can_read(place.at)
     and stripe.written[place.at].key() == key
+    and stripe.has_readable(key)
+    and stripe.holds(key, stripe.written[place.at].value())
 }
 
 spec fn is_erased(before: Stripe, after: Stripe, shard: Size) -> Bool {

@@ -62,6 +62,7 @@ pub type Stripe {
 
 pub fn Stripe.new(parity_shard: Size) -> Stripe {
   claim result.written.is_empty() and result.is_whole()
+  claim every key: List<u8> { not result.has_written(key) }
   claim every shard: Size { result.has_piece_on(shard) == (shard == parity_shard) }
 
   Stripe { members: [], parity_shard, parity: some([]), written: proof_only([]) }
@@ -181,6 +182,15 @@ pub fn Stripe.add(edit self, shard: Size, take entry: Entry) {
 
   claim every key: List<u8> {
     @has_readable(key) == ((old self).has_readable(key) or key == (old entry).key())
+      and @has_written(key) == ((old self).has_written(key) or key == (old entry).key())
+  }
+
+  claim every key: List<u8> {
+    every value: List<u8> {
+      if @holds(key, value) {
+        (old self).holds(key, value) or (key == (old entry).key() and value == (old entry).value())
+      }
+    }
   }
 
   @written = proof_only(@written + [entry])
@@ -215,6 +225,12 @@ pub fn Stripe.remove(edit self, at: Size) -> Entry {
 
   claim every key: List<u8> {
     @has_readable(key) == ((old self).has_readable(key) and key != result.key())
+      and (key == result.key() or @has_written(key) == (old self).has_written(key))
+  }
+
+  claim (old self).holds(result.key(), result.value()) and @holds_no_more_than(old self)
+  claim if @members.is_empty() {
+    every key: List<u8> { not @has_written(key) }
   }
 
   if @members[at].is_lost() { @members[at].bytes = @read(at, 0, @members[at].size) }
@@ -234,18 +250,18 @@ pub fn Stripe.remove(edit self, at: Size) -> Entry {
 
 // Throws away the piece that's on a shard, if there is one.
 pub fn Stripe.erase(edit self, shard: Size) {
-  claim not @has_piece_on(shard) and @written == old @written
+  claim not @has_piece_on(shard) and @has_same_keys_as(old self) and @holds_no_more_than(old self)
   claim every other: Size {
     if @has_piece_on(other) { (old self).has_piece_on(other) }
   }
 
   claim if (old self).is_whole() { not @is_unrecoverable() }
-  claim every at in 0..@members.size {
-    if @can_read(at) { (old self).can_read(at) }
+  claim every key: List<u8> {
+    if @has_readable(key) { (old self).has_readable(key) }
   }
 
   claim if not (old self).is_damaged() {
-    every at in 0..@members.size { @can_read(at) == (old self).can_read(at) }
+    every key: List<u8> { @has_readable(key) == (old self).has_readable(key) }
   }
 
   if @parity_shard == shard { @parity = none }
@@ -257,7 +273,8 @@ pub fn Stripe.erase(edit self, shard: Size) {
 // Works out the one lost piece, and puts it on a shard that holds none of the others.
 pub fn Stripe.restore(edit self, shard: Size) {
   proved require not @is_unrecoverable() and not @has_piece_on(shard)
-  claim @is_whole() and @written == old @written
+  claim @is_whole() and @has_same_keys_as(old self) and @holds_no_more_than(old self)
+  claim every key: List<u8> { @has_readable(key) == (old self).has_readable(key) }
   claim every other: Size {
     if @has_piece_on(other) { other == shard or (old self).has_piece_on(other) }
   }
@@ -309,11 +326,45 @@ pub spec fn Stripe.avoids(self, is_lost: [Bool]) -> Bool {
 }
 
 pub spec fn Stripe.has_written(self, key: [u8]) -> Bool {
+  opaque
   any entry in @written { entry.key() == key }
 }
 
 pub spec fn Stripe.has_readable(self, key: [u8]) -> Bool {
+  opaque
+
+  claim if result { @has_written(key) }
+
   any at, entry in @written { entry.key() == key and @can_read(at) }
+}
+
+// Whether this key can be read from it, and has this value.
+pub spec fn Stripe.holds(self, key: [u8], value: [u8]) -> Bool {
+  opaque
+
+  claim if result { @has_readable(key) }
+
+  any at, entry in @written {
+    entry.key() == key and entry.value() == value and @can_read(at)
+  }
+}
+
+pub spec fn Stripe.count_with(self, fingerprint: u64) -> Int {
+  @written.count(entry => entry.fingerprint == fingerprint)
+}
+
+// Whether all that can be read from it could be read from `before`.
+spec fn Stripe.holds_no_more_than(self, before: Stripe) -> Bool {
+  every key: List<u8> {
+    every value: List<u8> {
+      if @holds(key, value) { before.holds(key, value) }
+    }
+  }
+}
+
+spec fn Stripe.has_same_keys_as(self, before: Stripe) -> Bool {
+  @written == before.written
+    and every key: List<u8> { @has_written(key) == before.has_written(key) }
 }
 
 spec fn Stripe.has_distinct_keys(self) -> Bool {

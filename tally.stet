@@ -3,20 +3,39 @@
 
 import ./shards { Shards }
 import ./stripe { Stripe, StripeId }
-import ./thin { ThinStripes }
+import ./thin { Listing, ThinStripes, length_class }
 
 pub type Tally {
   pub readonly shards: Shards,
   pub readonly thin: ThinStripes,
   pub readonly damaged: Set<StripeId>,
   pub readonly max_width: Size,
+  // The stripes that have been added and not removed. It's only for the proofs.
+  pub readonly counted: ProofOnly<SpecMap<StripeId, Stripe>>,
 }
   claim @max_width >= 1
+  claim every id: StripeId {
+    @damaged.has(id) == (@counted.get(id) is some(stripe) and stripe.is_damaged())
+  }
+  claim every listing: Listing {
+    @thin.has(listing)
+      == (@counted.get(listing.id) is some(stripe)
+        and stripe.is_whole()
+        and 0 < stripe.members.size < @max_width
+        and listing.members == stripe.members.size
+        and listing.class == length_class(stripe.members[0].size))
+  }
 
 pub fn Tally.new(shard_count: Size, max_width: Size) -> Tally {
   proved require max_width >= 1
 
-  Tally { shards: Shards.new(shard_count), thin: ThinStripes.new(), damaged: Set(), max_width }
+  Tally {
+    shards: Shards.new(shard_count),
+    thin: ThinStripes.new(),
+    damaged: Set(),
+    max_width,
+    counted: proof_only(SpecMap<StripeId, Stripe>()),
+  }
 }
 
 // The most entries that a stripe can have on the shards that are left.
@@ -25,22 +44,29 @@ pub fn Tally.width(self) -> Size { min(@max_width, max(@shards.live_count() - 1,
 pub fn Tally.set_lost(edit self, shard: Size, is_lost: Bool) { @shards.set_lost(shard, is_lost) }
 
 pub fn Tally.add(edit self, id: StripeId, stripe: Stripe) {
-  claim identical(@shards.is_lost, old @shards.is_lost)
-  claim if stripe.is_damaged() { @damaged.has(id) }
-  claim every other in old @damaged { @damaged.has(other) }
+  proved require not @counted.has(id) and stripe.members.size > 0
+  claim identical(@counted, (old @counted).with_entry(id, stripe))
+  claim identical(@shards.is_lost, old @shards.is_lost) and @max_width == old @max_width
 
-  if stripe.members.is_empty() { return }
+  @counted = proof_only(@counted.with_entry(id, stripe))
   @shards.add_pieces(stripe)
-  if stripe.is_whole() and stripe.members.size < @max_width { @thin.add(id, stripe) }
+  if stripe.is_whole() and stripe.members.size < @max_width { @thin.add(listing_of(id, stripe)) }
   if stripe.is_damaged() { @damaged.add(id) }
 }
 
 pub fn Tally.remove(edit self, id: StripeId, stripe: Stripe) {
-  claim identical(@shards.is_lost, old @shards.is_lost)
-  claim every other in old @damaged { other == id or @damaged.has(other) }
+  proved require identical(@counted.get(id), some(stripe)) and stripe.members.size > 0
+  claim identical(@counted, (old @counted).without(id))
+  claim identical(@shards.is_lost, old @shards.is_lost) and @max_width == old @max_width
 
-  if stripe.members.is_empty() { return }
+  @counted = proof_only(@counted.without(id))
   @shards.remove_pieces(stripe)
-  @thin.remove(id, stripe)
+  @thin.remove(listing_of(id, stripe))
   @damaged.swap_remove(id)
+}
+
+fn listing_of(id: StripeId, stripe: Stripe) -> Listing {
+  require stripe.members.size > 0
+
+  Listing { class: length_class(stripe.members[0].size), members: stripe.members.size, id }
 }

@@ -1,8 +1,8 @@
 // Keeps track of the whole stripes that have room for another entry, by length and by how full they
 // are.
 
-import sorted { SortedSet }
-import ./stripe { Stripe, StripeId }
+import sorted { SortedMap }
+import ./stripe { StripeId }
 
 // Entries share a stripe only if their sizes are in one class. A class is named by its smallest
 // size, and there are four of them for each doubling.
@@ -11,43 +11,104 @@ pub fn length_class(size: Size) -> Size {
   (size >> dropped_bits) << dropped_bits
 }
 
-// Each set holds pairs of a member count and an id.
-pub type ThinStripes { by_class: Map<Size, SortedSet<(Size, StripeId)>> }
+// A stripe, with the class and the number of its members.
+pub data Listing { class: Size, members: Size, id: StripeId }
 
-pub fn ThinStripes.new() -> ThinStripes { ThinStripes { by_class: Map() } }
+// The keys of each inner map are pairs of a member count and an id.
+pub type ThinStripes { by_class: Map<Size, SortedMap<(Size, StripeId), ()>> }
+  claim every _, stripes in @by_class { stripes.is_valid() }
 
-pub fn ThinStripes.add(edit self, id: StripeId, stripe: Stripe) {
-  edit stripes = @by_class.get_or_insert_by(class_of(stripe), () => SortedSet.new())
-  _ = stripes.add((stripe.members.size, id))
+pub spec fn ThinStripes.has(self, listing: Listing) -> Bool {
+  opaque
+  @by_class.get(listing.class) is some(stripes)
+    and sorted.index_of(stripes.entries(), (listing.members, listing.id)) >= 0
 }
 
-// The stripe has to be as it was when it was added. If it wasn't added, this does nothing.
-pub fn ThinStripes.remove(edit self, id: StripeId, stripe: Stripe) {
-  edit stripes = @by_class.get(class_of(stripe)) else return
-  _ = stripes.remove((stripe.members.size, id))
+pub fn ThinStripes.new() -> ThinStripes {
+  claim every listing: Listing { not result.has(listing) }
+
+  ThinStripes { by_class: Map() }
+}
+
+pub fn ThinStripes.add(edit self, listing: Listing) {
+  claim every other: Listing { @has(other) == (other == listing or (old self).has(other)) }
+
+  edit stripes = @by_class.get_or_insert_by(listing.class, () => SortedMap.new())
+  _ = stripes.put((listing.members, listing.id), ())
+}
+
+// If the stripe wasn't added, this does nothing.
+pub fn ThinStripes.remove(edit self, listing: Listing) {
+  claim every other: Listing { @has(other) == (other != listing and (old self).has(other)) }
+
+  edit stripes = @by_class.get(listing.class) else return
+  _ = stripes.remove((listing.members, listing.id))
 }
 
 // Returns the fullest stripe of a class that has fewer than `width` members.
-pub fn ThinStripes.fullest(self, class: Size, width: Size) -> StripeId? {
+pub fn ThinStripes.fullest(self, class: Size, width: Size) -> Listing? {
+  claim if result is some(best) { @has(best) and best.class == class and best.members < width }
+  claim every other: Listing {
+    if @has(other) and other.class == class and other.members < width {
+      result is some(best) and (other.members, other.id) <= (best.members, best.id)
+    }
+  }
+
   stripes = try @by_class.get(class)
-  for (_, id) in stripes.iter().less_than((width, 0)).descending() { return id }
-  none
-}
-
-// Returns the thinnest stripe of a class, if another one has room for one of its entries.
-pub fn ThinStripes.to_empty(self, class: Size, width: Size) -> StripeId? {
-  fullest = try @fullest(class, width)
-  (_, thinnest) = try @by_class[class].first()
-  if thinnest != fullest { thinnest } else { none }
-}
-
-// The same, for any class.
-pub fn ThinStripes.any_to_empty(self, width: Size) -> StripeId? {
-  for class, _ in @by_class {
-    if @to_empty(class, width) is some(id) { return id }
+  for entry in stripes.iter().less_than((width, 0)).descending() {
+    return Listing { class, members: entry.key.0, id: entry.key.1 }
   }
 
   none
 }
 
-fn class_of(stripe: Stripe) -> Size { length_class(stripe.members[0].size) }
+// Returns the thinnest stripe of a class, if another one has room for one of its entries.
+pub fn ThinStripes.to_empty(self, class: Size, width: Size) -> Listing? {
+  claim if result is some(thinnest) { thinnest.class == class and @can_merge(thinnest, width) }
+  claim if result is none { @is_merged(class, width) }
+
+  fullest = try @fullest(class, width)
+  (members, id) = (try @by_class[class].first()).key
+  thinnest = Listing { class, members, id }
+  if thinnest != fullest { thinnest } else { none }
+}
+
+// The same, for any class.
+pub fn ThinStripes.any_to_empty(self, width: Size) -> Listing? {
+  claim if result is some(thinnest) { @can_merge(thinnest, width) }
+  claim if result is none {
+    every class: Size { @is_merged(class, width) }
+  }
+
+  for class, _ in @by_class {
+    if @to_empty(class, width) is some(thinnest) { return thinnest }
+  }
+
+  none
+}
+
+// Whether another stripe of the class has room, and is at least as full.
+pub spec fn ThinStripes.can_merge(self, listing: Listing, width: Size) -> Bool {
+  @has(listing) and any other: Listing {
+    @has(other)
+      and other != listing
+      and other.class == listing.class
+      and listing.members <= other.members < width
+  }
+}
+
+// Whether at most one stripe of a class has fewer than `width` members.
+pub spec fn ThinStripes.is_merged(self, class: Size, width: Size) -> Bool {
+  every a: Listing {
+    every b: Listing {
+      if @has(a)
+          and @has(b)
+          and a.class == class
+          and b.class == class
+          and a.members < width
+          and b.members < width {
+        a == b
+      }
+    }
+  }
+}
