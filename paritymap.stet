@@ -68,6 +68,13 @@ pub type ParityMap {
   claim every id, _ in @stripes { id < @next_id }
   claim every _, stripe in @stripes { stripe.members.size > 0 }
   claim every id: StripeId { identical(@tally.counted.get(id), @stripes.get(id)) }
+  // The running totals are right.
+  claim @size == @stripes.values().sum(stripe => stripe.readable_members())
+  claim every shard, bytes in @tally.shards.bytes {
+    bytes == @stripes.values().sum(stripe => stripe.bytes_on(shard))
+  }
+  claim @tally.shards.bytes.sum()
+    == @stripes.values().sum(stripe => stripe.member_bytes() + stripe.parity_size())
   // No piece is on a shard that's marked as lost.
   claim every _, stripe in @stripes { stripe.avoids(@tally.shards.is_lost) }
   // The index leads to every entry, even a lost one, and to nothing else.
@@ -297,6 +304,14 @@ pub fn ParityMap.lost_stripes(self) -> List<LostStripe> {
 
 // Counts the bytes that the shards hold. It looks at every stripe.
 pub fn ParityMap.usage(self) -> Usage {
+  claim result.stripes == @stripes.size
+  claim result.entry_bytes == @stripes.values().sum(stripe => stripe.member_bytes())
+  claim result.parity_bytes == @stripes.values().sum(stripe => stripe.parity_size())
+  claim result.bytes_by_shard.size == @lost_shards().size
+  claim every shard, bytes in result.bytes_by_shard {
+    bytes == @stripes.values().sum(stripe => stripe.bytes_on(shard))
+  }
+
   var parity_bytes: Size = 0
   for _, stripe in @stripes { parity_bytes += stripe.parity_size() }
   bytes_by_shard = copy @tally.shards.bytes

@@ -266,6 +266,14 @@ fn trial_key(n: Int) -> List<u8> { List.filled((n + 3) / 4, u8(n % 4)) }
 
 fn weak_hash(key: [u8]) -> u64 { u64(key.last() else 0) % 3 }
 
+// Calls `visit` with the shard and the size of each piece that isn't lost.
+fn Stripe.each_held_piece<E>(self, visit: fn(Size, Size) fails E) fails E {
+  if @has_parity() { visit(@parity_shard, @parity_size()) }
+  for member in @members {
+    if not member.is_lost() { visit(member.shard, member.size) }
+  }
+}
+
 type Trial {
   map: ParityMap,
   setup: Setup,

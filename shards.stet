@@ -18,15 +18,35 @@ pub fn Shards.live_count(self) -> Size { @is_lost.count(is_lost => not is_lost) 
 pub fn Shards.set_lost(edit self, shard: Size, is_lost: Bool) { @is_lost[shard] = is_lost }
 
 pub fn Shards.add_pieces(edit self, stripe: Stripe) {
-  claim identical(@is_lost, old @is_lost)
+  claim is_changed_by(old self, self, stripe, 1)
 
-  stripe.each_held_piece((shard, size) => { @bytes[shard] += size })
+  if stripe.has_parity() { @bytes[stripe.parity_shard] += stripe.parity_size() }
+  spec before = @bytes
+  for at, member in stripe.members {
+    invariant @bytes.size == before.size
+    invariant @bytes.sum() == before.sum() + stripe.members[..at].sum(done => done.held_bytes())
+    invariant every shard, bytes in @bytes {
+      bytes == before[shard] + stripe.members[..at].sum(done => done.bytes_on(shard))
+    }
+
+    if not member.is_lost() { @bytes[member.shard] += member.size }
+  }
 }
 
 pub fn Shards.remove_pieces(edit self, stripe: Stripe) {
-  claim identical(@is_lost, old @is_lost)
+  claim is_changed_by(old self, self, stripe, -1)
 
-  stripe.each_held_piece((shard, size) => { @bytes[shard] -= size })
+  if stripe.has_parity() { @bytes[stripe.parity_shard] -= stripe.parity_size() }
+  spec before = @bytes
+  for at, member in stripe.members {
+    invariant @bytes.size == before.size
+    invariant @bytes.sum() == before.sum() - stripe.members[..at].sum(done => done.held_bytes())
+    invariant every shard, bytes in @bytes {
+      bytes == before[shard] - stripe.members[..at].sum(done => done.bytes_on(shard))
+    }
+
+    if not member.is_lost() { @bytes[member.shard] -= member.size }
+  }
 }
 
 pub fn Shards.emptiest(self) -> Size? {
@@ -58,4 +78,14 @@ fn Shards.emptiest_where(self, is_allowed: fn(Size) -> Bool) -> Size? {
 
 pub spec fn Shards.is_live(self, shard: Int) -> Bool {
   0 <= shard < @is_lost.size and not @is_lost[shard]
+}
+
+// Whether the stripe's bytes were added, or with a sign of -1, taken away.
+pub spec fn is_changed_by(before: Shards, after: Shards, stripe: Stripe, sign: Int) -> Bool {
+  identical(after.is_lost, before.is_lost)
+    and after.bytes.sum()
+      == before.bytes.sum() + sign * (stripe.member_bytes() + stripe.parity_size())
+    and every shard, bytes in after.bytes {
+      bytes == before.bytes[shard] + sign * stripe.bytes_on(shard)
+    }
 }

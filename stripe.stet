@@ -61,7 +61,7 @@ pub type Stripe {
   claim @has_distinct_keys()
 
 pub fn Stripe.new(parity_shard: Size) -> Stripe {
-  claim result.written.is_empty() and result.is_whole()
+  claim result.written.is_empty() and result.is_whole() and result.parity_size() == 0
   claim every key: List<u8> { not result.has_written(key) }
   claim every shard: Size { result.has_piece_on(shard) == (shard == parity_shard) }
 
@@ -73,16 +73,10 @@ pub fn Stripe.has_piece_on(self, shard: Size) -> Bool {
   (@parity_shard == shard and @parity is not none) or @members.any(member => member.is_on(shard))
 }
 
+pub fn Stripe.has_parity(self) -> Bool { @parity is not none }
+
 pub fn Stripe.parity_size(self) -> Size {
   if @parity is some(parity) { parity.size } else { 0 }
-}
-
-// Calls `visit` with the shard and the size of each piece that isn't lost.
-pub fn Stripe.each_held_piece(self, visit: fn(Size, Size)) {
-  if @parity is some(parity) { visit(@parity_shard, parity.size) }
-  for member in @members {
-    if not member.is_lost() { visit(member.shard, member.size) }
-  }
 }
 
 // Says for each shard whether it holds a piece.
@@ -130,7 +124,11 @@ pub fn Stripe.gaps(self) -> List<Size> {
   @members.filter_map(member => if member.is_lost() { member.shard } else { none })
 }
 
-pub fn Stripe.readable_count(self) -> Size { @members.size - @gaps().size }
+pub fn Stripe.readable_count(self) -> Size {
+  claim result == @readable_members()
+
+  if @parity is none { @members.count(member => not member.is_lost()) } else { @members.size }
+}
 
 pub fn Stripe.has_key_at(self, at: Size, key: [u8]) -> Bool {
   require at < @members.size, @can_read(at)
@@ -176,6 +174,7 @@ pub fn Stripe.add(edit self, shard: Size, take entry: Entry) {
   require @is_whole()
   proved require not @has_piece_on(shard) and not @has_readable(entry.key())
   claim @is_whole() and @written == old @written + [old entry]
+  claim @readable_members() == (old self).readable_members() + 1
   claim every other: Size {
     @has_piece_on(other) == (other == shard or (old self).has_piece_on(other))
   }
@@ -215,6 +214,7 @@ pub fn Stripe.remove(edit self, at: Size) -> Entry {
   claim result == (old @written)[at] and @written == (old @written).without(at)
   claim @is_unrecoverable() == (old self).is_unrecoverable()
   claim if @is_damaged() { (old self).is_damaged() }
+  claim @readable_members() == (old self).readable_members() - 1
   claim every shard: Size {
     if @has_piece_on(shard) { (old self).has_piece_on(shard) }
   }
@@ -273,6 +273,7 @@ pub fn Stripe.erase(edit self, shard: Size) {
 // Works out the one lost piece, and puts it on a shard that holds none of the others.
 pub fn Stripe.restore(edit self, shard: Size) {
   proved require not @is_unrecoverable() and not @has_piece_on(shard)
+  claim @readable_members() == (old self).readable_members()
   claim @is_whole() and @has_same_keys_as(old self) and @holds_no_more_than(old self)
   claim every key: List<u8> { @has_readable(key) == (old self).has_readable(key) }
   claim every other: Size {
@@ -347,6 +348,41 @@ pub spec fn Stripe.holds(self, key: [u8], value: [u8]) -> Bool {
   any at, entry in @written {
     entry.key() == key and entry.value() == value and @can_read(at)
   }
+}
+
+pub spec fn Stripe.readable_members(self) -> Int {
+  opaque
+
+  claim 0 <= result <= @members.size
+
+  @members.count(member => not member.is_lost() or @parity is not none)
+}
+
+// The size of the members that aren't lost.
+pub spec fn Stripe.member_bytes(self) -> Int {
+  opaque
+
+  claim result >= 0
+
+  @members.sum(member => member.held_bytes())
+}
+
+// The size of the piece that's on a shard, or 0 if there's none.
+pub spec fn Stripe.bytes_on(self, shard: Int) -> Int {
+  opaque
+
+  claim result >= 0
+
+  (if @parity_shard == shard { @parity_size() } else { 0 })
+    + @members.sum(member => member.bytes_on(shard))
+}
+
+pub spec fn Member.held_bytes(self) -> Int {
+  if @is_lost() { 0 } else { @size }
+}
+
+pub spec fn Member.bytes_on(self, shard: Int) -> Int {
+  if @shard == shard { @held_bytes() } else { 0 }
 }
 
 pub spec fn Stripe.count_with(self, fingerprint: u64) -> Int {

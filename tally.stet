@@ -46,7 +46,7 @@ pub fn Tally.set_lost(edit self, shard: Size, is_lost: Bool) { @shards.set_lost(
 pub fn Tally.add(edit self, id: StripeId, stripe: Stripe) {
   proved require not @counted.has(id) and stripe.members.size > 0
   claim identical(@counted, (old @counted).with_entry(id, stripe))
-  claim identical(@shards.is_lost, old @shards.is_lost) and @max_width == old @max_width
+  claim shards.is_changed_by(old @shards, @shards, stripe, 1) and @max_width == old @max_width
 
   @counted = proof_only(@counted.with_entry(id, stripe))
   @shards.add_pieces(stripe)
@@ -57,7 +57,7 @@ pub fn Tally.add(edit self, id: StripeId, stripe: Stripe) {
 pub fn Tally.remove(edit self, id: StripeId, stripe: Stripe) {
   proved require identical(@counted.get(id), some(stripe)) and stripe.members.size > 0
   claim identical(@counted, (old @counted).without(id))
-  claim identical(@shards.is_lost, old @shards.is_lost) and @max_width == old @max_width
+  claim shards.is_changed_by(old @shards, @shards, stripe, -1) and @max_width == old @max_width
 
   @counted = proof_only(@counted.without(id))
   @shards.remove_pieces(stripe)
