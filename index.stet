@@ -42,10 +42,11 @@ pub fn Index.add(edit self, fingerprint: u64, id: StripeId) {
 }
 
 pub fn Index.remove(edit self, fingerprint: u64, id: StripeId) {
+  proved require @count(fingerprint, id) > 0
   claim is_changed_by(old self, self, fingerprint, id, -1)
 
   var ids = @stripes_with(fingerprint)
-  ids.remove(ids.find(id) else panic("the stripe is listed under this fingerprint"))
+  ids.remove(ids.find(id) else never)
   @first.swap_remove(fingerprint)
   @others.swap_remove(fingerprint)
   if ids.size > 0 { @first[fingerprint] = ids.remove(0) }

@@ -5,7 +5,12 @@
 
 pub module
 
+// A panic would cost the caller every shard at once.
+must only panic explicitly
+
 import siphash
+import sorted
+import ./count { add_to_count }
 import ./index { Index }
 import ./stripe { Entry, Stripe, StripeId }
 import ./tally { Tally }
@@ -124,6 +129,7 @@ pub fn ParityMap.new(
   claim every key: List<u8> { result.stored(key) is none }
   claim result.is_protected() and result.is_recoverable()
   claim result.lost_shards().size == shard_count and not result.lost_shards().has(true)
+  claim never panics
 
   ParityMap {
     size: 0,
@@ -144,6 +150,7 @@ fn default_hash(key: [u8]) -> u64 { siphash.siphash13([0; 16], 0, key) }
 pub fn ParityMap.get(self, key: [u8]) -> List<u8>? fails PossiblyLost {
   claim if succeeds { result == @stored(key) }
   claim if @is_readable(key) or @is_recoverable() { succeeds }
+  claim never panics
 
   place = try @locate(key)
   @stripes[place.id].value(place.at)
@@ -160,6 +167,7 @@ pub fn ParityMap.put(edit self, key: [u8], value: [u8]) fails TooFewShards {
   }
 
   claim keeps_others(old self, self, key)
+  claim never panics except [add_to_count, sorted.SortedMap.count_one_more]
 
   if @tally.width() == 0 { fail TooFewShards {} }
 
@@ -179,6 +187,7 @@ pub fn ParityMap.remove(edit self, key: [u8]) -> Bool fails PossiblyLost {
 
   claim if (old self).is_readable(key) or (old self).is_recoverable() { succeeds }
   claim keeps_others(old self, self, key)
+  claim never panics except [add_to_count, sorted.SortedMap.count_one_more]
 
   place = @locate(key) else return false
   @fill_gap_left_by(@detach(place))
@@ -188,6 +197,8 @@ pub fn ParityMap.remove(edit self, key: [u8]) -> Bool fails PossiblyLost {
 // Calls `visit` with each key and value, in no particular order. If any entry has been lost for
 // good, it fails before the first call, so that a partial listing isn't taken for a whole one.
 pub fn ParityMap.each<E>(self, visit: fn([u8], [u8]) fails E) fails Incomplete | E {
+  claim never panics
+
   lost_stripes = @lost_stripes().size
   if lost_stripes > 0 { fail Incomplete { lost_stripes } }
   @each_readable(visit)
@@ -195,6 +206,8 @@ pub fn ParityMap.each<E>(self, visit: fn([u8], [u8]) fails E) fails Incomplete |
 
 // The same, but it passes over the entries that have been lost for good.
 pub fn ParityMap.each_readable<E>(self, visit: fn([u8], [u8]) fails E) fails E {
+  claim never panics
+
   for _, stripe in @stripes {
     for at in 0..stripe.members.size {
       if stripe.can_read(at) { visit(stripe.key(at), stripe.value(at)) }
@@ -215,6 +228,7 @@ pub fn ParityMap.mark_lost(edit self, shard: Int) fails NoSuchShard {
 
   claim every key: List<u8> { @stored(key) == (old self).stored(key) }
   claim if (old self).is_protected() { loses_nothing(old self, self) }
+  claim never panics except [add_to_count, sorted.SortedMap.count_one_more]
 
   @check_shard(shard)
   ids = @stripes.keys()
@@ -247,6 +261,7 @@ pub fn ParityMap.mark_replaced(edit self, shard: Int) fails NoSuchShard {
   }
 
   claim is_as_safe(old self, self) and every key: List<u8> { keeps(old self, self, key) }
+  claim never panics
 
   @check_shard(shard)
   @tally.set_lost(shard, false)
@@ -261,6 +276,7 @@ pub fn ParityMap.rebuild(edit self, max_steps: StepCount) -> Bool fails TooFewSh
   claim keeps_all(old self, self)
   claim if succeeds and result { @is_protected() }
   claim if fails { @live_shards() < 2 and identical(self, old self) }
+  claim never panics except [add_to_count, sorted.SortedMap.count_one_more]
 
   if @tally.width() == 0 and not @tally.damaged.is_empty() { fail TooFewShards {} }
 
@@ -294,6 +310,8 @@ pub fn ParityMap.lost_stripes(self) -> List<LostStripe> {
     @stripes.has(lost.stripe) and @stripes[lost.stripe].is_unrecoverable()
   }
 
+  claim never panics
+
   var lost = List<LostStripe>()
   for id, stripe in @stripes {
     if stripe.is_unrecoverable() { lost.push(LostStripe { stripe: id, shards: stripe.gaps() }) }
@@ -312,10 +330,20 @@ pub fn ParityMap.usage(self) -> Usage {
     bytes == @stripes.values().sum(stripe => stripe.bytes_on(shard))
   }
 
-  var parity_bytes: Size = 0
-  for _, stripe in @stripes { parity_bytes += stripe.parity_size() }
+  claim never panics except [add_to_count]
+
+  var parity_bytes: Size = 0, all_bytes: Size = 0
+  for _, stripe in @stripes { add_to_count(edit parity_bytes, stripe.parity_size()) }
+  prove parity_bytes == @stripes.values().sum(stripe => stripe.parity_size())
   bytes_by_shard = copy @tally.shards.bytes
-  entry_bytes = bytes_by_shard.sum() - parity_bytes
+  for done, bytes in bytes_by_shard {
+    invariant all_bytes == bytes_by_shard[..done].sum()
+
+    add_to_count(edit all_bytes, bytes)
+  }
+
+  prove all_bytes == @stripes.values().sum(stripe => stripe.member_bytes()) + parity_bytes
+  entry_bytes = all_bytes - parity_bytes
   Usage { stripes: @stripes.size, entry_bytes, parity_bytes, bytes_by_shard }
 }
 
@@ -378,6 +406,7 @@ fn ParityMap.find(self, key: [u8], fingerprint: u64) -> Lookup {
 // Puts an entry in the fullest stripe of its class that has room, or else in a new one.
 fn ParityMap.attach(edit self, take entry: Entry) {
   proved require entry.fingerprint == @hash(entry.key()) and not @is_readable(entry.key())
+  proved require @live_shards() >= 2
   claim @stored((old entry).key()) == (old entry).value() and @is_readable((old entry).key())
   claim keeps_others(old self, self, (old entry).key())
 
@@ -385,29 +414,29 @@ fn ParityMap.attach(edit self, take entry: Entry) {
   fullest = @tally.thin.fullest(length_class(entry.bytes.size), @tally.width())
   id = fullest?.id else @next_id
   if fullest is none {
-    @next_id += 1
-    @stripes[id] = Stripe.new(@tally.shards.emptiest() else panic("two shards are live"))
+    add_to_count(edit @next_id, 1)
+    @stripes[id] = Stripe.new(@tally.shards.emptiest() else never)
   } else {
     @tally.remove(id, @stripes[id])
   }
 
-  @size += 1
+  add_to_count(edit @size, 1)
   @contents = proof_only(@contents.with_entry(entry.key(), entry.value()))
   @homes = proof_only(@homes.with_entry(entry.key(), id))
   @index.add(entry.fingerprint, id)
   edit stripe = @stripes[id]
-  shard = @tally.shards.emptiest_outside(stripe) else panic("a thin stripe leaves a shard free")
-
-  // allow(slow-guard): Seeing that the stripe is whole costs no more than tallying it.
+  shard = @tally.shards.emptiest_outside(stripe) else never
   stripe.add(shard, entry)
   @tally.add(id, stripe)
 }
 
 fn ParityMap.detach(edit self, place: Place) -> Entry {
+  proved require @can_read(place)
   claim (old self).has_key_at(place, result.key()) and result.fingerprint == @hash(result.key())
   claim (old self).stored(result.key()) == result.value() and @stored(result.key()) is none
   claim keeps_others(old self, self, result.key())
 
+  prove @size >= @stripes[place.id].readable_members() >= 1
   edit stripe = @stripes[place.id]
   @tally.remove(place.id, stripe)
   entry = stripe.remove(place.at)
@@ -417,6 +446,11 @@ fn ParityMap.detach(edit self, place: Place) -> Entry {
     @tally.add(place.id, stripe)
   }
 
+  prove every fingerprint: u64 {
+    (old @stripes)[place.id].count_with(fingerprint) - Int(fingerprint == entry.fingerprint)
+      == if @stripes.get(place.id) is some(rest) { rest.count_with(fingerprint) } else { 0 }
+  }
+
   @index.remove(entry.fingerprint, place.id)
   @size -= 1
   @contents = proof_only(@contents.without(entry.key()))
@@ -424,11 +458,10 @@ fn ParityMap.detach(edit self, place: Place) -> Entry {
 }
 
 fn ParityMap.erase(edit self, id: StripeId, shard: Size) {
+  proved require @stripes.has(id)
   claim identical(@contents, old @contents) and identical(@homes, old @homes)
   claim @lost_shards() == (old self).lost_shards()
-  claim @stripes.has(id)
-    and (old @stripes).has(id)
-    and is_erased((old @stripes)[id], @stripes[id], shard)
+  claim @stripes.has(id) and is_erased((old @stripes)[id], @stripes[id], shard)
   claim every other: StripeId {
     other == id or identical(@stripes.get(other), (old @stripes).get(other))
   }
@@ -452,12 +485,13 @@ fn ParityMap.fill_gap_left_by(edit self, entry: Entry) {
 
 // Takes one step toward protecting a damaged stripe's entries.
 fn ParityMap.repair(edit self, id: StripeId) {
+  proved require @stripes.has(id) and @stripes[id].is_damaged() and @live_shards() >= 2
   claim keeps_all(old self, self)
 
   edit stripe = @stripes[id]
   if stripe.is_unrecoverable() {
     // The survivors leave, and the stripe stays behind as the record of what was lost.
-    @move(Place { id, at: stripe.held_member() else panic("a damaged stripe has an entry") })
+    @move(Place { id, at: stripe.held_member() else never })
   } else if @tally.shards.emptiest_outside(stripe) is some(shard) {
     @tally.remove(id, stripe)
     stripe.restore(shard)
@@ -470,6 +504,7 @@ fn ParityMap.repair(edit self, id: StripeId) {
 }
 
 fn ParityMap.move(edit self, place: Place) {
+  proved require @can_read(place) and @live_shards() >= 2
   claim keeps_all(old self, self)
 
   @attach(@detach(place))
@@ -499,6 +534,12 @@ pub spec fn ParityMap.is_protected(self) -> Bool {
 pub spec fn ParityMap.lost_shards(self) -> [Bool] { @tally.shards.is_lost }
 
 pub spec fn ParityMap.live_shards(self) -> Int { @lost_shards().count(is_lost => not is_lost) }
+
+spec fn ParityMap.can_read(self, place: Place) -> Bool {
+  @stripes.get(place.id) is some(stripe)
+    and place.at < stripe.members.size
+    and stripe.can_read(place.at)
+}
 
 spec fn ParityMap.has_key_at(self, place: Place, key: [u8]) -> Bool {
   @stripes.get(place.id) is some(stripe)

@@ -81,10 +81,12 @@ pub fn Stripe.parity_size(self) -> Size {
 
 // Says for each shard whether it holds a piece.
 pub fn Stripe.shards_in_use(self, shard_count: Size) -> List<Bool> {
-  claim result.size == shard_count
-  claim every shard in 0..shard_count {
-    if @has_piece_on(shard) { result[shard] }
+  proved require every shard: Size {
+    if @has_piece_on(shard) { shard < shard_count }
   }
+
+  claim result.size == shard_count
+  claim every shard in 0..shard_count { result[shard] == @has_piece_on(shard) }
 
   var in_use = List.filled(shard_count, false)
   if @parity is not none { in_use[@parity_shard] = true }
@@ -160,7 +162,7 @@ fn Stripe.read(self, at: Size, from: Size, to: Size) -> List<u8> {
 
   if @members[at].bytes is some(bytes) { return copy bytes[from..to] }
 
-  parity = @parity else panic("a lost member is read only while there's a parity")
+  parity = @parity else never
   var part = copy parity[from..to]
   xor_held_members(edit part, @members, from)
   prove every i in 0..part.size { part[i] == @written[at].bytes[from + i] } by {
@@ -171,8 +173,7 @@ fn Stripe.read(self, at: Size, from: Size, to: Size) -> List<u8> {
 }
 
 pub fn Stripe.add(edit self, shard: Size, take entry: Entry) {
-  require @is_whole()
-  proved require not @has_piece_on(shard) and not @has_readable(entry.key())
+  proved require @is_whole() and not @has_piece_on(shard) and not @has_readable(entry.key())
   claim @is_whole() and @written == old @written + [old entry]
   claim @readable_members() == (old self).readable_members() + 1
   claim every other: Size {
@@ -194,7 +195,7 @@ pub fn Stripe.add(edit self, shard: Size, take entry: Entry) {
 
   @written = proof_only(@written + [entry])
   Entry { fingerprint, key_size, bytes } = take entry
-  edit parity = @parity else panic("a whole stripe has its parity")
+  edit parity = @parity else never
   if bytes.size > parity.size {
     parity.reserve_exact(bytes.size - parity.size)
     parity.grow_to(bytes.size, 0)
@@ -215,6 +216,11 @@ pub fn Stripe.remove(edit self, at: Size) -> Entry {
   claim @is_unrecoverable() == (old self).is_unrecoverable()
   claim if @is_damaged() { (old self).is_damaged() }
   claim @readable_members() == (old self).readable_members() - 1
+  claim every fingerprint: u64 {
+    @count_with(fingerprint)
+      == (old self).count_with(fingerprint) - Int(fingerprint == result.fingerprint)
+  }
+
   claim every shard: Size {
     if @has_piece_on(shard) { (old self).has_piece_on(shard) }
   }
@@ -235,7 +241,7 @@ pub fn Stripe.remove(edit self, at: Size) -> Entry {
 
   if @members[at].is_lost() { @members[at].bytes = @read(at, 0, @members[at].size) }
   Member { fingerprint, key_size, bytes: held, .. } = @members.remove(at)
-  bytes = held else panic("the member was just recovered")
+  bytes = held else never
   @written = proof_only(@written.without(at))
   if edit @parity is some(parity) {
     xor_into(edit parity, bytes, 0)
@@ -256,6 +262,7 @@ pub fn Stripe.erase(edit self, shard: Size) {
   }
 
   claim if (old self).is_whole() { not @is_unrecoverable() }
+  claim @readable_members() <= (old self).readable_members()
   claim every key: List<u8> {
     if @has_readable(key) { (old self).has_readable(key) }
   }

@@ -41,10 +41,14 @@ pub fn Tally.new(shard_count: Size, max_width: Size) -> Tally {
 // The most entries that a stripe can have on the shards that are left.
 pub fn Tally.width(self) -> Size { min(@max_width, max(@shards.live_count() - 1, 0)) }
 
-pub fn Tally.set_lost(edit self, shard: Size, is_lost: Bool) { @shards.set_lost(shard, is_lost) }
+pub fn Tally.set_lost(edit self, shard: Size, is_lost: Bool) {
+  proved require shard < @shards.count()
+
+  @shards.set_lost(shard, is_lost)
+}
 
 pub fn Tally.add(edit self, id: StripeId, stripe: Stripe) {
-  proved require not @counted.has(id) and stripe.members.size > 0
+  proved require not @counted.has(id) and stripe.members.size > 0 and stripe.avoids(@shards.is_lost)
   claim identical(@counted, (old @counted).with_entry(id, stripe))
   claim shards.is_changed_by(old @shards, @shards, stripe, 1) and @max_width == old @max_width
 
@@ -56,6 +60,7 @@ pub fn Tally.add(edit self, id: StripeId, stripe: Stripe) {
 
 pub fn Tally.remove(edit self, id: StripeId, stripe: Stripe) {
   proved require identical(@counted.get(id), some(stripe)) and stripe.members.size > 0
+  proved require @shards.includes(stripe)
   claim identical(@counted, (old @counted).without(id))
   claim shards.is_changed_by(old @shards, @shards, stripe, -1) and @max_width == old @max_width
 

@@ -1,0 +1,8 @@
+// Adds to a count of entries, bytes or stripes. This is the only place where the package may panic,
+// which it does if the count passes 2^56. Memory runs out long before the entries or the bytes get
+// there, and at a million new stripes a second, their numbers last for two thousand years.
+pub fn add_to_count(edit count: Size, amount: Size) {
+  claim count == old count + amount
+
+  count = Size.of(count + amount) else panic("a count passed 2^56")
+}
