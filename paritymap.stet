@@ -12,9 +12,8 @@ import siphash
 import sorted
 import ./count { add_to_count }
 import ./index { Index }
-import ./stripe { Entry, Stripe, StripeId }
+import ./stripe { Entry, Stripe, StripeId, length_class }
 import ./tally { Tally }
-import ./thin { length_class }
 
 // An entry and its parity need a shard each.
 pub type ShardCount = Size where it >= 2
@@ -71,7 +70,10 @@ pub type ParityMap {
   homes: ProofOnly<SpecMap<List<u8>, StripeId>>,
 }
   claim every id, _ in @stripes { id < @next_id }
-  claim every _, stripe in @stripes { stripe.members.size > 0 }
+  // A stripe is never empty or too wide, and its entries are of similar length.
+  claim every _, stripe in @stripes {
+    0 < stripe.members.size <= @tally.max_width and stripe.is_in_class(stripe.class())
+  }
   claim every id: StripeId { identical(@tally.counted.get(id), @stripes.get(id)) }
   // The running totals are right.
   claim @size == @stripes.values().sum(stripe => stripe.readable_members())
@@ -364,7 +366,7 @@ fn ParityMap.find(self, key: [u8], fingerprint: u64) -> Lookup {
   proved require fingerprint == @hash(key)
   claim match result {
     :found(place) => @has_key_at(place, key)
-    :absent => @stored(key) is none
+    :absent => @stored(key) is none and not @is_readable(key)
     :possibly_lost(_) => not @is_readable(key) and not @is_recoverable()
   }
 
@@ -434,7 +436,7 @@ fn ParityMap.detach(edit self, place: Place) -> Entry {
   proved require @can_read(place)
   claim (old self).has_key_at(place, result.key()) and result.fingerprint == @hash(result.key())
   claim (old self).stored(result.key()) == result.value() and @stored(result.key()) is none
-  claim keeps_others(old self, self, result.key())
+  claim not @is_readable(result.key()) and keeps_others(old self, self, result.key())
 
   prove @size >= @stripes[place.id].readable_members() >= 1
   edit stripe = @stripes[place.id]
@@ -581,4 +583,11 @@ spec fn keeps(before: ParityMap, after: ParityMap, key: [u8]) -> Bool {
 spec fn is_as_safe(before: ParityMap, after: ParityMap) -> Bool {
   (after.is_recoverable() or not before.is_recoverable())
     and (after.is_protected() or not before.is_protected())
+}
+
+// A parity record is at most a quarter longer than any entry of its stripe.
+pub proof fn parity_is_short(map: ParityMap) {
+  claim every _, stripe in map.stripes {
+    every member in stripe.members { 4 * stripe.parity_size() <= 5 * member.size }
+  }
 }

@@ -7,6 +7,16 @@ import ./parity { byte_at, xor_into }
 
 pub type StripeId = Size
 
+// Entries share a stripe only if their sizes are in one class. A class is named by its smallest
+// size, and there are four of them for each doubling.
+pub fn length_class(size: Size) -> Size {
+  claim result <= size and 4 * size <= 5 * result
+  claim any shift in 0..55 { result >> shift < 8 and (result >> shift) << shift == result }
+
+  dropped_bits = max(u64(size).bit_width() - 3, 0)
+  (size >> dropped_bits) << dropped_bits
+}
+
 // A key followed by its value.
 pub data Entry { fingerprint: u64, key_size: Size, bytes: List<u8> } where key_size <= bytes.size
 
@@ -57,12 +67,14 @@ pub type Stripe {
   claim if @parity is some(parity) {
     is_parity_of(parity, @written) and one_lost_at_most(@members)
   }
+  claim @parity_size() == 0 or @members.any(member => member.size == @parity_size())
   // No key can be read from it twice.
   claim @has_distinct_keys()
 
 pub fn Stripe.new(parity_shard: Size) -> Stripe {
   claim result.written.is_empty() and result.is_whole() and result.parity_size() == 0
   claim every key: List<u8> { not result.has_written(key) }
+  claim every class: Size { result.is_in_class(class) }
   claim every shard: Size { result.has_piece_on(shard) == (shard == parity_shard) }
 
   Stripe { members: [], parity_shard, parity: some([]), written: proof_only([]) }
@@ -74,6 +86,12 @@ pub fn Stripe.has_piece_on(self, shard: Size) -> Bool {
 }
 
 pub fn Stripe.has_parity(self) -> Bool { @parity is not none }
+
+pub fn Stripe.class(self) -> Size {
+  require @members.size > 0
+
+  length_class(@members[0].size)
+}
 
 pub fn Stripe.parity_size(self) -> Size {
   if @parity is some(parity) { parity.size } else { 0 }
@@ -176,6 +194,8 @@ pub fn Stripe.add(edit self, shard: Size, take entry: Entry) {
   proved require @is_whole() and not @has_piece_on(shard) and not @has_readable(entry.key())
   claim @is_whole() and @written == old @written + [old entry]
   claim @readable_members() == (old self).readable_members() + 1
+  spec class = length_class((old entry).bytes.size)
+  claim if (old self).is_in_class(class) { @is_in_class(class) }
   claim every other: Size {
     @has_piece_on(other) == (other == shard or (old self).has_piece_on(other))
   }
@@ -216,6 +236,12 @@ pub fn Stripe.remove(edit self, at: Size) -> Entry {
   claim @is_unrecoverable() == (old self).is_unrecoverable()
   claim if @is_damaged() { (old self).is_damaged() }
   claim @readable_members() == (old self).readable_members() - 1
+  claim every class: Size {
+    if (old self).is_in_class(class) {
+      @is_in_class(class) and length_class(result.bytes.size) == class
+    }
+  }
+
   claim every fingerprint: u64 {
     @count_with(fingerprint)
       == (old self).count_with(fingerprint) - Int(fingerprint == result.fingerprint)
@@ -256,7 +282,9 @@ pub fn Stripe.remove(edit self, at: Size) -> Entry {
 
 // Throws away the piece that's on a shard, if there is one.
 pub fn Stripe.erase(edit self, shard: Size) {
-  claim not @has_piece_on(shard) and @has_same_keys_as(old self) and @holds_no_more_than(old self)
+  claim not @has_piece_on(shard)
+    and @has_same_entries_as(old self)
+    and @holds_no_more_than(old self)
   claim every other: Size {
     if @has_piece_on(other) { (old self).has_piece_on(other) }
   }
@@ -281,7 +309,7 @@ pub fn Stripe.erase(edit self, shard: Size) {
 pub fn Stripe.restore(edit self, shard: Size) {
   proved require not @is_unrecoverable() and not @has_piece_on(shard)
   claim @readable_members() == (old self).readable_members()
-  claim @is_whole() and @has_same_keys_as(old self) and @holds_no_more_than(old self)
+  claim @is_whole() and @has_same_entries_as(old self) and @holds_no_more_than(old self)
   claim every key: List<u8> { @has_readable(key) == (old self).has_readable(key) }
   claim every other: Size {
     if @has_piece_on(other) { other == shard or (old self).has_piece_on(other) }
@@ -316,6 +344,7 @@ fn xor_held_members(edit target: [u8], members: [Member], from: Size) {
 
 fn longest(members: [Member]) -> Size {
   claim every member in members { member.size <= result }
+  claim result == 0 or members.any(member => member.size == result)
 
   var size: Size = 0
   for member in members { size = max(size, member.size) }
@@ -392,6 +421,15 @@ pub spec fn Member.bytes_on(self, shard: Int) -> Int {
   if @shard == shard { @held_bytes() } else { 0 }
 }
 
+// Whether all of its members, lost or not, are in this class of lengths.
+pub spec fn Stripe.is_in_class(self, class: Size) -> Bool {
+  opaque
+
+  claim if result and @members.size > 0 { length_class(@members[0].size) == class }
+
+  every entry in @written { length_class(entry.bytes.size) == class }
+}
+
 pub spec fn Stripe.count_with(self, fingerprint: u64) -> Int {
   @written.count(entry => entry.fingerprint == fingerprint)
 }
@@ -405,8 +443,9 @@ spec fn Stripe.holds_no_more_than(self, before: Stripe) -> Bool {
   }
 }
 
-spec fn Stripe.has_same_keys_as(self, before: Stripe) -> Bool {
+spec fn Stripe.has_same_entries_as(self, before: Stripe) -> Bool {
   @written == before.written
+    and (every class: Size { @is_in_class(class) == before.is_in_class(class) })
     and every key: List<u8> { @has_written(key) == before.has_written(key) }
 }
 

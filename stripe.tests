@@ -70,3 +70,14 @@ test "after two pieces are erased, just the other members can be read" {
     expect stripe.can_read(at) == (first == second or not is_erased)
   }
 }
+
+test length_class {
+  0    => 0
+  7    => 7
+  9    => 8
+  10   => 10
+  1023 => 896
+  1024 => 1024
+  1279 => 1024
+  1280 => 1280
+}

@@ -3,7 +3,7 @@
 
 import ./shards { Shards }
 import ./stripe { Stripe, StripeId }
-import ./thin { Listing, ThinStripes, length_class }
+import ./thin { Listing, ThinStripes }
 
 pub type Tally {
   pub readonly shards: Shards,
@@ -23,7 +23,7 @@ pub type Tally {
         and stripe.is_whole()
         and 0 < stripe.members.size < @max_width
         and listing.members == stripe.members.size
-        and listing.class == length_class(stripe.members[0].size))
+        and listing.class == stripe.class())
   }
 
 pub fn Tally.new(shard_count: Size, max_width: Size) -> Tally {
@@ -70,8 +70,8 @@ pub fn Tally.remove(edit self, id: StripeId, stripe: Stripe) {
   @damaged.swap_remove(id)
 }
 
-fn listing_of(id: StripeId, stripe: Stripe) -> Listing {
+pub fn listing_of(id: StripeId, stripe: Stripe) -> Listing {
   require stripe.members.size > 0
 
-  Listing { class: length_class(stripe.members[0].size), members: stripe.members.size, id }
+  Listing { class: stripe.class(), members: stripe.members.size, id }
 }

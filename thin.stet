@@ -4,13 +4,6 @@
 import sorted { SortedMap }
 import ./stripe { StripeId }
 
-// Entries share a stripe only if their sizes are in one class. A class is named by its smallest
-// size, and there are four of them for each doubling.
-pub fn length_class(size: Size) -> Size {
-  dropped_bits = max(u64(size).bit_width() - 3, 0)
-  (size >> dropped_bits) << dropped_bits
-}
-
 // A stripe, with the class and the number of its members.
 pub data Listing { class: Size, members: Size, id: StripeId }
 
