@@ -13,7 +13,8 @@ import sorted
 import ./count { add_to_count }
 import ./index { Index }
 import ./stripe { Entry, Stripe, StripeId, length_class }
-import ./tally { Tally }
+import ./tally { Tally, listing_of }
+import ./thin { Listing }
 
 // An entry and its parity need a shard each.
 pub type ShardCount = Size where it >= 2
@@ -86,7 +87,9 @@ pub type ParityMap {
   claim every _, stripe in @stripes { stripe.avoids(@tally.shards.is_lost) }
   // The index leads to every entry, even a lost one, and to nothing else.
   claim every _, stripe in @stripes {
-    every entry in stripe.written { entry.fingerprint == @hash(entry.key()) }
+    every entry: Entry {
+      if stripe.has_entry(entry) { entry.fingerprint == @hash(entry.key()) }
+    }
   }
   claim every id: StripeId {
     every fingerprint: u64 {
@@ -129,7 +132,8 @@ pub fn ParityMap.new(
   take hash: fn([u8]) -> u64 = default_hash,
 ) -> ParityMap {
   claim every key: List<u8> { result.stored(key) is none }
-  claim result.is_protected() and result.is_recoverable()
+  claim result.is_protected() and result.is_recoverable() and result.is_compact()
+  claim result.max_width() == min(max_width, shard_count - 1)
   claim result.lost_shards().size == shard_count and not result.lost_shards().has(true)
   claim never panics
 
@@ -169,6 +173,7 @@ pub fn ParityMap.put(edit self, key: [u8], value: [u8]) fails TooFewShards {
   }
 
   claim keeps_others(old self, self, key)
+  claim if (old self).is_protected() and (old self).is_compact() { @is_compact() }
   claim never panics except [add_to_count, sorted.SortedMap.count_one_more]
 
   if @tally.width() == 0 { fail TooFewShards {} }
@@ -189,6 +194,7 @@ pub fn ParityMap.remove(edit self, key: [u8]) -> Bool fails PossiblyLost {
 
   claim if (old self).is_readable(key) or (old self).is_recoverable() { succeeds }
   claim keeps_others(old self, self, key)
+  claim if (old self).is_protected() and (old self).is_compact() { @is_compact() }
   claim never panics except [add_to_count, sorted.SortedMap.count_one_more]
 
   place = @locate(key) else return false
@@ -230,6 +236,7 @@ pub fn ParityMap.mark_lost(edit self, shard: Int) fails NoSuchShard {
 
   claim every key: List<u8> { @stored(key) == (old self).stored(key) }
   claim if (old self).is_protected() { loses_nothing(old self, self) }
+  claim @max_width() == (old self).max_width()
   claim never panics except [add_to_count, sorted.SortedMap.count_one_more]
 
   @check_shard(shard)
@@ -263,6 +270,7 @@ pub fn ParityMap.mark_replaced(edit self, shard: Int) fails NoSuchShard {
   }
 
   claim is_as_safe(old self, self) and every key: List<u8> { keeps(old self, self, key) }
+  claim @max_width() == (old self).max_width()
   claim never panics
 
   @check_shard(shard)
@@ -276,7 +284,7 @@ pub fn ParityMap.mark_replaced(edit self, shard: Int) fails NoSuchShard {
 // between its calls. It finishes even if some entries are lost for good: see `lost_stripes`.
 pub fn ParityMap.rebuild(edit self, max_steps: StepCount) -> Bool fails TooFewShards {
   claim keeps_all(old self, self)
-  claim if succeeds and result { @is_protected() }
+  claim if succeeds and result { @is_protected() and @is_compact() }
   claim if fails { @live_shards() < 2 and identical(self, old self) }
   claim never panics except [add_to_count, sorted.SortedMap.count_one_more]
 
@@ -411,6 +419,11 @@ fn ParityMap.attach(edit self, take entry: Entry) {
   proved require @live_shards() >= 2
   claim @stored((old entry).key()) == (old entry).value() and @is_readable((old entry).key())
   claim keeps_others(old self, self, (old entry).key())
+  spec class = length_class((old entry).bytes.size)
+  claim if (old self).is_compact() or (old self).is_nearly_compact(class) { @is_compact() }
+  claim every changed: Size {
+    if (old self).is_nearly_compact(changed) { @is_nearly_compact(changed) }
+  }
 
   prove every _, stripe in @stripes { not stripe.has_readable(entry.key()) }
   fullest = @tally.thin.fullest(length_class(entry.bytes.size), @tally.width())
@@ -430,13 +443,30 @@ fn ParityMap.attach(edit self, take entry: Entry) {
   shard = @tally.shards.emptiest_outside(stripe) else never
   stripe.add(shard, entry)
   @tally.add(id, stripe)
+  proof thin.after_adding_one(
+    old @tally.thin,
+    @tally.thin,
+    fullest else Listing { class, members: 0, id },
+    @tally.width(),
+  )
 }
 
 fn ParityMap.detach(edit self, place: Place) -> Entry {
   proved require @can_read(place)
-  claim (old self).has_key_at(place, result.key()) and result.fingerprint == @hash(result.key())
+  claim result == (old @stripes)[place.id].written[place.at]
+  claim (old self).is_readable(result.key()) and result.fingerprint == @hash(result.key())
   claim (old self).stored(result.key()) == result.value() and @stored(result.key()) is none
   claim not @is_readable(result.key()) and keeps_others(old self, self, result.key())
+  spec was = listing_of(place.id, (old @stripes)[place.id])
+  claim length_class(result.bytes.size) == was.class
+  claim if (old self).is_protected()
+      and ((old self).is_compact()
+        or ((old self).is_nearly_compact(was.class)
+          and (old @tally).thin.can_merge(was, @tally.width()))) {
+    @is_nearly_compact(was.class)
+  } by {
+    thin.after_taking_one(old @tally.thin, @tally.thin, was, @tally.width())
+  }
 
   prove @size >= @stripes[place.id].readable_members() >= 1
   edit stripe = @stripes[place.id]
@@ -480,6 +510,10 @@ fn ParityMap.erase(edit self, id: StripeId, shard: Size) {
 // Moving one entry for each that leaves is enough to keep each class down to one thin stripe.
 fn ParityMap.fill_gap_left_by(edit self, entry: Entry) {
   claim keeps_all(old self, self)
+  claim if (old self).is_protected()
+      and (old self).is_nearly_compact(length_class(entry.bytes.size)) {
+    @is_compact()
+  }
 
   thinnest = @tally.thin.to_empty(length_class(entry.bytes.size), @tally.width()) else return
   @move(Place { id: thinnest.id, at: 0 })
@@ -508,6 +542,12 @@ fn ParityMap.repair(edit self, id: StripeId) {
 fn ParityMap.move(edit self, place: Place) {
   proved require @can_read(place) and @live_shards() >= 2
   claim keeps_all(old self, self)
+  spec was = listing_of(place.id, (old @stripes)[place.id])
+  claim if (old self).is_protected()
+      and (old self).is_nearly_compact(was.class)
+      and (old @tally).thin.can_merge(was, @tally.width()) {
+    @is_compact()
+  }
 
   @attach(@detach(place))
 }
@@ -536,6 +576,22 @@ pub spec fn ParityMap.is_protected(self) -> Bool {
 pub spec fn ParityMap.lost_shards(self) -> [Bool] { @tally.shards.is_lost }
 
 pub spec fn ParityMap.live_shards(self) -> Int { @lost_shards().count(is_lost => not is_lost) }
+
+// The most entries that a stripe may have while every shard is live.
+pub spec fn ParityMap.max_width(self) -> Int { @tally.max_width }
+
+// Whether each class of lengths has at most one thin stripe. `thin_stripes_are_few` spells that
+// out.
+pub spec fn ParityMap.is_compact(self) -> Bool {
+  every class: Size { @tally.thin.is_merged(class, @tally.width()) }
+}
+
+// The same, except that one class may need an entry moved, or a new one added.
+spec fn ParityMap.is_nearly_compact(self, changed: Size) -> Bool {
+  @tally.thin.is_nearly_merged(changed, @tally.width()) and every class: Size {
+    class == changed or @tally.thin.is_merged(class, @tally.width())
+  }
+}
 
 spec fn ParityMap.can_read(self, place: Place) -> Bool {
   @stripes.get(place.id) is some(stripe)
@@ -566,12 +622,14 @@ spec fn loses_nothing(before: ParityMap, after: ParityMap) -> Bool {
 
 spec fn keeps_all(before: ParityMap, after: ParityMap) -> Bool {
   after.lost_shards() == before.lost_shards()
+    and after.max_width() == before.max_width()
     and is_as_safe(before, after)
     and every key: List<u8> { keeps(before, after, key) }
 }
 
 spec fn keeps_others(before: ParityMap, after: ParityMap, changed: [u8]) -> Bool {
   after.lost_shards() == before.lost_shards()
+    and after.max_width() == before.max_width()
     and is_as_safe(before, after)
     and every key: List<u8> { key == changed or keeps(before, after, key) }
 }
@@ -590,4 +648,19 @@ pub proof fn parity_is_short(map: ParityMap) {
   claim every _, stripe in map.stripes {
     every member in stripe.members { 4 * stripe.parity_size() <= 5 * member.size }
   }
+}
+
+// In a compact map, no two whole stripes of one class both have room for another entry.
+pub proof fn thin_stripes_are_few(map: ParityMap, a: StripeId, b: StripeId) {
+  require map.is_compact(), a != b, map.stripes.has(a), map.stripes.has(b)
+
+  spec first = map.stripes[a]
+  spec second = map.stripes[b]
+  claim if first.is_whole() and second.is_whole() and first.class() == second.class() {
+    max(first.members.size, second.members.size) >= min(map.max_width(), map.live_shards() - 1)
+  }
+
+  prove map.tally.thin.is_merged(first.class(), map.tally.width())
+  prove not (map.tally.thin.is_thin(listing_of(a, first), first.class(), map.tally.width())
+    and map.tally.thin.is_thin(listing_of(b, second), first.class(), map.tally.width()))
 }

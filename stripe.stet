@@ -75,6 +75,7 @@ pub fn Stripe.new(parity_shard: Size) -> Stripe {
   claim result.written.is_empty() and result.is_whole() and result.parity_size() == 0
   claim every key: List<u8> { not result.has_written(key) }
   claim every class: Size { result.is_in_class(class) }
+  claim every entry: Entry { not result.has_entry(entry) }
   claim every shard: Size { result.has_piece_on(shard) == (shard == parity_shard) }
 
   Stripe { members: [], parity_shard, parity: some([]), written: proof_only([]) }
@@ -192,8 +193,17 @@ fn Stripe.read(self, at: Size, from: Size, to: Size) -> List<u8> {
 
 pub fn Stripe.add(edit self, shard: Size, take entry: Entry) {
   proved require @is_whole() and not @has_piece_on(shard) and not @has_readable(entry.key())
-  claim @is_whole() and @written == old @written + [old entry]
+  claim @is_whole() and @members.size == old @members.size + 1
   claim @readable_members() == (old self).readable_members() + 1
+  claim every other: Entry {
+    if @has_entry(other) { other == old entry or (old self).has_entry(other) }
+  }
+
+  claim every fingerprint: u64 {
+    @count_with(fingerprint)
+      == (old self).count_with(fingerprint) + Int(fingerprint == (old entry).fingerprint)
+  }
+
   spec class = length_class((old entry).bytes.size)
   claim if (old self).is_in_class(class) { @is_in_class(class) }
   claim every other: Size {
@@ -232,10 +242,15 @@ pub fn Stripe.add(edit self, shard: Size, take entry: Entry) {
 // Takes a member out, after recovering it if it's lost.
 pub fn Stripe.remove(edit self, at: Size) -> Entry {
   require at < @members.size, @can_read(at)
-  claim result == (old @written)[at] and @written == (old @written).without(at)
+  claim result == (old @written)[at] and @members.size == old @members.size - 1
   claim @is_unrecoverable() == (old self).is_unrecoverable()
+  claim if (old self).is_whole() { @is_whole() }
   claim if @is_damaged() { (old self).is_damaged() }
   claim @readable_members() == (old self).readable_members() - 1
+  claim (old self).has_entry(result) and every other: Entry {
+    if @has_entry(other) { (old self).has_entry(other) }
+  }
+
   claim every class: Size {
     if (old self).is_in_class(class) {
       @is_in_class(class) and length_class(result.bytes.size) == class
@@ -249,10 +264,6 @@ pub fn Stripe.remove(edit self, at: Size) -> Entry {
 
   claim every shard: Size {
     if @has_piece_on(shard) { (old self).has_piece_on(shard) }
-  }
-
-  claim every i in 0..@members.size {
-    @can_read(i) == (old self).can_read(if i < at { i } else { i + 1 })
   }
 
   claim every key: List<u8> {
@@ -275,6 +286,10 @@ pub fn Stripe.remove(edit self, at: Size) -> Entry {
     prove every i in 0..parity.size { parity[i] == xor_at(@written, i) } by {
       xor_without(old @written, at, i)
     }
+  }
+
+  prove every i in 0..@members.size {
+    @can_read(i) == (old self).can_read(if i < at { i } else { i + 1 })
   }
 
   Entry { fingerprint, key_size, bytes }
@@ -362,6 +377,11 @@ pub spec fn Stripe.avoids(self, is_lost: [Bool]) -> Bool {
   }
 }
 
+pub spec fn Stripe.has_entry(self, entry: Entry) -> Bool {
+  opaque
+  @written.has(entry)
+}
+
 pub spec fn Stripe.has_written(self, key: [u8]) -> Bool {
   opaque
   any entry in @written { entry.key() == key }
@@ -431,6 +451,10 @@ pub spec fn Stripe.is_in_class(self, class: Size) -> Bool {
 }
 
 pub spec fn Stripe.count_with(self, fingerprint: u64) -> Int {
+  opaque
+
+  claim 0 <= result <= @members.size
+
   @written.count(entry => entry.fingerprint == fingerprint)
 }
 
@@ -445,6 +469,8 @@ spec fn Stripe.holds_no_more_than(self, before: Stripe) -> Bool {
 
 spec fn Stripe.has_same_entries_as(self, before: Stripe) -> Bool {
   @written == before.written
+    and (every fingerprint: u64 { @count_with(fingerprint) == before.count_with(fingerprint) })
+    and (every entry: Entry { @has_entry(entry) == before.has_entry(entry) })
     and (every class: Size { @is_in_class(class) == before.is_in_class(class) })
     and every key: List<u8> { @has_written(key) == before.has_written(key) }
 }

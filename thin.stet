@@ -1,6 +1,8 @@
 // Keeps track of the whole stripes that have room for another entry, by length and by how full they
 // are.
 
+part proofs/thin
+
 import sorted { SortedMap }
 import ./stripe { StripeId }
 
@@ -40,9 +42,9 @@ pub fn ThinStripes.remove(edit self, listing: Listing) {
 
 // Returns the fullest stripe of a class that has fewer than `width` members.
 pub fn ThinStripes.fullest(self, class: Size, width: Size) -> Listing? {
-  claim if result is some(best) { @has(best) and best.class == class and best.members < width }
+  claim if result is some(best) { @is_thin(best, class, width) }
   claim every other: Listing {
-    if @has(other) and other.class == class and other.members < width {
+    if @is_thin(other, class, width) {
       result is some(best) and (other.members, other.id) <= (best.members, best.id)
     }
   }
@@ -80,28 +82,24 @@ pub fn ThinStripes.any_to_empty(self, width: Size) -> Listing? {
   none
 }
 
+pub spec fn ThinStripes.is_thin(self, listing: Listing, class: Size, width: Size) -> Bool {
+  @has(listing) and listing.class == class and listing.members < width
+}
+
 // Whether another stripe of the class has room, and is at least as full.
 pub spec fn ThinStripes.can_merge(self, listing: Listing, width: Size) -> Bool {
   @has(listing) and any other: Listing {
-    @has(other)
-      and other != listing
-      and other.class == listing.class
-      and listing.members <= other.members < width
+    @is_thin(other, listing.class, width) and other != listing and other.members >= listing.members
   }
 }
 
 // Whether at most one stripe of a class has fewer than `width` members.
 pub spec fn ThinStripes.is_merged(self, class: Size, width: Size) -> Bool {
+  opaque
+
   every a: Listing {
     every b: Listing {
-      if @has(a)
-          and @has(b)
-          and a.class == class
-          and b.class == class
-          and a.members < width
-          and b.members < width {
-        a == b
-      }
+      if @is_thin(a, class, width) and @is_thin(b, class, width) { a == b }
     }
   }
 }
