@@ -83,6 +83,7 @@ pub type ParityMap {
   }
   claim @tally.shards.bytes.sum()
     == @stripes.values().sum(stripe => stripe.member_bytes() + stripe.parity_size())
+  claim @tally.damaged.size == @stripes.values().count(stripe => stripe.is_damaged())
   // No piece is on a shard that's marked as lost.
   claim every _, stripe in @stripes { stripe.avoids(@tally.shards.is_lost) }
   // The index leads to every entry, even a lost one, and to nothing else.
@@ -133,7 +134,7 @@ pub fn ParityMap.new(
 ) -> ParityMap {
   claim every key: List<u8> { result.stored(key) is none }
   claim result.is_protected() and result.is_recoverable() and result.is_compact()
-  claim result.max_width() == min(max_width, shard_count - 1)
+  claim result.size == 0 and result.max_width() == min(max_width, shard_count - 1)
   claim result.lost_shards().size == shard_count and not result.lost_shards().has(true)
   claim never panics
 
@@ -167,7 +168,9 @@ pub fn ParityMap.get(self, key: [u8]) -> List<u8>? fails PossiblyLost {
 pub fn ParityMap.put(edit self, key: [u8], value: [u8]) fails TooFewShards {
   claim fails == ((old self).live_shards() < 2)
   claim if succeeds {
-    @stored(key) == value and @is_readable(key)
+    @stored(key) == value
+      and @is_readable(key)
+      and @size == old @size + Int(not (old self).is_readable(key))
   } else {
     identical(self, old self)
   }
@@ -187,7 +190,9 @@ pub fn ParityMap.put(edit self, key: [u8], value: [u8]) fails TooFewShards {
 // Removes a key, and says whether it was there.
 pub fn ParityMap.remove(edit self, key: [u8]) -> Bool fails PossiblyLost {
   claim if succeeds {
-    result == ((old self).stored(key) is not none) and @stored(key) is none
+    result == ((old self).stored(key) is not none)
+      and @stored(key) is none
+      and @size == old @size - Int(result)
   } else {
     identical(self, old self)
   }
@@ -198,7 +203,9 @@ pub fn ParityMap.remove(edit self, key: [u8]) -> Bool fails PossiblyLost {
   claim never panics except [add_to_count, sorted.SortedMap.count_one_more]
 
   place = @locate(key) else return false
-  @fill_gap_left_by(@detach(place))
+  entry = @detach(place)
+  prove entry.key() == key
+  @fill_gap_left_by(entry)
   true
 }
 
@@ -270,7 +277,7 @@ pub fn ParityMap.mark_replaced(edit self, shard: Int) fails NoSuchShard {
   }
 
   claim is_as_safe(old self, self) and every key: List<u8> { keeps(old self, self, key) }
-  claim @max_width() == (old self).max_width()
+  claim @size == old @size and @max_width() == (old self).max_width()
   claim never panics
 
   @check_shard(shard)
@@ -284,16 +291,22 @@ pub fn ParityMap.mark_replaced(edit self, shard: Int) fails NoSuchShard {
 // between its calls. It finishes even if some entries are lost for good: see `lost_stripes`.
 pub fn ParityMap.rebuild(edit self, max_steps: StepCount) -> Bool fails TooFewShards {
   claim keeps_all(old self, self)
-  claim if succeeds and result { @is_protected() and @is_compact() }
-  claim if fails { @live_shards() < 2 and identical(self, old self) }
+  claim if succeeds { result == (@is_protected() and @is_compact()) }
+  claim fails == ((old self).live_shards() < 2 and not (old self).is_protected())
+  claim if fails { identical(self, old self) }
+
+  // It finishes, since each step leaves less to do.
+  claim if succeeds and not result { @work_left() <= (old self).work_left() - max_steps }
+  claim terminates
   claim never panics except [add_to_count, sorted.SortedMap.count_one_more]
 
-  if @tally.width() == 0 and not @tally.damaged.is_empty() { fail TooFewShards {} }
+  if @tally.width() == 0 and @unprotected_stripes() > 0 { fail TooFewShards {} }
 
-  for _ in 0..max_steps {
+  for done in 0..max_steps {
     invariant keeps_all(old self, self)
+    invariant @progress() >= (old self).progress() + done
 
-    if not @tally.damaged.is_empty() {
+    if @unprotected_stripes() > 0 {
       @repair(@tally.damaged.key_at(@tally.damaged.size - 1))
     } else if @tally.thin.any_to_empty(@tally.width()) is some(thinnest) {
       @move(Place { id: thinnest.id, at: 0 })
@@ -302,11 +315,16 @@ pub fn ParityMap.rebuild(edit self, max_steps: StepCount) -> Bool fails TooFewSh
     }
   }
 
-  @tally.damaged.is_empty() and @tally.thin.any_to_empty(@tally.width()) is none
+  @unprotected_stripes() == 0 and @tally.thin.any_to_empty(@tally.width()) is none
 }
 
 // The number of stripes that another loss could cost an entry, until they're rebuilt.
-pub fn ParityMap.unprotected_stripes(self) -> Size { @tally.damaged.size }
+pub fn ParityMap.unprotected_stripes(self) -> Size {
+  claim result == @stripes.values().count(stripe => stripe.is_damaged())
+  claim (result == 0) == @is_protected()
+
+  @tally.damaged.size
+}
 
 // Lists the stripes that have lost entries for good. It looks at every stripe.
 pub fn ParityMap.lost_stripes(self) -> List<LostStripe> {
@@ -382,6 +400,11 @@ fn ParityMap.find(self, key: [u8], fingerprint: u64) -> Lookup {
   ids = @index.stripes_with(fingerprint)
   prove every id, stripe in @stripes {
     if stripe.has_written(key) { ids.has(id) }
+  } by {
+    if stripe.written.first_where(entry => entry.key() == key) is some(entry) {
+      prove stripe.has_entry(entry)
+      prove @index.count(fingerprint, id) > 0
+    }
   }
 
   for done, id in ids {
@@ -420,6 +443,13 @@ fn ParityMap.attach(edit self, take entry: Entry) {
   claim @stored((old entry).key()) == (old entry).value() and @is_readable((old entry).key())
   claim keeps_others(old self, self, (old entry).key())
   spec class = length_class((old entry).bytes.size)
+  claim @size == old @size + 1 and @progress() > (old self).progress()
+  claim every other: Listing {
+    if (old @tally).thin.is_thin(other, class, @tally.width()) {
+      @progress() > (old self).progress() + 2 * other.members
+    }
+  }
+
   claim if (old self).is_compact() or (old self).is_nearly_compact(class) { @is_compact() }
   claim every changed: Size {
     if (old self).is_nearly_compact(changed) { @is_nearly_compact(changed) }
@@ -458,7 +488,14 @@ fn ParityMap.detach(edit self, place: Place) -> Entry {
   claim (old self).stored(result.key()) == result.value() and @stored(result.key()) is none
   claim not @is_readable(result.key()) and keeps_others(old self, self, result.key())
   spec was = listing_of(place.id, (old @stripes)[place.id])
-  claim length_class(result.bytes.size) == was.class
+  claim length_class(result.bytes.size) == was.class and @size == old @size - 1
+  claim @progress()
+    >= (old self).progress()
+      - if (old @stripes)[place.id].is_whole() { 2 * was.members - 1 } else { 0 }
+  claim every other: Listing {
+    if other != was and (old @tally).thin.has(other) { @tally.thin.has(other) }
+  }
+
   claim if (old self).is_protected()
       and ((old self).is_compact()
         or ((old self).is_nearly_compact(was.class)
@@ -522,7 +559,7 @@ fn ParityMap.fill_gap_left_by(edit self, entry: Entry) {
 // Takes one step toward protecting a damaged stripe's entries.
 fn ParityMap.repair(edit self, id: StripeId) {
   proved require @stripes.has(id) and @stripes[id].is_damaged() and @live_shards() >= 2
-  claim keeps_all(old self, self)
+  claim keeps_all(old self, self) and @progress() > (old self).progress()
 
   edit stripe = @stripes[id]
   if stripe.is_unrecoverable() {
@@ -543,6 +580,11 @@ fn ParityMap.move(edit self, place: Place) {
   proved require @can_read(place) and @live_shards() >= 2
   claim keeps_all(old self, self)
   spec was = listing_of(place.id, (old @stripes)[place.id])
+  claim if not (old @stripes)[place.id].is_whole()
+      or (old @tally).thin.can_merge(was, @tally.width()) {
+    @progress() > (old self).progress()
+  }
+
   claim if (old self).is_protected()
       and (old self).is_nearly_compact(was.class)
       and (old @tally).thin.can_merge(was, @tally.width()) {
@@ -586,6 +628,28 @@ pub spec fn ParityMap.is_compact(self) -> Bool {
   every class: Size { @tally.thin.is_merged(class, @tally.width()) }
 }
 
+// No rebuild takes more steps than this, unless other calls change the map on the way.
+pub spec fn ParityMap.work_left(self) -> Int {
+  claim 0 <= result <= @max_width() * @size
+
+  proof progress_is_bounded(@stripes.values(), @max_width())
+
+  @max_width() * @size - @progress()
+}
+
+// Each step of a rebuild adds to this. It makes a stripe whole, or moves an entry to a whole stripe
+// from one that's damaged or no fuller.
+spec fn ParityMap.progress(self) -> Int { @stripes.values().sum(stripe => stripe.weight()) }
+
+proof fn progress_is_bounded(stripes: [Stripe], max_width: Int) {
+  require every stripe in stripes { stripe.members.size <= max_width }
+  claim 0
+    <= stripes.sum(stripe => stripe.weight())
+    <= max_width * stripes.sum(stripe => stripe.readable_members())
+
+  if stripes.size > 0 { progress_is_bounded(stripes[..stripes.size - 1], max_width) }
+}
+
 // The same, except that one class may need an entry moved, or a new one added.
 spec fn ParityMap.is_nearly_compact(self, changed: Size) -> Bool {
   @tally.thin.is_nearly_merged(changed, @tally.width()) and every class: Size {
@@ -623,6 +687,7 @@ spec fn loses_nothing(before: ParityMap, after: ParityMap) -> Bool {
 spec fn keeps_all(before: ParityMap, after: ParityMap) -> Bool {
   after.lost_shards() == before.lost_shards()
     and after.max_width() == before.max_width()
+    and after.size == before.size
     and is_as_safe(before, after)
     and every key: List<u8> { keeps(before, after, key) }
 }

@@ -1,6 +1,6 @@
 // Laws about several calls. This file is only here for its proofs, and users can't import it.
 
-import ./paritymap { ParityMap, ShardCount }
+import ./paritymap { ParityMap, ShardCount, StepCount }
 
 pub type Change = put(List<u8>, List<u8>) | remove(List<u8>) | lose_and_rebuild(Int) | replace(Int)
 
@@ -15,6 +15,7 @@ pub fn put_then_lose(
 ) -> List<u8>? {
   claim if succeeds { result == value }
   claim never fails paritymap.PossiblyLost
+  claim terminates
 
   var map = ParityMap.new(shard_count)
   map.put(key, value)
@@ -27,6 +28,7 @@ pub fn put_then_lose(
       :lose_and_rebuild(shard) => {
         map.mark_lost(shard)
         while not map.rebuild(1) {
+          decreases map.work_left()
           invariant map.is_recoverable() and map.stored(key) == value
         }
       }
@@ -36,4 +38,17 @@ pub fn put_then_lose(
 
   map.mark_lost(last_loss)
   map.get(key)
+}
+
+// A rebuild that's left to run always finishes, in steps of any size, as long as two shards are
+// live.
+pub fn finish_rebuild(edit map: ParityMap, max_steps: StepCount) {
+  claim if (old map).live_shards() >= 2 { succeeds }
+  claim if succeeds { map.is_protected() and map.is_compact() }
+  claim terminates
+
+  while not map.rebuild(max_steps) {
+    decreases map.work_left()
+    invariant map.lost_shards() == (old map).lost_shards()
+  }
 }

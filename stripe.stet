@@ -204,6 +204,7 @@ pub fn Stripe.add(edit self, shard: Size, take entry: Entry) {
       == (old self).count_with(fingerprint) + Int(fingerprint == (old entry).fingerprint)
   }
 
+  claim @weight() == (old self).weight() + 2 * old @members.size + 1
   spec class = length_class((old entry).bytes.size)
   claim if (old self).is_in_class(class) { @is_in_class(class) }
   claim every other: Size {
@@ -244,7 +245,10 @@ pub fn Stripe.remove(edit self, at: Size) -> Entry {
   require at < @members.size, @can_read(at)
   claim result == (old @written)[at] and @members.size == old @members.size - 1
   claim @is_unrecoverable() == (old self).is_unrecoverable()
-  claim if (old self).is_whole() { @is_whole() }
+  claim if (old self).is_whole() {
+    @is_whole() and @weight() == (old self).weight() - 2 * @members.size - 1
+  }
+
   claim if @is_damaged() { (old self).is_damaged() }
   claim @readable_members() == (old self).readable_members() - 1
   claim (old self).has_entry(result) and every other: Entry {
@@ -323,7 +327,7 @@ pub fn Stripe.erase(edit self, shard: Size) {
 // Works out the one lost piece, and puts it on a shard that holds none of the others.
 pub fn Stripe.restore(edit self, shard: Size) {
   proved require not @is_unrecoverable() and not @has_piece_on(shard)
-  claim @readable_members() == (old self).readable_members()
+  claim @readable_members() == (old self).readable_members() and @weight() >= @members.size
   claim @is_whole() and @has_same_entries_as(old self) and @holds_no_more_than(old self)
   claim every key: List<u8> { @has_readable(key) == (old self).has_readable(key) }
   claim every other: Size {
@@ -379,6 +383,9 @@ pub spec fn Stripe.avoids(self, is_lost: [Bool]) -> Bool {
 
 pub spec fn Stripe.has_entry(self, entry: Entry) -> Bool {
   opaque
+
+  claim if result { @count_with(entry.fingerprint) > 0 }
+
   @written.has(entry)
 }
 
@@ -412,6 +419,16 @@ pub spec fn Stripe.readable_members(self) -> Int {
   claim 0 <= result <= @members.size
 
   @members.count(member => not member.is_lost() or @parity is not none)
+}
+
+// This grows when a stripe becomes whole, and the more for each entry the fuller it is.
+pub spec fn Stripe.weight(self) -> Int {
+  opaque
+
+  claim 0 <= result <= @members.size * @readable_members()
+  claim if not @is_whole() { result == 0 }
+
+  if @is_whole() { @members.size * @members.size } else { 0 }
 }
 
 // The size of the members that aren't lost.

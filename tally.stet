@@ -50,6 +50,7 @@ pub fn Tally.set_lost(edit self, shard: Size, is_lost: Bool) {
 pub fn Tally.add(edit self, id: StripeId, stripe: Stripe) {
   proved require not @counted.has(id) and stripe.members.size > 0 and stripe.avoids(@shards.is_lost)
   claim identical(@counted, (old @counted).with_entry(id, stripe))
+  claim @damaged.size == old @damaged.size + Int(stripe.is_damaged())
   claim shards.is_changed_by(old @shards, @shards, stripe, 1) and @max_width == old @max_width
 
   @counted = proof_only(@counted.with_entry(id, stripe))
@@ -62,6 +63,7 @@ pub fn Tally.remove(edit self, id: StripeId, stripe: Stripe) {
   proved require identical(@counted.get(id), some(stripe)) and stripe.members.size > 0
   proved require @shards.includes(stripe)
   claim identical(@counted, (old @counted).without(id))
+  claim @damaged.size == old @damaged.size - Int(stripe.is_damaged())
   claim shards.is_changed_by(old @shards, @shards, stripe, -1) and @max_width == old @max_width
 
   @counted = proof_only(@counted.without(id))

@@ -70,7 +70,10 @@ pub fn ThinStripes.to_empty(self, class: Size, width: Size) -> Listing? {
 
 // The same, for any class.
 pub fn ThinStripes.any_to_empty(self, width: Size) -> Listing? {
-  claim if result is some(thinnest) { @can_merge(thinnest, width) }
+  claim if result is some(thinnest) {
+    @can_merge(thinnest, width) and not @is_merged(thinnest.class, width)
+  }
+
   claim if result is none {
     every class: Size { @is_merged(class, width) }
   }
