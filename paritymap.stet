@@ -157,6 +157,8 @@ fn default_hash(key: [u8]) -> u64 { siphash.siphash13([0; 16], 0, key) }
 pub fn ParityMap.get(self, key: [u8]) -> List<u8>? fails PossiblyLost {
   claim if succeeds { result == @stored(key) }
   claim if @is_readable(key) or @is_recoverable() { succeeds }
+  claim fails == @is_in_doubt(key)
+  claim if fails PossiblyLost { stripe } { @may_have_lost(stripe, key) }
   claim never panics
 
   place = try @locate(key)
@@ -170,6 +172,7 @@ pub fn ParityMap.put(edit self, key: [u8], value: [u8]) fails TooFewShards {
   claim if succeeds {
     @stored(key) == value
       and @is_readable(key)
+      and @protects(key)
       and @size == old @size + Int(not (old self).is_readable(key))
   } else {
     identical(self, old self)
@@ -198,6 +201,8 @@ pub fn ParityMap.remove(edit self, key: [u8]) -> Bool fails PossiblyLost {
   }
 
   claim if (old self).is_readable(key) or (old self).is_recoverable() { succeeds }
+  claim fails == (old self).is_in_doubt(key)
+  claim if fails PossiblyLost { stripe } { @may_have_lost(stripe, key) }
   claim keeps_others(old self, self, key)
   claim if (old self).is_protected() and (old self).is_compact() { @is_compact() }
   claim never panics except [add_to_count, sorted.SortedMap.count_one_more]
@@ -243,6 +248,10 @@ pub fn ParityMap.mark_lost(edit self, shard: Int) fails NoSuchShard {
 
   claim every key: List<u8> { @stored(key) == (old self).stored(key) }
   claim if (old self).is_protected() { loses_nothing(old self, self) }
+  claim if succeeds {
+    every key: List<u8> { @is_readable(key) == (old self).survives(key, shard) }
+  }
+
   claim @max_width() == (old self).max_width()
   claim never panics except [add_to_count, sorted.SortedMap.count_one_more]
 
@@ -335,7 +344,19 @@ pub fn ParityMap.lost_stripes(self) -> List<LostStripe> {
   }
 
   claim every lost in result {
-    @stripes.has(lost.stripe) and @stripes[lost.stripe].is_unrecoverable()
+    @stripes.get(lost.stripe) is some(stripe)
+      and stripe.is_unrecoverable()
+      and lost.shards
+        == stripe.members.filter(member => member.is_lost()).map(member => member.shard)
+  }
+
+  claim result.size == @stripes.values().count(stripe => stripe.is_unrecoverable())
+
+  // No key is lost without a report of the stripe that it was in.
+  claim every key: List<u8> {
+    if @stored(key) is not none and not @is_readable(key) {
+      any lost in result { @homes.get(key) == lost.stripe }
+    }
   }
 
   claim never panics
@@ -380,6 +401,16 @@ fn ParityMap.check_shard(self, shard: Int) fails NoSuchShard {
 }
 
 fn ParityMap.locate(self, key: [u8]) -> Place? fails PossiblyLost {
+  claim fails == @is_in_doubt(key)
+  claim if fails PossiblyLost { stripe } { @may_have_lost(stripe, key) and not @is_recoverable() }
+  claim if succeeds {
+    if result is some(place) {
+      @has_key_at(place, key) and @is_readable(key)
+    } else {
+      @stored(key) is none
+    }
+  }
+
   match @find(key, @hash(key)) {
     :found(place) => place
     :absent => none
@@ -392,8 +423,8 @@ fn ParityMap.find(self, key: [u8], fingerprint: u64) -> Lookup {
   proved require fingerprint == @hash(key)
   claim match result {
     :found(place) => @has_key_at(place, key)
-    :absent => @stored(key) is none and not @is_readable(key)
-    :possibly_lost(_) => not @is_readable(key) and not @is_recoverable()
+    :absent => @stored(key) is none and not @is_readable(key) and not @is_in_doubt(key)
+    :possibly_lost(id) => not @is_readable(key) and @may_have_lost(id, key)
   }
 
   var otherwise = Lookup.absent
@@ -408,7 +439,12 @@ fn ParityMap.find(self, key: [u8], fingerprint: u64) -> Lookup {
   }
 
   for done, id in ids {
-    invariant otherwise is :absent or (otherwise is :possibly_lost(_) and not @is_recoverable())
+    invariant otherwise is :absent
+      or (otherwise is :possibly_lost(lost) and @may_have_lost(lost, key))
+    invariant every seen in ids[..done] {
+      otherwise is not :absent or not @may_have_lost(seen, key)
+    }
+
     invariant every seen in ids[..done] {
       @stripes.has(seen)
         and not @stripes[seen].has_readable(key)
@@ -419,7 +455,13 @@ fn ParityMap.find(self, key: [u8], fingerprint: u64) -> Lookup {
     spec before = otherwise
     for at, member in stripe.members {
       invariant otherwise == before
-        or (otherwise is :possibly_lost(_) and stripe.is_unrecoverable())
+        or (otherwise == :possibly_lost(id) and stripe.has_lost(fingerprint))
+      invariant every i in 0..at {
+        otherwise is not :absent
+          or stripe.members[i].fingerprint != fingerprint
+          or stripe.can_read(i)
+      }
+
       invariant every i in 0..at {
         if stripe.written[i].key() == key { not stripe.can_read(i) and otherwise is not :absent }
       }
@@ -440,7 +482,7 @@ fn ParityMap.find(self, key: [u8], fingerprint: u64) -> Lookup {
 fn ParityMap.attach(edit self, take entry: Entry) {
   proved require entry.fingerprint == @hash(entry.key()) and not @is_readable(entry.key())
   proved require @live_shards() >= 2
-  claim @stored((old entry).key()) == (old entry).value() and @is_readable((old entry).key())
+  claim @stored((old entry).key()) == (old entry).value() and @protects((old entry).key())
   claim keeps_others(old self, self, (old entry).key())
   spec class = length_class((old entry).bytes.size)
   claim @size == old @size + 1 and @progress() > (old self).progress()
@@ -604,6 +646,30 @@ pub spec fn ParityMap.is_readable(self, key: [u8]) -> Bool {
   @homes.get(key) is some(id) and @stripes.has(id) and @stripes[id].has_readable(key)
 }
 
+// Whether the key's entry is in a stripe that has all of its pieces.
+pub spec fn ParityMap.protects(self, key: [u8]) -> Bool {
+  @homes.get(key) is some(id)
+    and @stripes.has(id)
+    and @stripes[id].has_readable(key)
+    and @stripes[id].is_whole()
+}
+
+// Whether the key could still be read if this shard were lost. It could if its own piece is on
+// another shard, or its stripe would lack no other piece.
+pub spec fn ParityMap.survives(self, key: [u8], shard: Size) -> Bool {
+  @homes.get(key) is some(id) and @stripes.has(id) and @stripes[id].survives(key, shard)
+}
+
+// Whether a stripe has lost an entry for good that had the key's fingerprint.
+pub spec fn ParityMap.may_have_lost(self, id: StripeId, key: [u8]) -> Bool {
+  @stripes.get(id) is some(stripe) and stripe.has_lost(@hash(key))
+}
+
+// Whether the key can't be read, and may have been lost.
+pub spec fn ParityMap.is_in_doubt(self, key: [u8]) -> Bool {
+  not @is_readable(key) and any id: StripeId { @may_have_lost(id, key) }
+}
+
 // Whether no entry has been lost for good.
 pub spec fn ParityMap.is_recoverable(self) -> Bool {
   every _, stripe in @stripes { not stripe.is_unrecoverable() }
@@ -674,6 +740,7 @@ spec fn ParityMap.has_key_at(self, place: Place, key: [u8]) -> Bool {
 
 spec fn is_erased(before: Stripe, after: Stripe, shard: Size) -> Bool {
   not after.has_piece_on(shard)
+    and (every key: List<u8> { after.has_readable(key) == before.survives(key, shard) })
     and (before.is_damaged()
       or (after.is_unrecoverable() == before.is_unrecoverable()
         and every key: List<u8> { after.has_readable(key) == before.has_readable(key) }))
@@ -700,7 +767,9 @@ spec fn keeps_others(before: ParityMap, after: ParityMap, changed: [u8]) -> Bool
 }
 
 spec fn keeps(before: ParityMap, after: ParityMap, key: [u8]) -> Bool {
-  after.stored(key) == before.stored(key) and after.is_readable(key) == before.is_readable(key)
+  after.stored(key) == before.stored(key)
+    and after.is_readable(key) == before.is_readable(key)
+    and (after.protects(key) or not before.protects(key))
 }
 
 spec fn is_as_safe(before: ParityMap, after: ParityMap) -> Bool {

@@ -40,6 +40,25 @@ pub fn put_then_lose(
   map.get(key)
 }
 
+// Whatever state a map is in, a value that's put survives the next loss, even in the middle of a
+// rebuild.
+pub fn put_during_rebuild(
+  edit map: ParityMap,
+  key: [u8],
+  value: [u8],
+  steps: StepCount,
+  loss: Int,
+) -> List<u8>? {
+  claim if (old map).live_shards() >= 2 and 0 <= loss < (old map).lost_shards().size {
+    succeeds and result == value
+  }
+
+  map.put(key, value)
+  _ = map.rebuild(steps)
+  map.mark_lost(loss)
+  map.get(key)
+}
+
 // A rebuild that's left to run always finishes, in steps of any size, as long as two shards are
 // live.
 pub fn finish_rebuild(edit map: ParityMap, max_steps: StepCount) {

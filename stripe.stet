@@ -141,6 +141,10 @@ pub fn Stripe.can_read(self, at: Size) -> Bool {
 
 // The shards that its unrecoverable members were on.
 pub fn Stripe.gaps(self) -> List<Size> {
+  claim if @is_unrecoverable() {
+    result == @members.filter(member => member.is_lost()).map(member => member.shard)
+  }
+
   if @parity is not none { return [] }
   @members.filter_map(member => if member.is_lost() { member.shard } else { none })
 }
@@ -310,8 +314,12 @@ pub fn Stripe.erase(edit self, shard: Size) {
 
   claim if (old self).is_whole() { not @is_unrecoverable() }
   claim @readable_members() <= (old self).readable_members()
-  claim every key: List<u8> {
-    if @has_readable(key) { (old self).has_readable(key) }
+  claim every key: List<u8> { @has_readable(key) == (old self).survives(key, shard) }
+
+  // A lost member still says which shard it was on.
+  claim @members.size == old @members.size and every at, was in old @members {
+    @members[at].shard == was.shard
+      and @members[at].is_lost() == (was.is_lost() or was.shard == shard)
   }
 
   claim if not (old self).is_damaged() {
@@ -400,6 +408,31 @@ pub spec fn Stripe.has_readable(self, key: [u8]) -> Bool {
   claim if result { @has_written(key) }
 
   any at, entry in @written { entry.key() == key and @can_read(at) }
+}
+
+// Whether a key could still be read after losing a shard. That takes its own piece, or else all of
+// the others.
+pub spec fn Stripe.survives(self, key: [u8], shard: Size) -> Bool {
+  opaque
+
+  claim if result { @has_readable(key) }
+  claim if @is_whole() and @has_readable(key) { result }
+
+  any at, member in @members {
+    @written[at].key() == key
+      and ((not member.is_lost() and member.shard != shard)
+        or @is_whole()
+        or (@has_parity() and not @has_piece_on(shard)))
+  }
+}
+
+// Whether an entry with this fingerprint has been lost for good.
+pub spec fn Stripe.has_lost(self, fingerprint: u64) -> Bool {
+  opaque
+
+  claim if result { @is_unrecoverable() and @count_with(fingerprint) > 0 }
+
+  any at, member in @members { member.fingerprint == fingerprint and not @can_read(at) }
 }
 
 // Whether this key can be read from it, and has this value.
