@@ -217,7 +217,21 @@ pub fn ParityMap.remove(edit self, key: [u8]) -> Bool fails PossiblyLost {
 // Calls `visit` with each key and value, in no particular order. If any entry has been lost for
 // good, it fails before the first call, so that a partial listing isn't taken for a whole one.
 pub fn ParityMap.each<E>(self, visit: fn([u8], [u8]) fails E) fails Incomplete | E {
-  claim never panics
+  claim before hand_over(key, value, _) { @is_recoverable() and @stored(key) == value } except [
+    visit,
+  ]
+  claim before hand_over(key, _, _) { hand_over(key) never called } except [visit]
+  claim if succeeds { hand_over.calls.size == @size } except [visit]
+  claim if succeeds {
+    every key: List<u8> {
+      if @stored(key) is not none { hand_over(key) called }
+    }
+  } except [visit]
+
+  claim (fails Incomplete(_)) == not @is_recoverable()
+  claim if fails Incomplete { lost_stripes } {
+    lost_stripes == @stripes.values().count(stripe => stripe.is_unrecoverable())
+  }
 
   lost_stripes = @lost_stripes().size
   if lost_stripes > 0 { fail Incomplete { lost_stripes } }
@@ -226,14 +240,58 @@ pub fn ParityMap.each<E>(self, visit: fn([u8], [u8]) fails E) fails Incomplete |
 
 // The same, but it passes over the entries that have been lost for good.
 pub fn ParityMap.each_readable<E>(self, visit: fn([u8], [u8]) fails E) fails E {
-  claim never panics
+  claim before hand_over(key, value, _) { @is_readable(key) and @stored(key) == value } except [
+    visit,
+  ]
+  claim before hand_over(key, _, _) { hand_over(key) never called } except [visit]
+  claim if succeeds { hand_over.calls.size == @size } except [visit]
+  claim if succeeds {
+    every key: List<u8> {
+      if @is_readable(key) { hand_over(key) called }
+    }
+  } except [visit]
 
   for _, stripe in @stripes {
-    for at in 0..stripe.members.size {
-      if stripe.can_read(at) { visit(stripe.key(at), stripe.value(at)) }
+    invariant every key: List<u8> {
+      if hand_over(key) called { @homes.get(key) is some(home) and not _rest.has(home) }
     }
+
+    invariant hand_over.calls.size + _rest.entry_list().sum(left => left.value.readable_members())
+      == @size
+    invariant every other, done in @stripes {
+      _rest.has(other) or every key: List<u8> {
+        if done.has_readable(key) { hand_over(key) called }
+      }
+    }
+
+    hand_over_stripe(stripe, visit)
   }
 }
+
+fn hand_over_stripe<E>(stripe: Stripe, visit: fn([u8], [u8]) fails E) fails E {
+  claim before hand_over(key, value, _) {
+    stripe.holds(key, value) and hand_over(key) never called
+  } except [visit]
+
+  claim if succeeds { hand_over.calls.size == stripe.readable_members() } except [visit]
+  claim if succeeds {
+    every key: List<u8> { (hand_over(key) called) == stripe.has_readable(key) }
+  } except [visit]
+
+  for at in 0..stripe.members.size {
+    invariant hand_over.calls.size
+      == stripe.members[..at].count(member => not member.is_lost() or stripe.has_parity())
+    invariant every key: List<u8> {
+      (hand_over(key) called)
+        == any i in 0..at { stripe.can_read(i) and stripe.written[i].key() == key }
+    }
+
+    if stripe.can_read(at) { hand_over(stripe.key(at), stripe.value(at), visit) }
+  }
+}
+
+// A claim can't name the calls of a closure, so it names the calls of this.
+fn hand_over<E>(key: [u8], value: [u8], visit: fn([u8], [u8]) fails E) fails E { visit(key, value) }
 
 // Erases everything on a shard, and stops using it until `mark_replaced`. Shards are numbered
 // from 0. It looks at every stripe.

@@ -166,6 +166,7 @@ pub fn Stripe.has_key_at(self, at: Size, key: [u8]) -> Bool {
 pub fn Stripe.key(self, at: Size) -> List<u8> {
   require at < @members.size, @can_read(at)
   claim result == @written[at].key()
+  claim never panics
 
   @read(at, 0, @members[at].key_size)
 }
@@ -173,6 +174,7 @@ pub fn Stripe.key(self, at: Size) -> List<u8> {
 pub fn Stripe.value(self, at: Size) -> List<u8> {
   require at < @members.size, @can_read(at)
   claim result == @written[at].value()
+  claim never panics
 
   @read(at, @members[at].key_size, @members[at].size)
 }

@@ -32,6 +32,16 @@ fn Load.check(self, map: ParityMap, step: Int) {
   }
 }
 
+fn Load.check_listing(self, map: ParityMap) {
+  var listed = 0
+  map.each((key, value) => {
+    if map.get(key) != value { fail Wrong { what: "a listed entry is wrong" } }
+    listed += 1
+  })
+
+  if listed != @entries { fail Wrong { what: "{listed} entries were listed" } }
+}
+
 fn Load.run(self) {
   Console.print("{@entries} values of up to {@max_value_size} bytes, on {@shards} shards")
   var map = ParityMap.new(@shards, @width)
@@ -42,6 +52,7 @@ fn Load.run(self) {
 
   timed("lose a shard", () => map.mark_lost(1))
   timed("get through the gap", () => @check(map, 1))
+  timed("list and get through the gap", () => @check_listing(map))
   timed("rebuild without it", () => while not map.rebuild(100) {})
   map.mark_lost(0)
   map.mark_replaced(0)
