@@ -161,8 +161,7 @@ pub fn ParityMap.get(self, key: [u8]) -> List<u8>? fails PossiblyLost {
   claim if fails PossiblyLost { stripe } { @may_have_lost(stripe, key) }
   claim never panics
 
-  place = try @locate(key)
-  @stripes[place.id].value(place.at)
+  @value_at(try @locate(key))
 }
 
 // Stores a value, in place of any that the key had, even one that was lost. The new entry goes in
@@ -474,6 +473,13 @@ fn ParityMap.locate(self, key: [u8]) -> Place? fails PossiblyLost {
     :absent => none
     :possibly_lost(stripe) => fail PossiblyLost { stripe }
   }
+}
+
+// This is apart from `get` so that an importer's release can prove its guards (slow/import.sh).
+fn ParityMap.value_at(self, place: Place) -> List<u8> {
+  proved require @can_read(place)
+
+  @stripes[place.id].value(place.at)
 }
 
 // An entry that can be read wins over a lost one, since that's either another key's or older.

@@ -55,5 +55,13 @@ proof fn held_xor_with_one_lost(members: [Member], written: [Entry], at: Int, i:
     held_xor_with_none_lost(members[..last], written[..last], i)
   } else {
     held_xor_with_one_lost(members[..last], written[..last], at, i)
+
+    // These steps keep the search short, for importers who have to prove it again.
+    next = byte_at(written[last].bytes, i)
+    prove held_xor(members, i) == held_xor(members[..last], i) ^ next
+    prove xor_at(written, i) == xor_at(written[..last], i) ^ next
+    xor_in_any_order(xor_at(written[..last], i), byte_at(written[at].bytes, i), next)
   }
 }
+
+proof fn xor_in_any_order(a: u8, b: u8, c: u8) { claim (a ^ b) ^ c == (a ^ c) ^ b }
