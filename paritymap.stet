@@ -364,6 +364,9 @@ pub fn ParityMap.rebuild(edit self, max_steps: StepCount) -> Bool fails TooFewSh
   // It finishes, since each step leaves less to do.
   claim if succeeds and not result { @work_left() <= (old self).work_left() - max_steps }
   claim terminates
+
+  // An entry is moved by detaching it, and a piece is restored by its stripe.
+  claim ParityMap.detach.calls.size + Stripe.restore.calls.size <= max_steps
   claim never panics except [add_to_count, sorted.SortedMap.count_one_more]
 
   if @tally.width() == 0 and @unprotected_stripes() > 0 { fail TooFewShards {} }
@@ -371,10 +374,12 @@ pub fn ParityMap.rebuild(edit self, max_steps: StepCount) -> Bool fails TooFewSh
   for done in 0..max_steps {
     invariant keeps_all(old self, self)
     invariant @progress() >= (old self).progress() + done
+    invariant ParityMap.detach.calls.size + Stripe.restore.calls.size <= done
 
     if @unprotected_stripes() > 0 {
       @repair(@tally.damaged.key_at(@tally.damaged.size - 1))
     } else if @tally.thin.any_to_empty(@tally.width()) is some(thinnest) {
+      prove thinnest == listing_of(thinnest.id, @stripes[thinnest.id])
       @move(Place { id: thinnest.id, at: 0 })
     } else {
       return true
@@ -666,6 +671,7 @@ fn ParityMap.fill_gap_left_by(edit self, entry: Entry) {
 fn ParityMap.repair(edit self, id: StripeId) {
   proved require @stripes.has(id) and @stripes[id].is_damaged() and @live_shards() >= 2
   claim keeps_all(old self, self) and @progress() > (old self).progress()
+  claim ParityMap.detach.calls.size + Stripe.restore.calls.size <= 1
 
   edit stripe = @stripes[id]
   if stripe.is_unrecoverable() {
