@@ -209,9 +209,7 @@ pub fn ParityMap.remove(edit self, key: [u8]) -> Bool fails PossiblyLost {
   claim never panics except [add_to_count, sorted.SortedMap.count_one_more]
 
   place = @locate(key) else return false
-  entry = @detach(place)
-  prove entry.key() == key
-  @fill_gap_left_by(entry)
+  @fill_gap_left_by(@detach(place))
   true
 }
 

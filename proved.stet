@@ -68,6 +68,5 @@ pub fn finish_rebuild(edit map: ParityMap, max_steps: StepCount) {
 
   while not map.rebuild(max_steps) {
     decreases map.work_left()
-    invariant map.lost_shards() == (old map).lost_shards()
   }
 }

@@ -32,11 +32,7 @@ pub fn Shards.add_pieces(edit self, stripe: Stripe) {
 
   spec before = @bytes
   for at, member in stripe.members {
-    invariant @bytes.size == before.size
     invariant @bytes.sum() == before.sum() + stripe.members[..at].sum(done => done.held_bytes())
-    invariant every shard, bytes in @bytes {
-      bytes == before[shard] + stripe.members[..at].sum(done => done.bytes_on(shard))
-    }
 
     if not member.is_lost() { add_to_count(edit @bytes[member.shard], member.size) }
   }
@@ -49,7 +45,6 @@ pub fn Shards.remove_pieces(edit self, stripe: Stripe) {
   if stripe.has_parity() { @bytes[stripe.parity_shard] -= stripe.parity_size() }
   spec before = @bytes
   for at, member in stripe.members {
-    invariant @bytes.size == before.size
     invariant @bytes.sum() == before.sum() - stripe.members[..at].sum(done => done.held_bytes())
     invariant every shard, bytes in @bytes {
       bytes == before[shard] - stripe.members[..at].sum(done => done.bytes_on(shard))

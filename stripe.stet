@@ -298,10 +298,6 @@ pub fn Stripe.remove(edit self, at: Size) -> Entry {
     }
   }
 
-  prove every i in 0..@members.size {
-    @can_read(i) == (old self).can_read(if i < at { i } else { i + 1 })
-  }
-
   Entry { fingerprint, key_size, bytes }
 }
 

@@ -60,6 +60,8 @@ proof fn held_xor_with_one_lost(members: [Member], written: [Entry], at: Int, i:
     next = byte_at(written[last].bytes, i)
     prove held_xor(members, i) == held_xor(members[..last], i) ^ next
     prove xor_at(written, i) == xor_at(written[..last], i) ^ next
+
+    // The lost member's byte trades places with the last one's.
     xor_in_any_order(xor_at(written[..last], i), byte_at(written[at].bytes, i), next)
   }
 }
