@@ -584,6 +584,10 @@ fn ParityMap.attach(edit self, take entry: Entry) {
   shard = @tally.shards.emptiest_outside(stripe) else never
   stripe.add(shard, entry)
   @tally.add(id, stripe)
+
+  // This step keeps the search short, for importers who have to prove it again.
+  prove @stripes[id].weight()
+    == 1 + if fullest is some(was) { (old @stripes)[id].weight() + 2 * was.members } else { 0 }
   proof thin.after_adding_one(
     old @tally.thin,
     @tally.thin,
@@ -626,6 +630,13 @@ fn ParityMap.detach(edit self, place: Place) -> Entry {
     @tally.add(place.id, stripe)
   }
 
+  // These steps keep the search short, for importers who have to prove it again.
+  spec weight_left = if @stripes.get(place.id) is some(rest) { rest.weight() } else { 0 }
+  prove weight_left
+    >= (old @stripes)[place.id].weight()
+      - if (old @stripes)[place.id].is_whole() { 2 * was.members - 1 } else { 0 }
+  prove @stripes.values().sum(each => each.weight())
+    == (old self).progress() - (old @stripes)[place.id].weight() + weight_left
   prove every fingerprint: u64 {
     (old @stripes)[place.id].count_with(fingerprint) - Int(fingerprint == entry.fingerprint)
       == if @stripes.get(place.id) is some(rest) { rest.count_with(fingerprint) } else { 0 }

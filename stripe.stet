@@ -456,8 +456,7 @@ pub spec fn Stripe.readable_members(self) -> Int {
 pub spec fn Stripe.weight(self) -> Int {
   opaque
 
-  claim 0 <= result <= @members.size * @readable_members()
-  claim if not @is_whole() { result == 0 }
+  claim result >= 0 and (result == 0 or (@is_whole() and @members.size > 0))
 
   if @is_whole() { @members.size * @members.size } else { 0 }
 }

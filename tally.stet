@@ -50,6 +50,14 @@ pub fn Tally.set_lost(edit self, shard: Size, is_lost: Bool) {
 pub fn Tally.add(edit self, id: StripeId, stripe: Stripe) {
   proved require not @counted.has(id) and stripe.members.size > 0 and stripe.avoids(@shards.is_lost)
   claim identical(@counted, (old @counted).with_entry(id, stripe))
+  claim every listing: Listing {
+    @thin.has(listing)
+      == ((old @thin).has(listing)
+        or (listing == listing_of(id, stripe)
+          and stripe.is_whole()
+          and stripe.members.size < @max_width))
+  }
+
   claim @damaged.size == old @damaged.size + Int(stripe.is_damaged())
   claim shards.is_changed_by(old @shards, @shards, stripe, 1) and @max_width == old @max_width
 
@@ -63,6 +71,10 @@ pub fn Tally.remove(edit self, id: StripeId, stripe: Stripe) {
   proved require identical(@counted.get(id), some(stripe)) and stripe.members.size > 0
   proved require @shards.includes(stripe)
   claim identical(@counted, (old @counted).without(id))
+  claim every listing: Listing {
+    @thin.has(listing) == ((old @thin).has(listing) and listing != listing_of(id, stripe))
+  }
+
   claim @damaged.size == old @damaged.size - Int(stripe.is_damaged())
   claim shards.is_changed_by(old @shards, @shards, stripe, -1) and @max_width == old @max_width
 

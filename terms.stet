@@ -72,7 +72,7 @@ pub spec fn ParityMap.work_left(self) -> Int {
 // from one that's damaged or no fuller.
 spec fn ParityMap.progress(self) -> Int { @stripes.values().sum(stripe => stripe.weight()) }
 
-// The same, except that one class may need an entry moved, or a new one added.
+// Whether it's compact, except that one class may need an entry moved or added.
 spec fn ParityMap.is_nearly_compact(self, changed: Size) -> Bool {
   @tally.thin.is_nearly_merged(changed, @tally.width()) and every class: Size {
     class == changed or @tally.thin.is_merged(class, @tally.width())
@@ -161,5 +161,8 @@ proof fn progress_is_bounded(stripes: [Stripe], max_width: Int) {
     <= stripes.sum(stripe => stripe.weight())
     <= max_width * stripes.sum(stripe => stripe.readable_members())
 
-  if stripes.size > 0 { progress_is_bounded(stripes[..stripes.size - 1], max_width) }
+  if stripes.last() is some(last) {
+    progress_is_bounded(stripes[..stripes.size - 1], max_width)
+    prove last.weight() <= max_width * last.readable_members()
+  }
 }
