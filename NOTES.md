@@ -19,6 +19,9 @@
 6. A call that fails changes nothing.
 7. Parity costs me far less than a second copy: a stripe's entries are of similar length, and thin
    stripes don't pile up.
+8. No piece is on a shard that's marked as lost.
+9. A rebuild that I leave to run finishes, as long as two shards are live.
+10. No call panics, since that would cost me every shard at once.
 
 ## Other rules that a user would notice
 - A key is possibly lost if it can't be read and has the fingerprint of an entry that was lost for

@@ -51,30 +51,70 @@ with 1,000-byte values took 1.4 GB, where two plain Maps took 2.2 GB. With 100-b
 0.27 GB against 0.39 GB, and a `put`, a `get` or a rebuild step took one or two microseconds at most,
 on average. `mark_lost`, `lost_stripes` and `usage` look at every stripe.
 
+A program that imports the package proves some of it again, which adds about a minute to its first
+release.
+
 ## What's proved
-These hold for calls that return. The code isn't proved free of panics.
-- No stripe has two pieces on one shard, and marking a shard as lost leaves no piece on it.
+**Where the pieces are**
+- No stripe has two pieces on one shard, and no piece is on a shard that's marked as lost.
+
+**Reads**
 - Whatever has been lost, if `get` answers, it gives what a plain map would: the last value that was
   put, byte for byte, or none for a key that was never put or was removed. So a lost key is never
   called absent.
+- `each_readable` visits every key that can be read, once and with its value, and nothing else.
+  `size` is how many those are. `each` visits every key that a plain map would have, or, just when
+  some stripe is unrecoverable, fails before its first visit.
+- `usage` and `unprotected_stripes` count what the stripes hold.
+
+**Losses**
 - A new map is protected, and so is one whose rebuild has finished. Puts and removals keep it so.
   When a protected map loses a shard, every key that could be read still can be. proved.stet puts
   these together, for any number of losses with a rebuild after each.
-- `get` and `remove` fail only if some stripe is unrecoverable, and never for a key whose entry is
-  on a live shard or can be worked out from its stripe.
-- Rebuilding and consolidating lose no entry and change no value.
-- `lost_stripes` names exactly the stripes that are unrecoverable.
-- A call that fails leaves the map as it was.
+- On any map, a new entry survives the next loss. A key stays readable after a loss just when its
+  own piece is left, or all the other pieces of its stripe are.
+- `lost_stripes` names exactly the stripes that are unrecoverable, each with the shards of its lost
+  entries. Every key that's lost is in one of them.
 
-That a new entry goes in a stripe with all of its pieces is checked on every call.
+**Rebuilds**
+- Rebuilding and consolidating lose no entry and change no value.
+- `rebuild` does no more steps than it was given, and returns true just when the map is protected
+  and its thin stripes are merged. Left to run on two or more live shards, it always gets there,
+  and more than `max_width` steps for each entry are always enough.
+
+**Space**
+- A parity record is at most a quarter longer than any entry of its stripe, and no stripe is empty
+  or wider than `max_width`.
+- There are at most four classes of length for each doubling. From the end of a rebuild until a
+  shard is next lost or replaced, each class has at most one whole stripe with room for another
+  entry, whatever is put or removed. The same is true of a new map.
+
+**Refusals and panics**
+- A call fails just when the table above says, and then leaves the map as it was. `get` and `remove`
+  fail just when the key can't be read and an entry with its fingerprint was lost for good, and they
+  name a stripe that lost one.
+- The package doesn't panic, unless a count of entries, bytes or stripes passes 2^48.
+
+### Where the proofs stop
+- They don't cover running out of memory, or a panic in your own `hash` or `visit`. They're made for
+  the default hash.
+- They're about shards in memory, and take the bookkeeping to survive.
+- They say what a whole, damaged or unrecoverable stripe is by the code's own few lines in
+  stripe.stet, and see a listing's visits as calls of the one-line `hand_over`.
+- The space rule is proved for each stripe and class. No claim adds it up for a whole map.
+
+Only the limit on counts relies on a check at run time.
 
 ## What's only tested
-Random runs of writes, losses, replacements and rebuilds are compared with a plain map, with a good
-hash and a very bad one. They and the examples check that:
-- a rebuild finishes, and does no more steps than it was given
-- nothing is written to a lost shard, and calls are refused only for the reasons above
-- a second loss costs only the entries whose stripes lost two pieces
-- listings and counts are right
-- a stripe's entries are of similar length, thin stripes are merged, and the shards fill evenly
+- A rebuild takes at most three steps for each entry, plus one.
+- A new piece goes on the emptiest shard, so the shards fill evenly.
+- An unrecoverable stripe keeps its number and its report through later calls.
+- The default width is 8, and the classes of length begin where NOTES.md says.
+- The wording of the failures, and that a listing passes on its closure's failure.
+
+Random runs of writes, losses, replacements and rebuilds are compared with a plain map, on up to 14
+shards, with stripes of up to 12 entries, keys of 0 to 10 bytes, and a good hash and a very bad one.
+Another test loses every pair of shards, and checks the cost by a caller's view alone.
 
 test/large.stet takes a million entries through losses and rebuilds, and checks every byte.
+slow/import.sh, which `stet test` doesn't run, releases a program that imports the package.
