@@ -150,6 +150,21 @@ test "a replaced shard is filled again, one piece for each step" {
   expect map.rebuild(15) and map.usage() == before
 }
 
+test "a rebuild that's given no steps does nothing, and says whether it has finished" {
+  var map = filled(5, 100)
+  expect map.rebuild(map.unprotected_stripes())
+  map.mark_lost(1)
+  before = map.usage()
+  for budget in [0, -1, Int.min_value()] { expect not map.rebuild(budget) }
+  expect map.usage() == before and map.unprotected_stripes() == 25
+}
+
+test "a rebuild that's given the largest Int runs to its end" {
+  var map = filled(5, 100)
+  map.mark_lost(1)
+  expect map.rebuild(each(1000, Int.max_value())) and map.unprotected_stripes() == 0
+}
+
 test "with a rebuild after each, shards can be lost until one is left" {
   var map = filled(6, 60)
   for shard in 0..4 {
