@@ -1,5 +1,7 @@
 // Laws about several calls. This file is only here for its proofs, and users can't import it.
 
+import sorted
+import ./count { add_to_count }
 import ./paritymap { ParityMap, ShardCount, StepCount }
 
 pub type Change = put(List<u8>, List<u8>) | remove(List<u8>) | lose_and_rebuild(Int) | replace(Int)
@@ -68,5 +70,39 @@ pub fn finish_rebuild(edit map: ParityMap, max_steps: StepCount) {
 
   while not map.rebuild(max_steps) {
     decreases map.work_left()
+  }
+}
+
+// Every call that can be made on a map, with whatever a caller could have at hand.
+pub type Call =
+  | put(List<u8>, List<u8>)
+  | get(List<u8>)
+  | remove(List<u8>)
+  | list
+  | list_readable
+  | mark_lost(Int)
+  | mark_replaced(Int)
+  | rebuild(Int)
+  | lost_stripes
+  | unprotected_stripes
+  | usage
+
+// No call on a map panics. A method's own claim can't say that, since it leaves out the guards that
+// a ranged type or a `require` would put in the caller.
+pub fn make_any_call(edit map: ParityMap, call: Call) {
+  claim never panics except [add_to_count, sorted.SortedMap.count_one_more]
+
+  match call {
+    :put(key, value) => map.put(key, value)
+    :get(key) => _ = map.get(key)
+    :remove(key) => _ = map.remove(key)
+    :list => map.each((_, _) => {})
+    :list_readable => map.each_readable((_, _) => {})
+    :mark_lost(shard) => map.mark_lost(shard)
+    :mark_replaced(shard) => map.mark_replaced(shard)
+    :rebuild(max_steps) => _ = map.rebuild(max_steps)
+    :lost_stripes => _ = map.lost_stripes()
+    :unprotected_stripes => _ = map.unprotected_stripes()
+    :usage => _ = map.usage()
   }
 }
