@@ -36,7 +36,7 @@ demo/main.stet is a longer program, which goes on to lose two shards at once.
 | `each(visit)` | Visits every key and value, or fails with `Incomplete` if any was lost for good. `each_readable` visits what's left. |
 | `mark_lost(shard)` | Erases a shard, and stops using it. |
 | `mark_replaced(shard)` | Starts using an empty shard in its place. Both fail with `NoSuchShard` for a wrong number. |
-| `rebuild(max_steps)` | Restores or moves up to that many pieces, and returns true once it has finished. It needn't wait for a replacement, but fails with `TooFewShards` if there's work and only one shard is live. |
+| `rebuild(max_steps)` | Restores or moves up to that many pieces, and returns true once it has finished. Given 0 or less, it only says whether it has, so a loop has to give at least 1. It needn't wait for a replacement, but fails with `TooFewShards` if there's work and only one shard is live. |
 | `lost_stripes()` | Lists the stripes that can't be recovered, and the shards that their lost entries were on. |
 | `size`, `unprotected_stripes()`, `usage()` | Count the readable entries, the stripes that wait for a rebuild, and the bytes on the shards. |
 

@@ -24,8 +24,6 @@ pub type ShardCount = Size where it >= 2
 // The most entries that share one parity record.
 pub type Width = Size where it >= 1
 
-pub type StepCount = Size where it >= 1
-
 // The key isn't among the entries that can be read, but it may have been in this stripe, which
 // can't be recovered.
 pub data PossiblyLost { stripe: Size }
@@ -351,11 +349,12 @@ pub fn ParityMap.mark_replaced(edit self, shard: Int) fails NoSuchShard {
 }
 
 // Does up to `max_steps` steps of work, and says whether the rebuild has finished. A step restores
-// one piece or moves one entry. Protection comes first, and then merging thin stripes.
+// one piece or moves one entry. Protection comes first, and then merging thin stripes. With a
+// `max_steps` of 0 or less it only says whether it has finished, so a loop has to give at least 1.
 //
 // It uses the shards that are live, so it needn't wait for a replacement. Other calls may come
 // between its calls. It finishes even if some entries are lost for good: see `lost_stripes`.
-pub fn ParityMap.rebuild(edit self, max_steps: StepCount) -> Bool fails TooFewShards {
+pub fn ParityMap.rebuild(edit self, max_steps: Int) -> Bool fails TooFewShards {
   claim keeps_all(old self, self)
   claim if succeeds { result == (@is_protected() and @is_compact()) }
   claim fails == ((old self).live_shards() < 2 and not (old self).is_protected())
@@ -366,7 +365,7 @@ pub fn ParityMap.rebuild(edit self, max_steps: StepCount) -> Bool fails TooFewSh
   claim terminates
 
   // An entry is moved by detaching it, and a piece is restored by its stripe.
-  claim ParityMap.detach.calls.size + Stripe.restore.calls.size <= max_steps
+  claim ParityMap.detach.calls.size + Stripe.restore.calls.size <= max(max_steps, 0)
   claim never panics except [add_to_count, sorted.SortedMap.count_one_more]
 
   if @tally.width() == 0 and @unprotected_stripes() > 0 { fail TooFewShards {} }

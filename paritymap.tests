@@ -253,7 +253,7 @@ type ManyShards = Int where 9 <= it <= 14
 type GreatWidth = Int where 6 <= it <= 12
 type KeyNumber = Int where 0 <= it < 40
 type ShardPick = Int where 0 <= it < 14
-type FewSteps = Int where 1 <= it <= 4
+type FewSteps = Int where -1 <= it <= 4
 
 type Step =
   | put(KeyNumber, List<u8>)
@@ -480,7 +480,7 @@ fn random_step(edit rng: random.Rng, shards: ShardCount) -> Step {
     0..=59 => :put(key, rng.bytes(size))
     60..=63 => :lose(rng.below(shards))
     64..=73 => :replace(rng.below(shards))
-    74..=80 => :rebuild(1 + rng.below(4))
+    74..=80 => :rebuild(rng.below(5))
     81..=84 => :finish_rebuild
     else => :remove(key)
   }

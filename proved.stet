@@ -2,7 +2,7 @@
 
 import sorted
 import ./count { add_to_count }
-import ./paritymap { ParityMap, ShardCount, StepCount }
+import ./paritymap { ParityMap, ShardCount }
 
 pub type Change = put(List<u8>, List<u8>) | remove(List<u8>) | lose_and_rebuild(Int) | replace(Int)
 
@@ -48,7 +48,7 @@ pub fn put_during_rebuild(
   edit map: ParityMap,
   key: [u8],
   value: [u8],
-  steps: StepCount,
+  steps: Int,
   loss: Int,
 ) -> List<u8>? {
   claim if (old map).live_shards() >= 2 and 0 <= loss < (old map).lost_shards().size {
@@ -63,7 +63,8 @@ pub fn put_during_rebuild(
 
 // A rebuild that's left to run always finishes, in steps of any size, as long as two shards are
 // live.
-pub fn finish_rebuild(edit map: ParityMap, max_steps: StepCount) {
+pub fn finish_rebuild(edit map: ParityMap, max_steps: Int) {
+  require max_steps >= 1
   claim if (old map).live_shards() >= 2 { succeeds }
   claim if succeeds { map.is_protected() and map.is_compact() }
   claim terminates
