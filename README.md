@@ -78,6 +78,7 @@ release.
 
 **Rebuilds**
 - Rebuilding and consolidating lose no entry and change no value.
+- Until the map is protected, every step goes to repairs, and none to merging.
 - `rebuild` does no more steps than it was given, and returns true just when the map is protected
   and its thin stripes are merged. Left to run on two or more live shards, it always gets there,
   and more than `max_width` steps for each entry are always enough.

@@ -364,6 +364,9 @@ pub fn ParityMap.rebuild(edit self, max_steps: Int) -> Bool fails TooFewShards {
   claim if succeeds and not result { @work_left() <= (old self).work_left() - max_steps }
   claim terminates
 
+  // Until the map is protected, no step goes to merging.
+  claim if succeeds and not @is_protected() { ParityMap.repair.calls.size >= max_steps }
+
   // An entry is moved by detaching it, and a piece is restored by its stripe.
   claim ParityMap.detach.calls.size + Stripe.restore.calls.size <= max(max_steps, 0)
   claim never panics except [add_to_count, sorted.SortedMap.count_one_more]
@@ -374,6 +377,7 @@ pub fn ParityMap.rebuild(edit self, max_steps: Int) -> Bool fails TooFewShards {
     invariant keeps_all(old self, self)
     invariant @progress() >= (old self).progress() + done
     invariant ParityMap.detach.calls.size + Stripe.restore.calls.size <= done
+    invariant @unprotected_stripes() == 0 or ParityMap.repair.calls.size >= done
 
     if @unprotected_stripes() > 0 {
       @repair(@tally.damaged.key_at(@tally.damaged.size - 1))
