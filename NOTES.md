@@ -6,8 +6,11 @@
 - **Can the map's own bookkeeping be lost?** It's taken to survive. It holds each piece's shard and
   sizes, and a 64-bit fingerprint of each key, but no bytes of any key or value.
 - **May a caller write off a loss?** The spec says that a possibly lost key is *never* called
-  absent, so there's no call that forgets an unrecoverable stripe. To be rid of one, copy the
-  readable entries to a new map.
+  absent, so there's no call that forgets an unrecoverable stripe, and `each` fails even after every
+  lost key has been put again. To be rid of one, copy the readable entries to a new map.
+- **Should a rebuild even out the shards?** The spec doesn't ask for it, so full stripes stay where
+  they are. If a shard is replaced only after the rebuild, and the stripes are already as wide as
+  `max_width`, it stays empty until there are new writes.
 
 ## Rules that must always hold
 1. No stripe has two pieces on one shard.
@@ -21,7 +24,7 @@
    stripes don't pile up.
 8. No piece is on a shard that's marked as lost.
 9. A rebuild that I leave to run finishes, as long as two shards are live.
-10. No call panics, since that would cost me every shard at once.
+10. No call on a map panics, whatever I pass it, since that would cost me every shard at once.
 
 ## Other rules that a user would notice
 - A key is possibly lost if it can't be read and has the fingerprint of an entry that was lost for
@@ -32,7 +35,6 @@
   them to other stripes.
 - An entry's length is its key's plus its value's. Lengths are similar if they agree in their top
   three bits and their number of bits. After a rebuild, each such class has at most one thin stripe.
-- A new piece goes on the live shard that has the fewest bytes and no piece of its stripe. Full
-  stripes aren't moved just to even out the shards.
+- A new piece goes on the live shard that has the fewest bytes and no piece of its stripe.
 - Marking a lost shard as lost, or a live one as replaced, does nothing.
 - Keys and values may be empty, and have no limit on their size.

@@ -29,7 +29,7 @@ demo/main.stet is a longer program, which goes on to lose two shards at once.
 
 | Call | What it does |
 |-|-|
-| `ParityMap.new(shard_count, max_width = 8, hash = …)` | Makes a map on two or more shards. A stripe has up to `max_width` entries, and at most one fewer than there are live shards. |
+| `ParityMap.new(shard_count, max_width = 8, hash = …)` | Makes an empty map. A stripe has up to `max_width` entries, and at most one fewer than there are live shards. Fewer than two shards, or a width below 1, is a panic, so check those first if they come from outside. |
 | `put(key, value)` | Stores a value, which is protected at once. It fails with `TooFewShards` unless two shards are live. |
 | `get(key)` | Returns a copy of the value, or none if the key is absent. If it can't tell, it fails with `PossiblyLost`. |
 | `remove(key)` | Removes a key and says whether it was there, or fails with `PossiblyLost`. |
@@ -43,13 +43,18 @@ demo/main.stet is a longer program, which goes on to lose two shards at once.
 ## Costs
 With stripes of four entries, parity adds a little over a quarter. A parity record is at most a
 quarter longer than its stripe's shortest entry, so an entry with no others of similar length is in
-effect copied. A removal moves up to one entry to fill the gap, and `rebuild` merges what an outage
-left thin.
+effect copied. That matters most in a small map: for values of up to 1 MB on nine shards, parity
+added 59% to 20 of them, and 13% to 1,000. A removal moves up to one entry to fill the gap, and
+`rebuild` merges what an outage left thin.
 
-There are also about 120 bytes of bookkeeping for each entry. On five shards, a million 16-byte keys
-with 1,000-byte values took 1.4 GB, where two plain Maps took 2.2 GB. With 100-byte values it was
-0.27 GB against 0.39 GB, and a `put`, a `get` or a rebuild step took one or two microseconds at most,
-on average. `mark_lost`, `lost_stripes` and `usage` look at every stripe.
+There's also bookkeeping for each entry: about 120 bytes on five shards, 150 on three and 200 on two.
+On five shards, a million 16-byte keys with 1,000-byte values took 1.4 GB, where two plain Maps took
+2.2 GB. With 100-byte values it was 0.27 GB against 0.39 GB. On two shards, or with a `max_width` of
+1, every entry is copied, and the map is larger than two plain Maps.
+
+With those 100-byte values, a call or a rebuild step took up to three microseconds on average. A
+write looks at every shard, so on 10,000 shards it took 20 to 40. `mark_lost`, `lost_stripes` and
+`usage` look at every stripe.
 
 A program that imports the package proves some of it again, which adds about a minute to its first
 release.
@@ -80,8 +85,8 @@ release.
 - Rebuilding and consolidating lose no entry and change no value.
 - Until the map is protected, every step goes to repairs, and none to merging.
 - `rebuild` does no more steps than it was given, and returns true just when the map is protected
-  and its thin stripes are merged. Left to run on two or more live shards, it always gets there,
-  and more than `max_width` steps for each entry are always enough.
+  and its thin stripes are merged. On two or more live shards, calls of one step or more always get
+  there, and `max_width * size + 1` steps are always enough.
 
 **Space**
 - A parity record is at most a quarter longer than any entry of its stripe, and no stripe is empty
@@ -94,11 +99,12 @@ release.
 - A call fails just when the table above says, and then leaves the map as it was. `get` and `remove`
   fail just when the key can't be read and an entry with its fingerprint was lost for good, and they
   name a stripe that lost one.
-- The package doesn't panic, unless a count of entries, bytes or stripes passes 2^48.
+- No call on a map panics, whatever its arguments are, unless a count of entries, bytes or stripes
+  passes 2^48.
 
 ### Where the proofs stop
-- They don't cover running out of memory, or a panic in your own `hash` or `visit`. They're made for
-  the default hash.
+- They don't cover running out of memory, or of room in Stet's Map, which holds about four billion
+  entries. Nor do they cover a panic in your own `hash` or `visit`. They're made for the default hash.
 - They're about shards in memory, and take the bookkeeping to survive.
 - They say what a whole, damaged or unrecoverable stripe is by the code's own few lines in
   stripe.stet, and see a listing's visits as calls of the one-line `hand_over`.
@@ -108,7 +114,8 @@ Only the limit on counts relies on a check at run time.
 
 ## What's only tested
 - A rebuild takes at most three steps for each entry, plus one.
-- A new piece goes on the emptiest shard, so the shards fill evenly.
+- A new piece goes on the emptiest shard, so the shards fill evenly. A shard that's replaced after
+  the rebuild has finished may stay empty until there are new writes.
 - An unrecoverable stripe keeps its number and its report through later calls.
 - The default width is 8, and the classes of length begin where NOTES.md says.
 - The wording of the failures, and that a listing passes on its closure's failure.

@@ -1,5 +1,5 @@
-// Adds to a count of entries, bytes or stripes. This is the only place where the package may panic,
-// which it does if the count passes 2^56. Memory runs out long before the entries or the bytes get
+// Adds to a count of entries, bytes or stripes. This is the only panic in the package's own code,
+// and it comes if the count passes 2^56. Memory runs out long before the entries or the bytes get
 // there, and at a million new stripes a second, their numbers last for two thousand years.
 pub fn add_to_count(edit count: Size, amount: Size) {
   claim count == old count + amount
