@@ -83,7 +83,7 @@ release.
 
 **Rebuilds**
 - Rebuilding and consolidating lose no entry and change no value.
-- Until the map is protected, every step goes to repairs, and none to merging.
+- Repairs come before merging: a call that leaves the map unprotected spent every step on them.
 - `rebuild` does no more steps than it was given, and returns true just when the map is protected
   and its thin stripes are merged. On two or more live shards, calls of one step or more always get
   there, and `max_width * size + 1` steps are always enough.
