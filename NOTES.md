@@ -1,16 +1,7 @@
 # Notes
 
 ## Open questions about the spec
-- **Where do the shards live?** The spec doesn't mention disks or a network, so they're all in the
-  memory of the program that holds the map. Marking one as lost erases every byte that's on it.
-- **Can the map's own bookkeeping be lost?** It's taken to survive. It holds each piece's shard and
-  sizes, and a 64-bit fingerprint of each key, but no bytes of any key or value.
-- **May a caller write off a loss?** The spec says that a possibly lost key is *never* called
-  absent, so there's no call that forgets an unrecoverable stripe, and `each` fails even after every
-  lost key has been put again. To be rid of one, copy the readable entries to a new map.
-- **Should a rebuild even out the shards?** The spec doesn't ask for it, so full stripes stay where
-  they are. If a shard is replaced only after the rebuild, and the stripes are already as wide as
-  `max_width`, it stays empty until there are new writes.
+None.
 
 ## Rules that must always hold
 1. No stripe has two pieces on one shard.
@@ -25,16 +16,34 @@
 8. No piece is on a shard that's marked as lost.
 9. A rebuild that I leave to run finishes, as long as two shards are live.
 10. No call on a map panics, whatever I pass it, since that would cost me every shard at once.
+11. If the map was protected when I saved it, all of its images but any one give back every key and
+    value that I could read, byte for byte.
+12. Whatever mix of missing, damaged, older and foreign images I give, I get a refusal or the map of
+    one save. It never gives a value which that save didn't hold, or calls one of its keys absent.
+13. No bytes make opening panic.
 
 ## Other rules that a user would notice
+- An open map is all in memory, and marking a shard as lost erases every byte that's on it. The
+  bookkeeping holds each piece's shard and sizes, and a 64-bit fingerprint of each key, but no bytes
+  of any key or value. Every image carries all of it.
 - A key is possibly lost if it can't be read and has the fingerprint of an entry that was lost for
   good. Other missing keys are still called absent.
 - A lost key can be put again, and then reads normally. Its stripe is still reported, `each` still
-  fails, and if the key is then removed, it goes back to being possibly lost.
+  fails, and if the key is then removed, it goes back to being possibly lost. A loss can't be written
+  off, even by saving and opening. To be rid of one, copy the readable entries to a new map.
 - An unrecoverable stripe keeps its number. Its surviving entries stay readable, and a rebuild moves
   them to other stripes.
 - An entry's length is its key's plus its value's. Lengths are similar if they agree in their top
   three bits and their number of bits. After a rebuild, each such class has at most one thin stripe.
 - A new piece goes on the live shard that has the fewest bytes and no piece of its stripe.
+- A rebuild doesn't even out the shards: full stripes stay where they are.
 - Marking a lost shard as lost, or a live one as replaced, does nothing.
 - Keys and values may be empty, and have no limit on their size.
+- A save number is any Int. Images come in the order of their shards.
+- A damaged image is called damaged whatever name or number it seems to have, and a foreign one is
+  called foreign whatever its number is. A repeat of a winning image isn't set aside.
+- Two states of a map are different if their images would be, so moving an entry or losing a shard
+  makes a new state. Two states under a number that doesn't win are just older.
+- An opened map may rebuild its stripes in another order than the saved one would have.
+- Winning images whose checksums are right, but which no map could have written, are refused as
+  inconsistent. It takes forgery to make them.
