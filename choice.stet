@@ -1,0 +1,89 @@
+// Decides which of the images that a caller has are those of the save to open.
+
+import ./image { Image }
+
+// An older image comes with its save number.
+pub type Reason = damaged | foreign | older(Int)
+
+Reason is Shown {
+  fn text(self) -> Text {
+    match self {
+      :damaged => "it's damaged, or isn't an image"
+      :foreign => "it's from a map with another name"
+      :older(number) => "it's from the older save {number}"
+    }
+  }
+}
+
+// `input` is a position in the caller's list of images.
+pub data SetAside { input: Size, reason: Reason }
+
+pub type CannotOpen =
+  // Every input was set aside, or there were none.
+  | no_image(List<SetAside>)
+  // These two inputs have the winning number, but are of different states of the map.
+  | conflict(Size, Size)
+  // The hash doesn't give some readable key the fingerprint that was saved.
+  | wrong_hash
+  // The checksums are right, but no map could have written these images.
+  | inconsistent
+
+CannotOpen is Shown {
+  fn text(self) -> Text {
+    match self {
+      :no_image(_) => "there's no sound image of a map with that name"
+      :conflict(a, b) => "inputs {a} and {b} have one save number, but are of different states"
+      :wrong_hash => "the map was saved with another hash"
+      :inconsistent => "the images have the right checksums, but don't make up a map"
+    }
+  }
+}
+
+pub data Choice { number: Int, winners: List<Image>, set_aside: List<SetAside> }
+
+// An input is none if it's damaged.
+pub fn choose(name: [u8], inputs: [Image?]) -> Choice fails CannotOpen {
+  first =
+    newest(name, inputs) else fail CannotOpen.no_image(set_aside(name, inputs, Int.min_value()))
+
+  leader = inputs[first] else never
+  var winners = List<Image>()
+  for input, read in inputs {
+    image = read else continue
+    if image.name != name or image.number != leader.number { continue }
+    if image.state != leader.state { fail CannotOpen.conflict(first, input) }
+    winners.push(image)
+  }
+
+  Choice { number: leader.number, winners, set_aside: set_aside(name, inputs, leader.number) }
+}
+
+// Finds the first of this map's images that has the highest number.
+fn newest(name: [u8], inputs: [Image?]) -> Size? {
+  var best: Size? = none, highest = 0
+  for input, read in inputs {
+    if read is some(image) and image.name == name and (best is none or image.number > highest) {
+      best = input
+      highest = image.number
+    }
+  }
+
+  best
+}
+
+fn set_aside(name: [u8], inputs: [Image?], winning_number: Int) -> List<SetAside> {
+  var all = List<SetAside>()
+  for input, read in inputs {
+    if reason_to_set_aside(name, read, winning_number) is some(reason) {
+      all.push(SetAside { input, reason })
+    }
+  }
+
+  all
+}
+
+fn reason_to_set_aside(name: [u8], read: Image?, winning_number: Int) -> Reason? {
+  image = read else return :damaged
+  if image.name != name { return :foreign }
+  if image.number < winning_number { :older(image.number) } else { none }
+}
