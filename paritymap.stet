@@ -5,13 +5,16 @@
 
 pub module
 
-part terms
+part saving, terms
 
 // A panic would cost the caller every shard at once.
 must only panic explicitly
 
+import sha256
 import siphash
 import sorted
+import ./bookkeeping
+import ./image
 import ./count { add_to_count }
 import ./index { Index }
 import ./stripe { Entry, Stripe, StripeId, length_class }

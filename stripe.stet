@@ -98,6 +98,16 @@ pub fn Stripe.parity_size(self) -> Size {
   if @parity is some(parity) { parity.size } else { 0 }
 }
 
+// The bytes that it has on a shard, if any.
+pub fn Stripe.piece_on(self, shard: Size) -> [u8] {
+  if @parity_shard == shard and @parity is some(parity) { return parity }
+  for member in @members {
+    if member.shard == shard and member.bytes is some(bytes) { return bytes }
+  }
+
+  []
+}
+
 // Says for each shard whether it holds a piece.
 pub fn Stripe.shards_in_use(self, shard_count: Size) -> List<Bool> {
   proved require every shard: Size {
