@@ -40,6 +40,16 @@ pub type Member {
   bytes: List<u8>?,
 }
 
+pub fn Member.new(
+  shard: Size,
+  fingerprint: u64,
+  key_size: Size,
+  size: Size,
+  take bytes: List<u8>?,
+) -> Member {
+  Member { shard, fingerprint, key_size, size, bytes }
+}
+
 pub fn Member.is_lost(self) -> Bool { @bytes is none }
 
 fn Member.is_on(self, shard: Size) -> Bool { @shard == shard and not @is_lost() }
@@ -79,6 +89,50 @@ pub fn Stripe.new(parity_shard: Size) -> Stripe {
   claim every shard: Size { result.has_piece_on(shard) == (shard == parity_shard) }
 
   Stripe { members: [], parity_shard, parity: some([]), written: proof_only([]) }
+}
+
+// Puts a saved stripe together from the pieces that are left. It returns none if they couldn't have
+// been one stripe's.
+pub fn Stripe.from_pieces(
+  take members: List<Member>,
+  parity_shard: Size,
+  parity: [u8]?,
+) -> Stripe? {
+  saved_parity = parity else return Stripe.without_parity(members, parity_shard)
+  if members.count(member => member.is_lost()) > 1 {
+    return Stripe.without_parity(members, parity_shard)
+  }
+
+  // To check the pieces against each other, it makes the whole stripe and then loses one again.
+  gap = members.find_where(member => member.is_lost())
+  if gap is some(at) {
+    var bytes = copy try saved_parity.slice(0, members[at].size)
+    xor_held_members(edit bytes, members, 0)
+    members[at].bytes = bytes
+  }
+
+  var stripe = try Stripe.without_parity(members, parity_shard)
+  if stripe.has_piece_on(parity_shard) { return none }
+  stripe.restore(parity_shard)
+  if stripe.piece_on(parity_shard) != saved_parity { return none }
+  if gap is some(at) { stripe.erase(stripe.members[at].shard) }
+  stripe
+}
+
+fn Stripe.without_parity(take members: List<Member>, parity_shard: Size) -> Stripe? {
+  for at, member in members {
+    if members[..at].any(earlier => member.clashes_with(earlier)) { return none }
+  }
+
+  spec written = members.map(member => member.entry())
+  Stripe { members, parity_shard, parity: none, written: proof_only(written) }
+}
+
+// Whether both are held, and on one shard or with one key.
+fn Member.clashes_with(self, other: Member) -> Bool {
+  ours = @bytes else return false
+  theirs = other.bytes else return false
+  @shard == other.shard or ours[..@key_size] == theirs[..other.key_size]
 }
 
 // A piece that's lost isn't on any shard.
@@ -384,6 +438,12 @@ fn longest(members: [Member]) -> Size {
   var size: Size = 0
   for member in members { size = max(size, member.size) }
   size
+}
+
+// If the member is lost, its bytes aren't known, and zeros stand in for them.
+spec fn Member.entry(self) -> Entry {
+  bytes = @bytes else repeated_byte(0, @size)
+  Entry { fingerprint: @fingerprint, key_size: @key_size, bytes }
 }
 
 pub spec fn Entry.key(self) -> [u8] { @bytes[..@key_size] }

@@ -81,3 +81,40 @@ test length_class {
   1279 => 1024
   1280 => 1280
 }
+
+// Puts a copy of a stripe together, from its pieces that aren't on the missing shards.
+fn Stripe.reassembled(self, missing: [Int]) -> Stripe? {
+  members = @members.map(member => {
+    Member { ..member, bytes: if missing.has(member.shard) { none } else { member.bytes } }
+  })
+
+  parity: [u8]? = if missing.has(@parity_shard) { none } else { @piece_on(@parity_shard) }
+  Stripe.from_pieces(members, @parity_shard, parity)
+}
+
+test "a stripe that's put together without some pieces is as if they had been erased" {
+  missing = [each(0..5), each(0..5), each(0..5)]
+  var erased = sample()
+  for shard in missing { erased.erase(shard) }
+  stripe = sample().reassembled(missing) else panic("it was refused")
+  expect stripe.members == erased.members and stripe.parity == erased.parity
+  expect stripe.parity_shard == erased.parity_shard
+}
+
+test "pieces that share a shard, or don't match their parity, make no stripe" {
+  var stripe = sample()
+  match each(0..5) {
+    0 => stripe.members[1].shard = 1
+    1 => stripe.parity_shard = 2
+    2 => stripe.parity = some([5, 10, 16, 1])
+    3 => stripe.parity = some([5, 10, 16])
+    else => stripe.parity = some([5, 10, 16, 0, 0])
+  }
+
+  expect stripe.reassembled([]) is none and stripe.reassembled([3]) is none
+}
+
+test "nor do pieces that give one key twice, even if one has to be recovered" {
+  stripe = stripe_of([Pair { key: [1], value: [2] }, Pair { key: [1], value: [3] }])
+  expect stripe.reassembled([each(0..4)]) is none
+}
