@@ -9,8 +9,19 @@
 // A fingerprint is 8 bytes, little-endian, and the other numbers are varints. A place is twice the
 // shard, plus 1 if the piece is lost. The pieces of an image are in the order of their stripes.
 
+import cursor { Cursor }
 import leb128
-import ./stripe { Stripe, StripeId }
+import ./stripe { Member, Stripe, StripeId, longest }
+
+// No list is longer than this.
+const max_entry_size = 1 << 48
+
+// No map gets here in a thousand years, and one that's opened here has as long again before its
+// stripe numbers run out.
+const max_next_id = 1 << 55
+
+// The bytes aren't ones that a map could have written.
+pub data Malformed {}
 
 // What's known of a map apart from its stripes.
 pub data Outline { is_lost: List<Bool>, max_width: Size, next_id: StripeId, stripe_count: Size }
@@ -39,4 +50,49 @@ fn put_size(edit out: List<u8>, size: Size) { leb128.put(edit out, u64(size)) }
 
 fn put_place(edit out: List<u8>, shard: Size, is_lost: Bool) {
   leb128.put(edit out, u64(2 * shard + Int(is_lost)))
+}
+
+pub fn read_outline(edit books: Cursor) -> Outline fails Malformed | cursor.Error {
+  is_lost = books.length_prefixed().map(byte => byte != 0)
+  max_width = books.varint_size()
+  next_id = books.varint_size()
+  stripe_count = books.varint_size()
+  if not 1 <= max_width < is_lost.size or next_id > max_next_id { fail Malformed {} }
+  Outline { is_lost, max_width, next_id, stripe_count }
+}
+
+// `pieces` has what's still unread of each shard's image, or none if there's no image.
+pub fn read_stripe(edit books: Cursor, edit pieces: [Cursor?]) -> (StripeId, Stripe)
+    fails Malformed | cursor.Error {
+  id = books.varint_size()
+  parity_place = read_place(edit books, pieces.size)
+  var members = List<Member>()
+  for _ in 0..books.varint_size() {
+    place = read_place(edit books, pieces.size)
+    fingerprint = books.le64()
+    key_size = books.varint_size()
+    size = key_size + books.varint_size()
+    if size > max_entry_size { fail Malformed {} }
+    bytes = read_piece(edit pieces, place, size)
+    members.push(Member.new(place.shard, fingerprint, key_size, size, bytes))
+  }
+
+  parity = read_piece(edit pieces, parity_place, longest(members))
+  stripe = Stripe.from_pieces(members, parity_place.shard, parity) else fail Malformed {}
+  (id, stripe)
+}
+
+// Where a piece was at the save.
+data Place { shard: Size, is_lost: Bool }
+
+fn read_place(edit books: Cursor, shard_count: Size) -> Place {
+  number = books.varint_size()
+  if number / 2 >= shard_count { fail Malformed {} }
+  Place { shard: number / 2, is_lost: number % 2 == 1 }
+}
+
+fn read_piece(edit pieces: [Cursor?], place: Place, size: Size) -> List<u8>? {
+  if place.is_lost { return none }
+  edit unread = pieces[place.shard] else return none
+  copy unread.bytes(size)
 }

@@ -5,15 +5,17 @@
 
 pub module
 
-part saving, terms
+part opening, saving, terms
 
 // A panic would cost the caller every shard at once.
 must only panic explicitly
 
+import cursor
 import sha256
 import siphash
 import sorted
 import ./bookkeeping
+import ./choice
 import ./image
 import ./count { add_to_count }
 import ./index { Index }

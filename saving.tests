@@ -1,25 +1,5 @@
 import codec
 
-// Its one stripe has its parity on shard 0, "a" on shard 1 and "b" on shard 2.
-fn small_map(take hash: fn([u8]) -> u64 = default_hash) -> ParityMap {
-  var map = ParityMap.new(3, 8, hash)
-  map.put("a", "1")
-  map.put("b", "2")
-  map
-}
-
-fn ParityMap.images(self, number: Int, name: [u8] = "birds") -> List<List<u8>> {
-  var images = List<List<u8>>()
-  @save(name, number, (_, bytes) => images.push(copy bytes))
-  images
-}
-
-fn ParityMap.saved_shards(self) -> List<Size> {
-  var shards = List<Size>()
-  @save("birds", 1, (shard, _) => shards.push(shard))
-  shards
-}
-
 test "a save gives an image for each live shard, even an empty one, until none is live" {
   var map = filled(4, 1)
   expect map.saved_shards() == [0, 1, 2, 3]

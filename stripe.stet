@@ -431,7 +431,7 @@ fn xor_held_members(edit target: [u8], members: [Member], from: Size) {
   }
 }
 
-fn longest(members: [Member]) -> Size {
+pub fn longest(members: [Member]) -> Size {
   claim every member in members { member.size <= result }
   claim result == 0 or members.any(member => member.size == result)
 
