@@ -5,12 +5,14 @@
 //   the width, the next stripe number and the count of stripes
 //   each stripe its number, its parity's place and its count of members
 //     each member its place, its fingerprint, its key's size and its value's
+//   each shared fingerprint, lowest first: the numbers of its stripes, in the index's order
 //
 // A fingerprint is 8 bytes, little-endian, and the other numbers are varints. A place is twice the
 // shard, plus 1 if the piece is lost. The pieces of an image are in the order of their stripes.
 
 import cursor { Cursor }
 import leb128
+import ./index { Index }
 import ./stripe { Member, Stripe, StripeId, longest }
 
 // No list is longer than this.
@@ -43,6 +45,14 @@ pub fn put_stripe(edit out: List<u8>, id: StripeId, stripe: Stripe) {
     out.put_le64(member.fingerprint)
     put_size(edit out, member.key_size)
     put_size(edit out, member.size - member.key_size)
+  }
+}
+
+// The rest of the index follows from the stripes, but this order doesn't. It decides which stripe
+// is named when several may have lost a key.
+pub fn put_index_order(edit out: List<u8>, index: Index) {
+  for fingerprint in index.shared_fingerprints() {
+    for id in index.stripes_with(fingerprint) { put_size(edit out, id) }
   }
 }
 
@@ -80,6 +90,15 @@ pub fn read_stripe(edit books: Cursor, edit pieces: [Cursor?]) -> (StripeId, Str
   parity = read_piece(edit pieces, parity_place, longest(members))
   stripe = Stripe.from_pieces(members, parity_place.shard, parity) else fail Malformed {}
   (id, stripe)
+}
+
+// The index has to list every stripe already.
+pub fn read_index_order(edit books: Cursor, edit index: Index) fails Malformed | cursor.Error {
+  for fingerprint in index.shared_fingerprints() {
+    var ids = index.stripes_with(fingerprint)
+    for edit id in ids { id = books.varint_size() }
+    if not index.reorder(fingerprint, ids) { fail Malformed {} }
+  }
 }
 
 // Where a piece was at the save.

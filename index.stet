@@ -53,6 +53,20 @@ pub fn Index.remove(edit self, fingerprint: u64, id: StripeId) {
   if ids.size > 0 { @others[fingerprint] = ids }
 }
 
+// The fingerprints that are listed more than once, in ascending order.
+pub fn Index.shared_fingerprints(self) -> List<u64> { @others.keys().sorted() }
+
+// Changes the order of a fingerprint's stripes. It returns false if `ids` aren't those stripes.
+pub fn Index.reorder(edit self, fingerprint: u64, ids: [StripeId]) -> Bool {
+  if ids.sorted() != @stripes_with(fingerprint).sorted() { return false }
+  if ids.size > 1 {
+    @first[fingerprint] = ids[0]
+    @others[fingerprint] = ids[1..]
+  }
+
+  true
+}
+
 spec fn is_changed_by(
   before: Index,
   after: Index,

@@ -55,6 +55,7 @@ fn assemble(chosen: choice.Choice, take hash: fn([u8]) -> u64) -> Opened {
     map.adopt(id, stripe)
   }
 
+  bookkeeping.read_index_order(edit books, edit map.index)
   if not books.is_at_end() or pieces.any(unread => unread?.is_at_end() == false) {
     fail CannotOpen.inconsistent
   }

@@ -178,3 +178,19 @@ test "the hash is checked on a key that has to be recovered, but not on one that
   expect ParityMap.open("birds", images[..2], wrong_for_b) fails :wrong_hash
   expect ParityMap.open("birds", images[1..2], wrong_for_b).map.size == 1
 }
+
+fn same_for_all(_key: [u8]) -> u64 { 0 }
+
+test "if several stripes may have lost a key, the opened map names the one that the saved did" {
+  // The long entry's stripe is numbered 1, but stripe 0 gains an entry after it.
+  var saved = ParityMap.new(3, 8, same_for_all)
+  saved.put("a", "1")
+  saved.put("long", "value")
+  saved.put("b", "2")
+  for shard in 0..3 { saved.mark_lost(shard) }
+  saved.mark_replaced(0)
+  expect saved.lost_stripes().size == 2
+  expect saved.get("a") fails PossiblyLost { stripe: 0 }
+  opened = ParityMap.open("birds", saved.images(1), same_for_all)
+  expect opened.map.get("a") fails PossiblyLost { stripe: 0 }
+}

@@ -39,6 +39,7 @@ fn ParityMap.put_bookkeeping(self, edit out: List<u8>) {
   })
 
   for id, stripe in @stripes { bookkeeping.put_stripe(edit out, id, stripe) }
+  bookkeeping.put_index_order(edit out, @index)
 }
 
 // It covers the pieces too, since a value can change and leave the bookkeeping as it was.
