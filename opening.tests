@@ -1,3 +1,4 @@
+import codec
 import random
 
 fn ParityMap.text_at(self, key: [u8]) -> Text? { @get(key)?.utf8_lossy() }
@@ -193,4 +194,152 @@ test "if several stripes may have lost a key, the opened map names the one that 
   expect saved.get("a") fails PossiblyLost { stripe: 0 }
   opened = ParityMap.open("birds", saved.images(1), same_for_all)
   expect opened.map.get("a") fails PossiblyLost { stripe: 0 }
+}
+
+// The rest of this file saves and opens maps in the middle of paritymap.tests's random runs.
+
+fn Trial.open(self, images: [List<u8>]) -> Opened {
+  if @setup.has_weak_hash {
+    ParityMap.open("birds", images, weak_hash)
+  } else {
+    ParityMap.open("birds", images)
+  }
+}
+
+// What `get` says of a key, down to the stripe that it blames.
+fn ParityMap.answer(self, key: [u8]) -> Text {
+  value = @get(key) catch e { return e.text() }
+  if value is some(bytes) { codec.hex(bytes) } else { "absent" }
+}
+
+fn check_alike(opened: ParityMap, expected: ParityMap) {
+  expect opened.size == expected.size and opened.usage() == expected.usage()
+  expect opened.unprotected_stripes() == expected.unprotected_stripes()
+  expect opened.lost_stripes() == expected.lost_stripes()
+  for n in 0..40 {
+    expect opened.answer(trial_key(n)) == expected.answer(trial_key(n))
+  }
+
+  // So the two can be saved under one number.
+  expect opened.images(0) == expected.images(0)
+}
+
+// A save, with the trial as it was then.
+type Save { number: Int, trial: Trial, images: List<(Size, List<u8>)> }
+
+fn Trial.saved(self, number: Int) -> Save {
+  var images = List<(Size, List<u8>)>()
+  @map.save("birds", number, (shard, bytes) => images.push((shard, copy bytes)))
+  Save { number, trial: self, images }
+}
+
+// Bytes to open, and what they really are.
+type Input { bytes: List<u8>, origin: Origin }
+type Origin = damaged | foreign | sound(Int, Size)
+
+// Each image is left out, given once or given twice, and each copy may be damaged or foreign.
+fn mix_of(saves: [Save], edit rng: random.Rng) -> List<Input> {
+  var inputs = List<Input>()
+  for save in saves {
+    share_kept = rng.choice([0.0, 0.3, 0.9, 1.0, 1.0]) else never
+    for (shard, bytes) in save.images {
+      if rng.chance(share_kept) {
+        inputs.push(Input { bytes, origin: :sound(save.number, shard) })
+      }
+
+      if rng.chance(0.1) {
+        inputs.push(Input { bytes, origin: :sound(save.number, shard) })
+      }
+
+      if rng.chance(0.1) {
+        var altered = copy bytes
+        altered[rng.below(bytes.size)] ^= u8(rng.between(1, 255))
+        inputs.push(Input { bytes: altered, origin: :damaged })
+      }
+    }
+
+    if rng.chance(0.3) {
+      inputs.push(Input { bytes: save.trial.map.images(99, "bird")[0], origin: :foreign })
+    }
+  }
+
+  rng.shuffle(edit inputs)
+  inputs
+}
+
+// Opens the inputs, and checks all that comes of it against the ticket's rules. It returns the
+// winning save's trial, with the opened map in place of its own.
+fn open_mix(saves: [Save], inputs: [Input]) -> Trial? {
+  images = inputs.map(input => input.bytes)
+  numbers = inputs.filter_map(input => if input.origin is :sound(n, _) { n } else { none })
+  highest = numbers.max() else {
+    expect saves[0].trial.open(images) fails :no_image(_)
+    return none
+  }
+
+  var trial = (saves.first_where(save => save.number == highest) else never).trial
+  opened = trial.open(images)
+  expect opened.number == highest
+
+  var set_aside = List<SetAside>()
+  for at, input in inputs {
+    match input.origin {
+      :damaged => set_aside.push(SetAside { input: at, reason: :damaged })
+      :foreign => set_aside.push(SetAside { input: at, reason: :foreign })
+      :sound(n, _) => if n < highest { set_aside.push(SetAside { input: at, reason: :older(n) }) }
+    }
+  }
+
+  expect opened.set_aside == set_aside
+  lost = List.filled_by(trial.setup.shards, shard => shard).filter(shard => {
+    not inputs.any(input => input.origin == :sound(highest, shard))
+  })
+
+  expect opened.lost_shards == lost
+  expect opened.missing_shards == lost.filter(shard => not trial.lost_shards.has(shard))
+  for shard in lost { trial.lose(shard) }
+  check_alike(opened.map, trial.map)
+  trial.map = opened.map
+  trial.check_reads()
+  trial
+}
+
+fn run_with_saves(take start: Trial, seed: u32) {
+  var trial = start, rng = random.new(seed), saves = List<Save>()
+  for number in -2..3 {
+    for _ in 0..20 { trial.run(random_step(edit rng, trial.setup.shards)) }
+    if trial.live_shards() == 0 { trial.replace(0) }
+    saves.push(trial.saved(number))
+    if open_mix(saves, mix_of(saves, edit rng)) is some(opened) { trial = opened }
+    for shard in 0..trial.setup.shards {
+      if rng.chance(0.7) { trial.replace(shard) }
+    }
+  }
+}
+
+test "any mix of images opens as one save, less the shards it lacks" (
+  setup: SmallSetup,
+  seed: u32,
+) {
+  run_with_saves(setup.trial(), seed)
+}
+
+test "so does a mix of the images of a wide map" (setup: WideSetup, seed: u32) {
+  run_with_saves(setup.trial(), seed)
+}
+
+test "all but any one image of a protected map give all that it could read" (
+  setup: SmallSetup,
+  seed: u32,
+) {
+  var trial = setup.trial(), rng = random.new(seed)
+  for _ in 0..80 { trial.run(random_step(edit rng, setup.shards)) }
+  for shard in 0..2 { trial.replace(shard) }
+  trial.run(:finish_rebuild)
+  images = trial.map.images(1)
+  for left_out in 0..images.size {
+    opened = trial.open(all_but(images, left_out))
+    expect opened.map.size == trial.values.size
+    for key, value in trial.values { expect opened.map.get(key) == value }
+  }
 }
