@@ -1,4 +1,5 @@
 import codec
+import leb128
 import random
 
 fn ParityMap.text_at(self, key: [u8]) -> Text? { @get(key)?.utf8_lossy() }
@@ -194,6 +195,99 @@ test "if several stripes may have lost a key, the opened map names the one that 
   expect saved.get("a") fails PossiblyLost { stripe: 0 }
   opened = ParityMap.open("birds", saved.images(1), same_for_all)
   expect opened.map.get("a") fails PossiblyLost { stripe: 0 }
+}
+
+// An image with these contents, and a checksum that's right.
+fn forged(books: [u8], pieces: [u8], shard: Size) -> List<u8> {
+  var out = image.header("birds", 1)
+  out.extend(books)
+  pieces_start = out.size
+  out.extend(pieces)
+  image.seal(edit out, pieces_start, shard, [0; 32])
+  out
+}
+
+// An image of shard 1, where every key's fingerprint is 0. A member is its place, and the sizes of
+// its key and its value.
+fn open_forged(
+  outline: [Int],
+  stripes: [(Int, Int, List<[Int; 3]>)],
+  rest: [Int],
+  pieces: [u8],
+) -> Opened {
+  var books = List<u8>()
+  for n in outline { leb128.put(edit books, u64(n)) }
+  for (id, parity_place, members) in stripes {
+    for n in [id, parity_place, members.size] { leb128.put(edit books, u64(n)) }
+    for member in members {
+      leb128.put(edit books, u64(member[0]))
+      books.put_le64(0)
+      for n in member[1..] { leb128.put(edit books, u64(n)) }
+    }
+  }
+
+  for n in rest { leb128.put(edit books, u64(n)) }
+  ParityMap.open("birds", [forged(books, pieces, 1)], same_for_all)
+}
+
+test "a forged outline that no map could have is refused" {
+  expect open_forged([3, 0, 0, 0, 2, 0, 0], [], [], "").lost_shards == [0, 2]
+  outlines: List<List<Int>> = [
+    [],
+    [1 << 50, 0, 0, 0, 2, 0, 0],  // More shards than it lists.
+    [1, 0, 1, 0, 0],              // One shard.
+    [3, 0, 1, 0, 2, 0, 0],        // This image's shard is lost.
+    [3, 0, 0, 0, 0, 0, 0],        // No width.
+    [3, 0, 0, 0, 3, 0, 0],        // No room for parity.
+    [3, 0, 0, 0, 2, 1 << 56, 0],  // The next put would run out of numbers.
+    [3, 0, 0, 0, 2, 0, 1 << 50],  // More stripes than it lists.
+    [3, 0, 0, 0, 2, 0, 0, 0],     // A byte too many.
+  ]
+
+  for outline in outlines { expect open_forged(outline, [], [], "") fails :inconsistent }
+}
+
+test "so are forged stripes" {
+  one = [3, 0, 0, 0, 2, 2, 1]
+  two = [3, 0, 0, 0, 2, 2, 2]
+  here = [2, 1, 1]
+  there = [4, 1, 1]
+  expect open_forged(two, [(0, 0, [here]), (1, 0, [here])], [1, 0], "a1b2").map.size == 2
+  expect open_forged(two, [(0, 0, [here]), (1, 0, [here])], [1, 0], "a1a2") fails :inconsistent
+  expect open_forged(two, [(0, 0, [here]), (1, 0, [here])], [1, 1], "a1b2") fails :inconsistent
+  expect open_forged(two, [(0, 0, [here]), (0, 0, [here])], [0, 0], "a1b2") fails :inconsistent
+
+  expect open_forged(one, [(0, 0, [here, there])], [0, 0], "a1").map.size == 1
+  expect open_forged(one, [(2, 0, [here, there])], [2, 2], "a1") fails :inconsistent
+  expect open_forged(one, [(0, 6, [here, there])], [0, 0], "a1") fails :inconsistent
+  expect open_forged(one, [(0, 0, [here, there])], [0, 0], each("a", "a12")) fails :inconsistent
+  expect open_forged(one, [(0, 0, [here, there, there])], [0, 0, 0], "a1") fails :inconsistent
+  expect open_forged(one, [(0, 0, [here, [4, 1, 9]])], [0, 0], "a1") fails :inconsistent
+  expect open_forged(one, [(0, 0, [[4, 1 << 56, 1 << 56]])], [], "") fails :inconsistent
+  expect open_forged(one, [(0, 0, [])], [], "") fails :inconsistent
+
+  // Nothing is allocated for an entry that's lost, however large it's said to be.
+  expect open_forged(one, [(0, 0, [[4, 1 << 40, 1 << 40]])], [], "").map.lost_stripes().size == 1
+}
+
+test "with any one byte of its bookkeeping forged, a map is refused or takes every call" {
+  var saved = small_map(last_byte)
+  saved.put("aa", "long")
+  all = saved.images(1)
+  kept = each(all, all[1..], all[2..]).map(bytes => image.Image.read(bytes) else never)
+  for at in 0..kept[0].bookkeeping.size {
+    for byte in [u8(0), 1, 2, 3, 4, 5, 127, 255] {
+      var books = copy kept[0].bookkeeping
+      books[at] = byte
+      images = kept.map(sound => forged(books, sound.pieces, sound.shard))
+      var opened = ParityMap.open("birds", images, last_byte) catch _ { continue }
+      for shard in opened.lost_shards { opened.map.mark_replaced(shard) }
+      opened.map.put("a", "new")
+      while not opened.map.rebuild(1) {}
+      again = ParityMap.open("birds", opened.map.images(2)[1..], last_byte)
+      expect again.map.text_at("a") == "new" and again.map.size == opened.map.size
+    }
+  }
 }
 
 // The rest of this file saves and opens maps in the middle of paritymap.tests's random runs.
