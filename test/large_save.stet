@@ -1,0 +1,61 @@
+// Saves large maps, opens them without one image, and checks the space, the time and every byte.
+
+import random
+import ../paritymap { ParityMap }
+
+// The images may take `max_bytes` together.
+data Load { entries: Size, value_size: Size, max_bytes: Size }
+
+data Wrong { what: Text }
+
+Wrong is Shown {
+  fn text(self) -> Text { @what }
+}
+
+// It has 16 bytes.
+fn key_of(n: Int) -> Text { "key {n.zero_pad(12)}" }
+
+fn Load.value_of(self, n: Int) -> List<u8> {
+  var rng = random.new(n)
+  rng.bytes(@value_size)
+}
+
+fn check_time(what: Str, start: MonotonicTime) {
+  taken = Clock.monotonic() - start
+  Console.print("  {what}: {taken.ms()} ms")
+  if taken >= 10s { fail Wrong { what: "it took {taken} to {what}" } }
+}
+
+fn Load.images(self) -> List<List<u8>> {
+  var map = ParityMap.new(5), images = List<List<u8>>()
+  for n in 0..@entries { map.put(key_of(n), @value_of(n)) }
+  start = Clock.monotonic()
+  map.save("birds", 1, (_, image) => images.push(copy image))
+  check_time("save", start)
+  images
+}
+
+fn Load.run(self) {
+  Console.print("{@entries} values of {@value_size} bytes, on 5 shards")
+  var images = @images()
+  total = images.sum(image => image.size)
+  Console.print("  {total} bytes of images")
+  if total > @max_bytes { fail Wrong { what: "the images take {total} bytes" } }
+
+  images.remove(2)
+  start = Clock.monotonic()
+  opened = ParityMap.open("birds", images)
+  check_time("open", start)
+  if opened.lost_shards != [2] or opened.map.size != @entries {
+    fail Wrong { what: "{opened.map.size} entries opened, without shards {opened.lost_shards}" }
+  }
+
+  for n in 0..@entries {
+    if opened.map.get(key_of(n)) != @value_of(n) { fail Wrong { what: "entry {n} is wrong" } }
+  }
+}
+
+fn main() {
+  Load { entries: 100_000, value_size: 1000, max_bytes: 137_160_000 }.run()
+  Load { entries: 1_000_000, value_size: 100, max_bytes: 232_000_000 - 1 }.run()
+}
