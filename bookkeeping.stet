@@ -13,10 +13,7 @@
 import cursor { Cursor }
 import leb128
 import ./index { Index }
-import ./stripe { Member, Stripe, StripeId, longest }
-
-// No list is longer than this.
-const max_entry_size = 1 << 48
+import ./stripe { Member, Stripe, StripeId, longest, max_entry_size }
 
 // No map gets here in a thousand years, and one that's opened here has as long again before its
 // stripe numbers run out.
@@ -27,6 +24,7 @@ pub data Malformed {}
 
 // What's known of a map apart from its stripes.
 pub data Outline { is_lost: List<Bool>, max_width: Size, next_id: StripeId, stripe_count: Size }
+  where 1 <= max_width < is_lost.size
 
 pub fn put_outline(edit out: List<u8>, outline: Outline) {
   put_size(edit out, outline.is_lost.size)
@@ -74,10 +72,23 @@ pub fn read_outline(edit books: Cursor) -> Outline fails Malformed | cursor.Erro
 // `pieces` has what's still unread of each shard's image, or none if there's no image.
 pub fn read_stripe(edit books: Cursor, edit pieces: [Cursor?]) -> (StripeId, Stripe)
     fails Malformed | cursor.Error {
+  claim every shard, unread in pieces { (unread is none) == ((old pieces)[shard] is none) }
+  claim if succeeds { result.1.knows_only_readable() }
+  claim if succeeds {
+    every shard: Size {
+      if result.1.has_piece_on(shard) { shard < pieces.size and pieces[shard] is not none }
+    }
+  }
+
   id = books.varint_size()
   parity_place = read_place(edit books, pieces.size)
   var members = List<Member>()
   for _ in 0..books.varint_size() {
+    invariant every shard, unread in pieces { (unread is none) == ((old pieces)[shard] is none) }
+    invariant every member in members {
+      member.is_lost() or (member.shard < pieces.size and pieces[member.shard] is not none)
+    }
+
     place = read_place(edit books, pieces.size)
     fingerprint = books.le64()
     key_size = books.varint_size()
@@ -94,6 +105,12 @@ pub fn read_stripe(edit books: Cursor, edit pieces: [Cursor?]) -> (StripeId, Str
 
 // The index has to list every stripe already.
 pub fn read_index_order(edit books: Cursor, edit index: Index) fails Malformed | cursor.Error {
+  claim every fingerprint: u64 {
+    every id: StripeId {
+      index.count(fingerprint, id) == (old index).count(fingerprint, id)
+    }
+  }
+
   for fingerprint in index.shared_fingerprints() {
     var ids = index.stripes_with(fingerprint)
     for edit id in ids { id = books.varint_size() }
@@ -111,6 +128,8 @@ fn read_place(edit books: Cursor, shard_count: Size) -> Place {
 }
 
 fn read_piece(edit pieces: [Cursor?], place: Place, size: Size) -> List<u8>? {
+  proved require place.shard < pieces.size
+
   if place.is_lost { return none }
   edit unread = pieces[place.shard] else return none
   copy unread.bytes(size)

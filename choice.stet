@@ -40,6 +40,7 @@ CannotOpen is Shown {
 }
 
 pub data Choice { number: Int, winners: List<Image>, set_aside: List<SetAside> }
+  where winners.size > 0
 
 // An input is none if it's damaged.
 pub fn choose(name: [u8], inputs: [Image?]) -> Choice fails CannotOpen {
@@ -49,6 +50,8 @@ pub fn choose(name: [u8], inputs: [Image?]) -> Choice fails CannotOpen {
   leader = inputs[first] else never
   var winners = List<Image>()
   for input, read in inputs {
+    invariant input <= first or winners.size > 0
+
     image = read else continue
     if image.name != name or image.number != leader.number { continue }
     if image.state != leader.state { fail CannotOpen.conflict(first, input) }
@@ -60,6 +63,10 @@ pub fn choose(name: [u8], inputs: [Image?]) -> Choice fails CannotOpen {
 
 // Finds the first of this map's images that has the highest number.
 fn newest(name: [u8], inputs: [Image?]) -> Size? {
+  claim if result is some(first) {
+    first < inputs.size and inputs[first] is some(leader) and leader.name == name
+  }
+
   var best: Size? = none, highest = 0
   for input, read in inputs {
     if read is some(image) and image.name == name and (best is none or image.number > highest) {

@@ -58,6 +58,12 @@ pub fn Index.shared_fingerprints(self) -> List<u64> { @others.keys().sorted() }
 
 // Changes the order of a fingerprint's stripes. It returns false if `ids` aren't those stripes.
 pub fn Index.reorder(edit self, fingerprint: u64, ids: [StripeId]) -> Bool {
+  claim every any_fingerprint: u64 {
+    every id: StripeId {
+      @count(any_fingerprint, id) == (old self).count(any_fingerprint, id)
+    }
+  }
+
   if ids.sorted() != @stripes_with(fingerprint).sorted() { return false }
   if ids.size > 1 {
     @first[fingerprint] = ids[0]

@@ -22,6 +22,9 @@ pub fn ParityMap.open(
   images: [List<u8>],
   take hash: fn([u8]) -> u64 = default_hash,
 ) -> Opened fails CannotOpen {
+  claim never panics except [add_to_count, sorted.SortedMap.count_one_more]
+  claim terminates
+
   chosen = choice.choose(name, images.map(bytes => image.Image.read(bytes)))
   assemble(chosen, hash) catch e {
     match e {
@@ -43,6 +46,11 @@ fn assemble(chosen: choice.Choice, take hash: fn([u8]) -> u64) -> Opened {
   var map = ParityMap.new(pieces.size, outline.max_width, hash), lost_shards = List<Size>()
   map.next_id = outline.next_id
   for shard, unread in pieces {
+    invariant map.stripes.is_empty() and map.lost_shards().size == pieces.size
+    invariant every other, is_lost in map.lost_shards() {
+      is_lost == (other < shard and pieces[other] is none)
+    }
+
     if unread is none {
       map.tally.set_lost(shard, true)
       lost_shards.push(shard)
@@ -50,6 +58,9 @@ fn assemble(chosen: choice.Choice, take hash: fn([u8]) -> u64) -> Opened {
   }
 
   for _ in 0..outline.stripe_count {
+    invariant map.lost_shards().size == pieces.size
+    invariant every shard, is_lost in map.lost_shards() { is_lost == (pieces[shard] is none) }
+
     (id, stripe) = take bookkeeping.read_stripe(edit books, edit pieces)
     map.check_saved(id, stripe)
     map.adopt(id, stripe)
@@ -66,11 +77,21 @@ fn assemble(chosen: choice.Choice, take hash: fn([u8]) -> u64) -> Opened {
 
 // Anyone can work out a checksum, so this checks all that the map's other calls rely on.
 fn ParityMap.check_saved(self, id: StripeId, stripe: Stripe) fails CannotOpen {
+  proved require stripe.knows_only_readable()
+  claim if succeeds { @can_adopt(id, stripe) }
+
   if id >= @next_id or @stripes.has(id) or not 1 <= stripe.members.size <= @tally.max_width {
     fail :inconsistent
   }
 
   for at, member in stripe.members {
+    invariant every i in 0..at {
+      length_class(stripe.members[i].size) == stripe.class()
+        and (not stripe.can_read(i)
+          or (stripe.written[i].fingerprint == @hash(stripe.written[i].key())
+            and not @is_readable(stripe.written[i].key())))
+    }
+
     if length_class(member.size) != stripe.class() { fail :inconsistent }
     if not stripe.can_read(at) { continue }
     key = stripe.key(at)
@@ -80,7 +101,55 @@ fn ParityMap.check_saved(self, id: StripeId, stripe: Stripe) fails CannotOpen {
 }
 
 fn ParityMap.adopt(edit self, id: StripeId, take stripe: Stripe) {
-  for member in stripe.members { @index.add(member.fingerprint, id) }
+  proved require @can_adopt(id, stripe) and stripe.avoids(@lost_shards())
+  claim @lost_shards() == (old self).lost_shards()
+
+  for at, member in stripe.members {
+    invariant every fingerprint: u64 {
+      every other: StripeId {
+        @index.count(fingerprint, other)
+          == (old @index).count(fingerprint, other)
+            + if other == id {
+              stripe.written[..at].count(entry => entry.fingerprint == fingerprint)
+            } else {
+              0
+            }
+      }
+    }
+
+    @index.add(member.fingerprint, id)
+  }
+
+  for at in 0..stripe.members.size {
+    invariant every key: List<u8> {
+      if any i in 0..at { stripe.can_read(i) and stripe.written[i].key() == key } {
+        @homes.get(key) == id
+      } else {
+        @homes.get(key) == (old @homes).get(key) and @contents.get(key) == (old @contents).get(key)
+      }
+    }
+
+    invariant every i in 0..at {
+      if stripe.can_read(i) {
+        @contents.get(stripe.written[i].key()) == stripe.written[i].value()
+      }
+    }
+
+    if stripe.can_read(at) {
+      spec entry = stripe.written[at]
+      @contents = proof_only(@contents.with_entry(entry.key(), entry.value()))
+      @homes = proof_only(@homes.with_entry(entry.key(), id))
+    }
+  }
+
+  prove every key: List<u8> {
+    if stripe.has_readable(key) {
+      @homes.get(key) == id
+    } else {
+      @homes.get(key) == (old @homes).get(key) and @contents.get(key) == (old @contents).get(key)
+    }
+  }
+
   add_to_count(edit @size, stripe.readable_count())
   @tally.add(id, stripe)
   @stripes[id] = stripe

@@ -91,7 +91,8 @@ pub type ParityMap {
   claim @tally.damaged.size == @stripes.values().count(stripe => stripe.is_damaged())
   // No piece is on a shard that's marked as lost.
   claim every _, stripe in @stripes { stripe.avoids(@tally.shards.is_lost) }
-  // The index leads to every entry, even a lost one, and to nothing else.
+  // The index leads to every entry, even a lost one, and to nothing else. The key of one that was
+  // lost for good before the map was opened isn't known, so its fingerprint is taken as saved.
   claim every _, stripe in @stripes {
     every entry: Entry {
       if stripe.has_entry(entry) { entry.fingerprint == @hash(entry.key()) }
@@ -509,7 +510,7 @@ fn ParityMap.find(self, key: [u8], fingerprint: u64) -> Lookup {
   prove every id, stripe in @stripes {
     if stripe.has_written(key) { ids.has(id) }
   } by {
-    if stripe.written.first_where(entry => entry.key() == key) is some(entry) {
+    if stripe.written.first_where(entry => entry.is_known and entry.key() == key) is some(entry) {
       prove stripe.has_entry(entry)
       prove @index.count(fingerprint, id) > 0
     }
@@ -540,7 +541,9 @@ fn ParityMap.find(self, key: [u8], fingerprint: u64) -> Lookup {
       }
 
       invariant every i in 0..at {
-        if stripe.written[i].key() == key { not stripe.can_read(i) and otherwise is not :absent }
+        if stripe.written[i].is_known and stripe.written[i].key() == key {
+          not stripe.can_read(i) and otherwise is not :absent
+        }
       }
 
       if member.fingerprint != fingerprint { continue }
@@ -558,7 +561,7 @@ fn ParityMap.find(self, key: [u8], fingerprint: u64) -> Lookup {
 // Puts an entry in the fullest stripe of its class that has room, or else in a new one.
 fn ParityMap.attach(edit self, take entry: Entry) {
   proved require entry.fingerprint == @hash(entry.key()) and not @is_readable(entry.key())
-  proved require @live_shards() >= 2
+  proved require entry.is_known and @live_shards() >= 2
   claim @stored((old entry).key()) == (old entry).value() and @protects((old entry).key())
   claim keeps_others(old self, self, (old entry).key())
   spec class = length_class((old entry).bytes.size)
@@ -606,7 +609,7 @@ fn ParityMap.attach(edit self, take entry: Entry) {
 
 fn ParityMap.detach(edit self, place: Place) -> Entry {
   proved require @can_read(place)
-  claim result == (old @stripes)[place.id].written[place.at]
+  claim result == (old @stripes)[place.id].written[place.at] and result.is_known
   claim (old self).is_readable(result.key()) and result.fingerprint == @hash(result.key())
   claim (old self).stored(result.key()) == result.value() and @stored(result.key()) is none
   claim not @is_readable(result.key()) and keeps_others(old self, self, result.key())

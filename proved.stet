@@ -87,6 +87,7 @@ pub type Call =
   | lost_stripes
   | unprotected_stripes
   | usage
+  | save(List<u8>, Int)
 
 // No call on a map panics. A method's own claim can't say that, since it leaves out the guards that
 // a ranged type or a `require` would put in the caller.
@@ -105,5 +106,6 @@ pub fn make_any_call(edit map: ParityMap, call: Call) {
     :lost_stripes => _ = map.lost_stripes()
     :unprotected_stripes => _ = map.unprotected_stripes()
     :usage => _ = map.usage()
+    :save(name, number) => map.save(name, number, (_, _) => {})
   }
 }

@@ -7,6 +7,9 @@ import ./parity { byte_at, xor_into }
 
 pub type StripeId = Size
 
+// No list is longer than this.
+pub const max_entry_size = 1 << 48
+
 // Entries share a stripe only if their sizes are in one class. A class is named by its smallest
 // size, and there are four of them for each doubling.
 pub fn length_class(size: Size) -> Size {
@@ -18,10 +21,17 @@ pub fn length_class(size: Size) -> Size {
 }
 
 // A key followed by its value.
-pub data Entry { fingerprint: u64, key_size: Size, bytes: List<u8> } where key_size <= bytes.size
+pub data Entry {
+  fingerprint: u64,
+  key_size: Size,
+  bytes: List<u8>,
+  // Only for the proofs. It's false if the entry was lost for good before its map was opened, so
+  // that its bytes only stand in for the real ones.
+  is_known: ProofOnly<Bool> = proof_only(true),
+} where key_size <= bytes.size
 
 pub fn Entry.of(fingerprint: u64, key: [u8], value: [u8]) -> Entry {
-  claim result.fingerprint == fingerprint
+  claim result.fingerprint == fingerprint and result.is_known
   claim result.bytes[..result.key_size] == key and result.bytes[result.key_size..] == value
 
   var bytes = List<u8>()
@@ -39,6 +49,8 @@ pub type Member {
   pub readonly size: Size,
   bytes: List<u8>?,
 }
+  claim @key_size <= @size <= max_entry_size
+  claim if @bytes is some(bytes) { bytes.size == @size }
 
 pub fn Member.new(
   shard: Size,
@@ -47,12 +59,15 @@ pub fn Member.new(
   size: Size,
   take bytes: List<u8>?,
 ) -> Member {
+  proved require key_size <= size <= max_entry_size
+  proved require if bytes is some(held) { held.size == size }
+
   Member { shard, fingerprint, key_size, size, bytes }
 }
 
 pub fn Member.is_lost(self) -> Bool { @bytes is none }
 
-fn Member.is_on(self, shard: Size) -> Bool { @shard == shard and not @is_lost() }
+pub fn Member.is_on(self, shard: Size) -> Bool { @shard == shard and not @is_lost() }
 
 // The parity is as long as the longest member. It's none if its shard was lost, and also once two
 // members have been, since it's then of no use.
@@ -78,6 +93,7 @@ pub type Stripe {
     is_parity_of(parity, @written) and one_lost_at_most(@members)
   }
   claim @parity_size() == 0 or @members.any(member => member.size == @parity_size())
+  claim every at, entry in @written { entry.is_known or not @can_read(at) }
   // No key can be read from it twice.
   claim @has_distinct_keys()
 
@@ -98,6 +114,16 @@ pub fn Stripe.from_pieces(
   parity_shard: Size,
   parity: [u8]?,
 ) -> Stripe? {
+  claim if result is some(stripe) { stripe.knows_only_readable() }
+  claim if result is some(stripe) {
+    every shard: Size {
+      if stripe.has_piece_on(shard) {
+        (shard == parity_shard and parity is not none)
+          or any member in old members { member.is_on(shard) }
+      }
+    }
+  }
+
   saved_parity = parity else return Stripe.without_parity(members, parity_shard)
   if members.count(member => member.is_lost()) > 1 {
     return Stripe.without_parity(members, parity_shard)
@@ -120,7 +146,15 @@ pub fn Stripe.from_pieces(
 }
 
 fn Stripe.without_parity(take members: List<Member>, parity_shard: Size) -> Stripe? {
+  claim if result is some(stripe) {
+    stripe.members == old members and not stripe.has_parity() and stripe.knows_only_readable()
+  }
+
   for at, member in members {
+    invariant every i in 0..at {
+      every j in 0..i { not members[i].clashes_with(members[j]) }
+    }
+
     if members[..at].any(earlier => member.clashes_with(earlier)) { return none }
   }
 
@@ -263,6 +297,7 @@ fn Stripe.read(self, at: Size, from: Size, to: Size) -> List<u8> {
 
 pub fn Stripe.add(edit self, shard: Size, take entry: Entry) {
   proved require @is_whole() and not @has_piece_on(shard) and not @has_readable(entry.key())
+  proved require entry.is_known
   claim @is_whole() and @members.size == old @members.size + 1
   claim @readable_members() == (old self).readable_members() + 1
   claim every other: Entry {
@@ -295,7 +330,7 @@ pub fn Stripe.add(edit self, shard: Size, take entry: Entry) {
   }
 
   @written = proof_only(@written + [entry])
-  Entry { fingerprint, key_size, bytes } = take entry
+  Entry { fingerprint, key_size, bytes, .. } = take entry
   edit parity = @parity else never
   if bytes.size > parity.size {
     parity.reserve_exact(bytes.size - parity.size)
@@ -313,6 +348,7 @@ pub fn Stripe.add(edit self, shard: Size, take entry: Entry) {
 // Takes a member out, after recovering it if it's lost.
 pub fn Stripe.remove(edit self, at: Size) -> Entry {
   require at < @members.size, @can_read(at)
+  claim result.is_known
   claim result == (old @written)[at] and @members.size == old @members.size - 1
   claim @is_unrecoverable() == (old self).is_unrecoverable()
   claim if (old self).is_whole() {
@@ -443,7 +479,12 @@ pub fn longest(members: [Member]) -> Size {
 // If the member is lost, its bytes aren't known, and zeros stand in for them.
 spec fn Member.entry(self) -> Entry {
   bytes = @bytes else repeated_byte(0, @size)
-  Entry { fingerprint: @fingerprint, key_size: @key_size, bytes }
+  Entry {
+    fingerprint: @fingerprint,
+    key_size: @key_size,
+    bytes,
+    is_known: proof_only(not @is_lost()),
+  }
 }
 
 pub spec fn Entry.key(self) -> [u8] { @bytes[..@key_size] }
@@ -462,12 +503,17 @@ pub spec fn Stripe.has_entry(self, entry: Entry) -> Bool {
 
   claim if result { @count_with(entry.fingerprint) > 0 }
 
-  @written.has(entry)
+  entry.is_known and @written.has(entry)
+}
+
+// Whether it's without the keys of any entries that it has lost for good, as a saved stripe is.
+pub spec fn Stripe.knows_only_readable(self) -> Bool {
+  every at, entry in @written { entry.is_known == @can_read(at) }
 }
 
 pub spec fn Stripe.has_written(self, key: [u8]) -> Bool {
   opaque
-  any entry in @written { entry.key() == key }
+  any entry in @written { entry.is_known and entry.key() == key }
 }
 
 pub spec fn Stripe.has_readable(self, key: [u8]) -> Bool {

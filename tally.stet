@@ -13,7 +13,7 @@ pub type Tally {
   // The stripes that have been added and not removed. It's only for the proofs.
   pub readonly counted: ProofOnly<SpecMap<StripeId, Stripe>>,
 }
-  claim @max_width >= 1
+  claim 1 <= @max_width < @shards.count()
   claim every id: StripeId {
     @damaged.has(id) == (@counted.get(id) is some(stripe) and stripe.is_damaged())
   }
@@ -27,7 +27,7 @@ pub type Tally {
   }
 
 pub fn Tally.new(shard_count: Size, max_width: Size) -> Tally {
-  proved require max_width >= 1
+  proved require 1 <= max_width < shard_count
 
   Tally {
     shards: Shards.new(shard_count),

@@ -94,6 +94,18 @@ spec fn ParityMap.has_key_at(self, place: Place, key: [u8]) -> Bool {
     and stripe.holds(key, stripe.written[place.at].value())
 }
 
+// Whether a saved stripe can join the map, and leave all of the map's claims true.
+spec fn ParityMap.can_adopt(self, id: StripeId, stripe: Stripe) -> Bool {
+  id < @next_id
+    and not @stripes.has(id)
+    and 0 < stripe.members.size <= @max_width()
+    and stripe.is_in_class(stripe.class())
+    and (every entry: Entry {
+      if stripe.has_entry(entry) { entry.fingerprint == @hash(entry.key()) }
+    })
+    and every key: List<u8> { not (stripe.has_readable(key) and @is_readable(key)) }
+}
+
 spec fn is_erased(before: Stripe, after: Stripe, shard: Size) -> Bool {
   not after.has_piece_on(shard)
     and (every key: List<u8> { after.has_readable(key) == before.survives(key, shard) })
