@@ -35,10 +35,27 @@ pub fn ParityMap.open(
 }
 
 fn assemble(chosen: choice.Choice, take hash: fn([u8]) -> u64) -> Opened {
+  // A shard is lost, and is said to be, just when it has no winning image.
+  claim if succeeds {
+    every shard, is_lost in result.map.lost_shards() {
+      is_lost == not chosen.winners.any(winner => winner.shard == shard)
+        and is_lost == result.lost_shards.has(shard)
+    }
+  }
+
+  claim if succeeds {
+    result.number == chosen.number and result.set_aside == chosen.set_aside
+  }
+
   var books = cursor.new(chosen.winners[0].bookkeeping)
   outline = bookkeeping.read_outline(edit books)
   var pieces = List<cursor.Cursor?>.filled(outline.is_lost.size, none)
-  for winner in chosen.winners {
+  for done, winner in chosen.winners {
+    invariant pieces.size == outline.is_lost.size
+    invariant every shard, unread in pieces {
+      (unread is none) == not chosen.winners[..done].any(seen => seen.shard == shard)
+    }
+
     if outline.is_lost.get(winner.shard) != false { fail CannotOpen.inconsistent }
     pieces[winner.shard] = cursor.new(winner.pieces)
   }
@@ -51,13 +68,19 @@ fn assemble(chosen: choice.Choice, take hash: fn([u8]) -> u64) -> Opened {
       is_lost == (other < shard and pieces[other] is none)
     }
 
+    invariant every other: Size {
+      lost_shards.has(other) == (other < shard and pieces[other] is none)
+    }
+
     if unread is none {
       map.tally.set_lost(shard, true)
       lost_shards.push(shard)
     }
   }
 
+  spec is_lost_at_start = map.lost_shards()
   for _ in 0..outline.stripe_count {
+    invariant map.lost_shards() == is_lost_at_start
     invariant map.lost_shards().size == pieces.size
     invariant every shard, is_lost in map.lost_shards() { is_lost == (pieces[shard] is none) }
 

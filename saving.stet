@@ -12,6 +12,17 @@ NoLiveShard is Shown {
 // higher `number`. If `store` fails, the save stops there.
 pub fn ParityMap.save<E>(self, name: [u8], number: Int, store: fn(Size, [u8]) fails E)
     fails NoLiveShard | E {
+  claim (fails NoLiveShard(_)) == (@live_shards() == 0)
+  claim before hand_over_image(shard, _, _) {
+    @tally.shards.is_live(shard) and hand_over_image(shard) never called
+  } except [store]
+
+  claim if succeeds {
+    every shard: Size {
+      if @tally.shards.is_live(shard) { hand_over_image(shard) called }
+    }
+  } except [store]
+
   shards = @tally.shards
   if shards.live_count() == 0 { fail NoLiveShard {} }
 
@@ -22,12 +33,21 @@ pub fn ParityMap.save<E>(self, name: [u8], number: Int, store: fn(Size, [u8]) fa
   state = @digest_of_state(out)
   out.reserve_exact((shards.bytes.max() else 0) + image.trailer_size)
   for shard, is_lost in shards.is_lost {
+    invariant every other: Size {
+      (hand_over_image(other) called) == (other < shard and shards.is_live(other))
+    }
+
     if is_lost { continue }
     out.truncate(pieces_start)
     for _, stripe in @stripes { out.extend(stripe.piece_on(shard)) }
     image.seal(edit out, pieces_start, shard, state)
-    store(shard, out)
+    hand_over_image(shard, out, store)
   }
+}
+
+// A claim can't name the calls of a closure, so it names the calls of this.
+fn hand_over_image<E>(shard: Size, bytes: [u8], store: fn(Size, [u8]) fails E) fails E {
+  store(shard, bytes)
 }
 
 fn ParityMap.put_bookkeeping(self, edit out: List<u8>) {
