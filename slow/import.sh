@@ -35,9 +35,22 @@ fn use_every_call(take map: ParityMap) {
   Console.print("{ours.usage().stripes} {ours.lost_stripes().size} {ours.unprotected_stripes()}")
 }
 
+fn images_of(map: ParityMap) -> List<List<u8>> {
+  var images = List<List<u8>>()
+  map.save("birds", 1, (shard, image) => if shard != 2 { images.push(copy image) })
+  images
+}
+
 fn main() {
   use_every_call(ParityMap.new(4))
   use_every_call(ParityMap.new(4, 8, poor_hash))
+
+  var map = ParityMap.new(4, 8, poor_hash)
+  map.put("gull", "white")
+  var opened = ParityMap.open("birds", images_of(map), poor_hash)
+  opened.map.mark_replaced(2)
+  use_every_call(opened.map)
+  _ = ParityMap.open("birds", images_of(map)) catch e { Console.print("{e}") }
 }
 STET
 
@@ -45,5 +58,8 @@ stet release --fresh
 test "$(out/main)" = "gull grey true
 1 0 0
 gull grey true
-1 0 0"
+1 0 0
+gull grey true
+1 0 0
+the map was saved with another hash"
 echo "import: passed"
