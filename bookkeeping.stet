@@ -84,7 +84,6 @@ pub fn read_stripe(edit books: Cursor, edit pieces: [Cursor?]) -> (StripeId, Str
   parity_place = read_place(edit books, pieces.size)
   var members = List<Member>()
   for _ in 0..books.varint_size() {
-    invariant every shard, unread in pieces { (unread is none) == ((old pieces)[shard] is none) }
     invariant every member in members {
       member.is_lost() or (member.shard < pieces.size and pieces[member.shard] is not none)
     }

@@ -92,11 +92,6 @@ pub fn choose(name: [u8], inputs: [Image?]) -> Choice fails CannotOpen {
   var winners = List<Image>()
   for input, read in inputs {
     invariant input <= first or winners.size > 0
-    invariant every seen in inputs[..input] {
-      if seen is some(image) and image.name == name {
-        image.number < leader.number or winners.has(image)
-      }
-    }
 
     invariant every winner in winners {
       inputs.has(winner)

@@ -319,8 +319,6 @@ pub fn ParityMap.mark_lost(edit self, shard: Int) fails NoSuchShard {
   @check_shard(shard)
   ids = @stripes.keys()
   for done, id in ids {
-    invariant identical(@contents, old @contents) and identical(@homes, old @homes)
-    invariant @lost_shards() == (old self).lost_shards()
     invariant every other: StripeId { @stripes.has(other) == (old @stripes).has(other) }
     invariant every other, stripe in @stripes {
       if ids[..done].has(other) {

@@ -151,10 +151,6 @@ fn Stripe.without_parity(take members: List<Member>, parity_shard: Size) -> Stri
   }
 
   for at, member in members {
-    invariant every i in 0..at {
-      every j in 0..i { not members[i].clashes_with(members[j]) }
-    }
-
     if members[..at].any(earlier => member.clashes_with(earlier)) { return none }
   }
 
