@@ -55,6 +55,8 @@ fn open_most_complete(images: [List<u8>]) -> Opened {
   newest = ParityMap.open("birds", images)
   older = newest.set_aside.filter(aside => aside.reason is :older(_))
   if newest.missing_shards.is_empty() or older.is_empty() { return newest }
+
+  // allow(may-not-terminate): each call leaves out the newest save's images.
   earlier = open_most_complete(older.map(aside => images[aside.input]))
   if earlier.missing_shards.size < newest.missing_shards.size { earlier } else { newest }
 }
