@@ -1,7 +1,9 @@
 # Notes
 
 ## Open questions about the spec
-None.
+- **Do the limits on the images' space hold while a shard is lost?** They're taken to be for five
+  live shards. After a rebuild on four, parity alone adds a third, and 1,000-byte values take 1.39
+  times.
 
 ## Rules that must always hold
 1. No stripe has two pieces on one shard.
@@ -20,6 +22,7 @@ None.
     value that I could read, byte for byte.
 12. Whatever mix of missing, damaged, older and foreign images I give, I get a refusal or the map of
     one save. It never gives a value which that save didn't hold, or calls one of its keys absent.
+    (That takes the map's own hash, which opening can check only on the keys that can be read.)
 13. No bytes make opening panic.
 
 ## Other rules that a user would notice
@@ -29,8 +32,8 @@ None.
 - A key is possibly lost if it can't be read and has the fingerprint of an entry that was lost for
   good. Other missing keys are still called absent.
 - A lost key can be put again, and then reads normally. Its stripe is still reported, `each` still
-  fails, and if the key is then removed, it goes back to being possibly lost. A loss can't be written
-  off, even by saving and opening. To be rid of one, copy the readable entries to a new map.
+  fails, and if the key is then removed, it goes back to being possibly lost. A loss can't be
+  written off, even by saving and opening. To be rid of one, copy the readable entries to a new map.
 - An unrecoverable stripe keeps its number. Its surviving entries stay readable, and a rebuild moves
   them to other stripes.
 - An entry's length is its key's plus its value's. Lengths are similar if they agree in their top

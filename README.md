@@ -2,7 +2,8 @@
 A map of byte keys and values that survives the loss of any one of its shards, without keeping full
 copies. Entries of similar length are gathered into *stripes*. Each entry of a stripe is on a
 different shard, and their exclusive-or, the *parity*, is on yet another. The shards are held in
-memory, and marking one as lost erases its bytes.
+memory, and marking one as lost erases its bytes. You can save an *image* of each shard, to keep on
+its own device, and open the map from the images that are left.
 
 Add it to a program with `stet add PATH/TO/THIS/FOLDER local/paritymap`.
 
@@ -39,6 +40,130 @@ demo/main.stet is a longer program, which goes on to lose two shards at once.
 | `rebuild(max_steps)` | Restores or moves up to that many pieces, and returns true once it has finished. Given 0 or less, it only says whether it has, so a loop has to give at least 1. It needn't wait for a replacement, but fails with `TooFewShards` if there's work and only one shard is live. |
 | `lost_stripes()` | Lists the stripes that can't be recovered, and the shards that their lost entries were on. |
 | `size`, `unprotected_stripes()`, `usage()` | Count the readable entries, the stripes that wait for a rebuild, and the bytes on the shards. |
+| `save(name, number, store)` | Calls `store(shard, image)` for each live shard, one at a time, and changes nothing. Give a later save a higher number. It fails with `NoLiveShard` if there's none, and stops if `store` fails. |
+| `ParityMap.open(name, images, hash = …)` | Opens the highest-numbered save among the images, with each shard that has no image of it marked as lost. It returns an `Opened`, or fails with `CannotOpen`. |
+
+## Saving and opening
+The package reads and writes no files. This program, which is demo/files.stet, does that for it.
+
+```stet
+import io
+import local/paritymap { Opened, ParityMap }
+
+const shard_count = 4
+
+// Each of these folders would be on its own device.
+fn folder_of(shard: Int) -> Path { "shards/{shard}" }
+
+// A file is named by its save number.
+data File { path: Path, number: Int }
+
+fn saved_files() -> List<File> {
+  var files = List<File>()
+  for shard in 0..shard_count {
+    names = io.list_names(folder_of(shard)) catch e {
+      Log.line("passing over shard {shard}: {e}")
+      continue
+    }
+
+    for name in names {
+      number = name.to_int() else continue
+      files.push(File { path: "{folder_of(shard)}/{name}", number })
+    }
+  }
+
+  files
+}
+
+// The earlier files stay until every new one is on its device, which `io.save` waits for.
+fn save(map: ParityMap) {
+  earlier = saved_files()
+  number = (earlier.map(file => file.number).max() else 0) + 1
+  map.save("birds", number, (shard, image) => io.save("{folder_of(shard)}/{number}", image))
+  for file in earlier { io.remove(file.path) }
+}
+
+fn load() -> Opened {
+  var images = List<List<u8>>()
+  for file in saved_files() {
+    image = io.read(file.path) catch e {
+      Log.line("passing over an image: {e}")
+      continue
+    }
+
+    images.push(image)
+  }
+
+  open_most_complete(images)
+}
+
+// If the newest save was interrupted, an earlier one lacks fewer of its images.
+fn open_most_complete(images: [List<u8>]) -> Opened {
+  newest = ParityMap.open("birds", images)
+  older = newest.set_aside.filter(aside => aside.reason is :older(_))
+  if newest.missing_shards.is_empty() or older.is_empty() { return newest }
+
+  // allow(may-not-terminate): each call leaves out the newest save's images.
+  earlier = open_most_complete(older.map(aside => images[aside.input]))
+  if earlier.missing_shards.size < newest.missing_shards.size { earlier } else { newest }
+}
+
+fn main() {
+  for shard in 0..shard_count { io.make_folders(folder_of(shard)) }
+  var map = ParityMap.new(shard_count)
+  map.put("gull", "grey")
+  map.put("tern", "white")
+  save(map)
+
+  io.remove_tree(folder_of(1))  // A device dies.
+
+  var opened = load()
+  Console.print("save {opened.number} opened without shards {opened.lost_shards}")
+  Console.print(opened.map.get("gull")?.utf8_lossy() else "absent")  // This prints "grey".
+
+  for shard in opened.lost_shards {
+    io.make_folders(folder_of(shard))
+    opened.map.mark_replaced(shard)
+  }
+
+  while not opened.map.rebuild(100) {}
+  save(opened.map)
+}
+```
+
+| An `Opened` has | |
+|-|-|
+| `map` | The saved map, less the lost shards. Every call works on it. |
+| `number` | The save number that won. |
+| `lost_shards` | The shards that have no winning image. |
+| `missing_shards` | Those of them that were live at the save, so that their images were lost or never stored. |
+| `set_aside` | The inputs that weren't used. Each has its position, `input`, and a `reason`: `:damaged`, `:foreign` or `:older(number)`. |
+
+| `CannotOpen` is | When |
+|-|-|
+| `:no_image(set_aside)` | Every input was set aside, or there were none. |
+| `:conflict(a, b)` | Inputs `a` and `b` have the winning number, but are of different states of the map. |
+| `:wrong_hash` | The hash disagrees with the saved one on a key that can be read. |
+| `:inconsistent` | The checksums are right, but no map could have written the images. That takes forgery. |
+
+### So that a power cut costs nothing
+1. Never write over the last save. Store each image under a new name, and sync it.
+2. Remove the earlier images only once every new one is synced. If a device fails partway, mark its
+   shard as lost and save again.
+3. Open with every image that you find. If shards are missing and older images were set aside, the
+   save may have been interrupted. Open the older ones too, and keep the save that misses fewer.
+4. Number the next save above every one that you found, even an interrupted one.
+
+The first save has none to fall back on, so make it while the map is empty if that matters.
+
+### What opening can't tell
+- It can't know of a newer save that it has no sound image of. Given only older images, it opens
+  them, and they look current.
+- The hash check is partial, since only the keys that can be read are there to check. With a hash
+  that's wrong just for keys that were lost, the map opens and calls those keys absent. If no key
+  can be read, any hash passes.
+- Deliberate forgery isn't detected. An image ends with a SHA-256, which anyone can work out again.
+  Nor is an image encrypted.
 
 ## Costs
 With stripes of four entries, parity adds a little over a quarter. A parity record is at most a
@@ -47,17 +172,39 @@ effect copied. That matters most in a small map: for values of up to 1 MB on nin
 added 59% to 20 of them, and 13% to 1,000. A removal moves up to one entry to fill the gap, and
 `rebuild` merges what an outage left thin.
 
-There's also bookkeeping for each entry: about 120 bytes on five shards, 150 on three and 200 on two.
-On five shards, a million 16-byte keys with 1,000-byte values took 1.4 GB, where two plain Maps took
-2.2 GB. With 100-byte values it was 0.27 GB against 0.39 GB. On two shards, or with a `max_width` of
-1, every entry is copied, and the map is larger than two plain Maps.
+There's also bookkeeping for each entry: about 120 bytes on five shards, 150 on three and 200 on
+two. On five shards, a million 16-byte keys with 1,000-byte values took 1.4 GB, where two plain Maps
+took 2.2 GB. With 100-byte values it was 0.27 GB against 0.39 GB. On two shards, or with a
+`max_width` of 1, every entry is copied, and the map is larger than two plain Maps.
 
 With those 100-byte values, a call or a rebuild step took up to three microseconds on average. A
 write looks at every shard, so on 10,000 shards it took 20 to 40. `mark_lost`, `lost_stripes` and
 `usage` look at every stripe.
 
-A program that imports the package proves some of it again, which adds about a minute to its first
-release.
+A program that imports the package proves some of it again, which adds one or two minutes to its
+first release.
+
+### Images
+An image has its shard's pieces, about 100 bytes of its own, and all of the map's bookkeeping, so
+that even one image alone knows what's lost. That's 11 to 17 bytes for each entry of the map, *on
+every shard*, and up to 3 more for a key that shares its fingerprint. With 100,000 entries and
+16-byte keys, the images together took this many times the keys and values:
+
+| Shards | 10-byte values | 100-byte | 1,000-byte | Two plain copies are cheaper for entries below about |
+|-:|-:|-:|-:|-|
+| 2 | 3.22 | 2.27 | 2.03 | any size |
+| 3 | 3.04 | 1.85 | 1.54 | 80 bytes |
+| 5 | 3.57 | 1.77 | 1.31 | 80 bytes |
+| 9 | 5.11 | 2.02 | 1.24 | 120 bytes |
+| 20 | 9.97 | 3.11 | 1.37 | 260 bytes |
+| 100 | 46.92 | 11.39 | 2.40 | 1,500 bytes |
+
+Two copies are also cheaper with a `max_width` of 1, and for a map of just a few entries. Five
+shards that were rebuilt without a lost one cost what four do, which is 1.39 for 1,000-byte values.
+
+On five shards, a million entries with 100-byte values made 206 MB of images. Saving them took 0.6
+seconds and 46 MB of spare memory, and opening four of them took 0.6 seconds. Opening needs room for
+the images and the map together.
 
 ## What's proved
 **Where the pieces are**
@@ -95,24 +242,49 @@ release.
   shard is next lost or replaced, each class has at most one whole stripe with room for another
   entry, whatever is put or removed. The same is true of a new map.
 
+**Saving and opening**
+- A save hands over one image for each live shard, and no other. It's refused just when none is
+  live.
+- Of the images that pass their check and have the right name, those with the highest number win.
+  Every other input is set aside, for a reason that's true of it. `:no_image` comes just when
+  there's no winner, and `:conflict` just when two winners have different digests of the map's
+  state, which it names.
+- A shard of the opened map is lost, and is in `lost_shards`, just when it has no winning image.
+- Whatever bytes it came from, an opened map keeps every rule that's proved here, in later calls.
+  That's because opening checks each stripe, and refuses the images if one is wrong. There, "a plain
+  map" starts with the entries that could be read on opening.
+- No bytes make opening panic or run forever, with the same limit on counts as below.
+
+That the opened map is the one that was saved is only tested.
+
 **Refusals and panics**
-- A call fails just when the table above says, and then leaves the map as it was. `get` and `remove`
-  fail just when the key can't be read and an entry with its fingerprint was lost for good, and they
-  name a stripe that lost one.
+- A call on a map fails just when the table of calls says, and then leaves the map as it was. `get`
+  and `remove` fail just when the key can't be read and an entry with its fingerprint was lost for
+  good, and they name a stripe that lost one.
 - No call on a map panics, whatever its arguments are, unless a count of entries, bytes or stripes
   passes 2^48.
 
 ### Where the proofs stop
 - They don't cover running out of memory, or of room in Stet's Map, which holds about four billion
-  entries. Nor do they cover a panic in your own `hash` or `visit`. They're made for the default hash.
-- They're about shards in memory, and take the bookkeeping to survive.
+  entries. Nor do they cover a panic in your own `hash` or `visit`. They're made for the default
+  hash.
+- They're about a map in memory, and say nothing of what an image holds.
 - They say what a whole, damaged or unrecoverable stripe is by the code's own few lines in
-  stripe.stet, and see a listing's visits as calls of the one-line `hand_over`.
+  stripe.stet, and see a listing's visits and a save's images as calls of the one-line `hand_over`
+  and `hand_over_image`.
+- The rules on which images win and which shards are lost are proved of `choose` and `assemble`.
+  That `open` passes the images to one, and its answer to the other, is only tested.
 - The space rule is proved for each stripe and class. No claim adds it up for a whole map.
 
-Only the limit on counts relies on a check at run time.
+Apart from opening's checks, only the limit on counts relies on a check at run time.
 
 ## What's only tested
+- An opened map is the saved one less its lost shards, with the same values, counts, reports and
+  stripe numbers. So all but one image of a protected map give back every entry, and no mix of
+  images gives a value that the winning save didn't hold, or calls one of its keys absent.
+- Damage to an image is noticed, two states of a map have different digests, a wrong hash is refused
+  as such, and a map's own images are never called inconsistent.
+- `missing_shards`, the images' size, and the example's way of surviving a power cut.
 - A rebuild takes at most three steps for each entry, plus one.
 - A new piece goes on the emptiest shard, so the shards fill evenly. A shard that's replaced after
   the rebuild has finished may stay empty until there are new writes.
@@ -123,6 +295,9 @@ Only the limit on counts relies on a check at run time.
 Random runs of writes, losses, replacements and rebuilds are compared with a plain map, on up to 14
 shards, with stripes of up to 12 entries, keys of 0 to 10 bytes, and a good hash and a very bad one.
 Another test loses every pair of shards, and checks the cost by a caller's view alone.
+Such runs are also saved along the way, and go on from a random mix of their missing, repeated,
+damaged, older and foreign images. Other tests flip every bit of an image, and forge checksums.
 
+test/large_save.stet checks the space, the time and every byte of a million saved entries.
 test/large.stet takes a million entries through losses and rebuilds, and checks every byte.
 slow/import.sh, which `stet test` doesn't run, releases a program that imports the package.
