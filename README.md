@@ -295,7 +295,8 @@ Apart from opening's checks, only the limit on counts relies on a check at run t
 Random runs of writes, losses, replacements and rebuilds are compared with a plain map, on up to 14
 shards, with stripes of up to 12 entries, keys of 0 to 10 bytes, and a good hash and a very bad one.
 Another test loses every pair of shards, and checks the cost by a caller's view alone.
-Such runs are also saved along the way, and go on from a random mix of their missing, repeated,
+
+Random runs are also saved along the way, and go on from a random mix of their missing, repeated,
 damaged, older and foreign images. Other tests flip every bit of an image, and forge checksums.
 
 test/large_save.stet checks the space, the time and every byte of a million saved entries.
