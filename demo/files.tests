@@ -49,3 +49,168 @@ test "two power cuts during saves, and then a dead device, cost no finished save
   io.remove_tree(folder_of(each(0..shard_count)))
   expect loaded_version() >= last_finished
 }
+
+// Gives a shard a working device, which is empty unless it already had one.
+fn plug_in(shard: Int) { io.make_folders(folder_of(shard)) }
+
+fn kill_device(shard: Int) { io.remove_tree(folder_of(shard)) }
+
+// The first save of a map, on new devices.
+fn saved(take map: ParityMap) -> ParityMap {
+  for shard in 0..shard_count { plug_in(shard) }
+  save(map)
+  map
+}
+
+fn stored_images() -> List<List<u8>> {
+  Fs.files.filter_map((path, bytes) => {
+    is_stored = path.starts_with("shards/") and not path.contains("/.") and not bytes.is_empty()
+    if is_stored { some(copy bytes) } else { none }
+  })
+}
+
+// Cuts the power after some changes to the disk, and says whether the save had finished by then.
+fn save_for_changes(map: ParityMap, changes: Int, seed: Int) -> Bool {
+  Fs.power_loss_after = changes
+  var is_finished = true
+  save(map) catch _ { is_finished = false }
+  Disk.restart(seed)
+  is_finished
+}
+
+// Cuts the power as soon as this many of the save's images are stored.
+fn save_for_images(map: ParityMap, images: Int) {
+  files = copy Fs.files
+  goal = stored_images().size + images
+  for changes in 0..100 {
+    Fs.files = copy files
+    _ = save_for_changes(map, changes, 0)
+    if stored_images().size == goal { return }
+  }
+
+  panic("the save never had {images} images")
+}
+
+// Its one stripe has its parity on shard 0, "a" on shard 1, "b" on shard 2 and "c" on shard 3.
+fn small_map() -> ParityMap {
+  var map = ParityMap.new(shard_count)
+  for (key, value) in [("a", "1"), ("b", "2"), ("c", "3")] { map.put(key, value) }
+  map
+}
+
+fn answer(map: ParityMap, key: Str) -> Text {
+  value = map.get(key) catch _ { return "possibly lost" }
+  value?.utf8_lossy() else "absent"
+}
+
+fn answers(map: ParityMap) -> List<Text> { ["a", "b", "c"].map(key => answer(map, key)) }
+
+fn small_map_in_outage() -> ParityMap {
+  var map = saved(small_map())
+  kill_device(1)
+  map.mark_lost(1)
+  map
+}
+
+test "a power cut during an outage costs nothing" {
+  images = each(0, 1, 2)
+  save_for_images(small_map_in_outage(), images)
+  opened = load()
+  expect opened.number == 1 and opened.lost_shards == [1]
+  expect answers(opened.map) == ["1", "2", "3"]
+
+  if images == 2 {
+    plain = ParityMap.open("birds", stored_images())
+    expect stored_images().size == 5 and plain.number == 2
+    expect plain.set_aside.map(aside => aside.reason) == [:older(1), :older(1), :older(1)]
+  }
+}
+
+test "a save in an outage loads once all of its images are stored" {
+  var map = small_map_in_outage()
+  map.put("d", "4")
+  save_for_images(map, 3)
+  opened = load()
+  expect stored_images().size == 6 and opened.number == 2
+  expect answers(opened.map) == ["1", "2", "3"] and answer(opened.map, "d") == "4"
+}
+
+test "a power cut before a replaced shard is rebuilt costs nothing" {
+  var map = small_map_in_outage()
+  plug_in(1)
+  map.mark_replaced(1)
+  save_for_images(map, 3)
+  opened = load()
+  expect opened.number == 1 and answers(opened.map) == ["1", "2", "3"]
+}
+
+test "nor does a second power cut, and the next whole save is all that's left" {
+  save_for_images(small_map_in_outage(), 2)
+  save_for_images(load().map, 2)
+  var map = load().map
+  expect answers(map) == ["1", "2", "3"]
+
+  plug_in(1)
+  map.mark_replaced(1)
+  expect map.rebuild(100)
+  save(map)
+  var images = stored_images()
+  expect Fs.files.size == 4 and ParityMap.open("birds", images).lost_shards.is_empty()
+  images.remove(each(0..4))
+  expect answers(ParityMap.open("birds", images).map) == ["1", "2", "3"]
+}
+
+type Response = nothing | rebuild | replace | replace_and_start_rebuild | replace_and_rebuild
+
+test "1,200 entries outlast a power cut at any stage of an outage" {
+  var map = ParityMap.new(shard_count)
+  for n in 0..1200 { map.put("key {n}", "one") }
+  map = saved(map)
+  for n in 0..1200 by 100 { map.put("key {n}", "two") }
+  dead = each(0..shard_count)
+  kill_device(dead)
+  map.mark_lost(dead)
+
+  response = each(Response.all)
+  is_replaced = response is not (:nothing | :rebuild)
+  if is_replaced {
+    plug_in(dead)
+    map.mark_replaced(dead)
+  }
+
+  match response {
+    :nothing | :replace => {}
+    :replace_and_start_rebuild => expect not map.rebuild(100)
+    :rebuild | :replace_and_rebuild => expect map.rebuild(10_000)
+  }
+
+  save_for_images(map, each(0..=3 + Int(is_replaced)))
+  loaded = load().map
+  expect loaded.size == 1200 and loaded.lost_stripes().is_empty()
+  changed = answer(loaded, "key 0")
+  expect changed == "one" or changed == "two"
+  for n in 0..1200 {
+    expect answer(loaded, "key {n}") == if n % 100 == 0 { changed } else { "one" }
+  }
+}
+
+fn unplug(shard: Int, label: Int = 0) {
+  io.make_folders("away")
+  io.rename(folder_of(shard), "away/{shard}-{label}")
+}
+
+fn plug_back(shard: Int, label: Int = 0) { io.rename("away/{shard}-{label}", folder_of(shard)) }
+
+test "an empty save on a device that was away doesn't hide a later one's losses" {
+  _ = saved(ParityMap.new(shard_count))
+  var map = small_map()
+  unplug(1)
+  map.mark_lost(1)
+  save(map)
+  plug_back(1)
+
+  kill_device(3)
+  expect load().number == 2 and answers(load().map) == ["possibly lost", "2", "possibly lost"]
+  kill_device(2)
+  expect load().number == 2 and answers(load().map).all(said => said == "possibly lost")
+}
