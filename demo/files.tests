@@ -1,3 +1,4 @@
+import random
 import system { FakeDisk, FakeLog, FakeStdout }
 
 with Fs, Disk, FileInfo, FileControl = FakeDisk.new(), Log = FakeLog.new()
@@ -213,4 +214,150 @@ test "an empty save on a device that was away doesn't hide a later one's losses"
   expect load().number == 2 and answers(load().map) == ["possibly lost", "2", "possibly lost"]
   kill_device(2)
   expect load().number == 2 and answers(load().map).all(said => said == "possibly lost")
+}
+
+// The rest of this file runs random histories of writes, saves, power cuts and failed devices.
+
+// A map, and what a plain one would hold after the same calls.
+type State { map: ParityMap, entries: Map<Text, Text>, lost_shards: Set<Int> }
+
+type History {
+  rng: random.Rng,
+  state: State,
+  // The last finished save, and each that was begun after it.
+  saves: List<State> = [],
+  // The devices that have failed since a protected map was last saved.
+  failures: Int = 0,
+}
+
+fn History.new(seed: u32) -> History {
+  var history = History {
+    rng: random.new(seed),
+    state: State { map: ParityMap.new(shard_count), entries: Map(), lost_shards: Set() },
+  }
+
+  // Some maps begin with entries that were lost long ago.
+  if history.rng.chance(0.3) {
+    history.state.map = small_map()
+    for shard in 0..shard_count { history.state.map.mark_lost(shard) }
+    for shard in 0..shard_count { history.state.map.mark_replaced(shard) }
+  }
+
+  for shard in 0..shard_count { plug_in(shard) }
+  history.save()
+  history
+}
+
+fn History.live_shards(self) -> Int { shard_count - @state.lost_shards.size }
+
+fn History.write(edit self) {
+  if @live_shards() < 2 { return }
+  key = "key {@rng.below(10)}"
+  if @rng.chance(0.8) {
+    value = "{@rng.below(1000)}"
+    @state.map.put(key, value)
+    @state.entries[key] = value
+  } else if @state.map.remove(key) catch _ { false } {
+    @state.entries.swap_remove(key)
+  }
+}
+
+// This is how README.md says to be rid of a loss.
+fn History.copy_to_new_map(edit self) {
+  if @live_shards() < 2 { return }
+  @state.map = ParityMap.new(shard_count)
+  for shard in @state.lost_shards { @state.map.mark_lost(shard) }
+  for key, value in @state.entries { @state.map.put(key, value) }
+}
+
+fn History.rebuild(edit self) {
+  if @live_shards() >= 2 {
+    _ = @state.map.rebuild(if @rng.chance(0.5) { 1 } else { 100 })
+  }
+}
+
+fn History.fail_device(edit self, shard: Int) {
+  kill_device(shard)
+  @failures += 1
+  @state.map.mark_lost(shard)
+  @state.lost_shards.add(shard)
+}
+
+fn History.replace(edit self, shard: Int) {
+  plug_in(shard)
+  @state.map.mark_replaced(shard)
+  @state.lost_shards.swap_remove(shard)
+}
+
+fn History.note_finished_save(edit self) {
+  @saves = [@state]
+  if @state.map.unprotected_stripes() == 0 and @live_shards() >= 2 { @failures = 0 }
+}
+
+fn History.save(edit self) {
+  save(@state.map)
+  @note_finished_save()
+}
+
+fn History.save_until_power_cut(edit self) {
+  if save_for_changes(@state.map, @rng.below(30), @rng.below(100)) {
+    @note_finished_save()
+  } else {
+    @saves.push(@state)
+  }
+}
+
+fn images_of(map: ParityMap) -> List<List<u8>> {
+  var images = List<List<u8>>()
+  map.save("birds", 0, (_, image) => images.push(copy image))
+  images
+}
+
+fn State.is_opened_as(self, opened: Opened) -> Bool {
+  var map = copy @map
+  for shard in opened.lost_shards { map.mark_lost(shard) }
+  (images_of(map) catch _ { [] }) == images_of(opened.map)
+}
+
+// Whatever has failed, what loads is the last finished save or a later one.
+fn History.load(edit self) {
+  opened = load()
+  source = @saves.last_where(state => state.is_opened_as(opened))
+  expect source is not none
+  entries = (source else never).entries
+  @state = State {
+    map: opened.map,
+    entries,
+    lost_shards: Set.of(opened.lost_shards.map(n => Int(n))),
+  }
+}
+
+fn History.check_every_entry(self) {
+  expect @state.map.size == @state.entries.size
+  for key, value in @state.entries { expect answer(@state.map, key) == value }
+}
+
+// Takes one step that fails no device.
+fn History.go_on(edit self) {
+  match @rng.below(12) {
+    0..=3 => for _ in 0..3 { @write() }
+    4..=6 => @rebuild()
+    7..=8 => @replace(@rng.below(shard_count))
+    9 => if @rng.chance(0.3) { @copy_to_new_map() }
+    else => @save()
+  }
+}
+
+test "with one failed device since a protected save, no power cuts cost an entry" (seed: u32) {
+  var history = History.new(seed)
+  for _ in 0..80 {
+    is_cut = history.rng.chance(0.3)
+    if is_cut { history.save_until_power_cut() } else { history.go_on() }
+    if history.failures == 0 and history.rng.chance(0.2) {
+      history.fail_device(history.rng.below(shard_count))
+    }
+
+    if is_cut { history.load() }
+    history.check_every_entry()
+  }
 }
