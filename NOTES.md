@@ -22,6 +22,9 @@ None.
     one save. It never gives a value which that save didn't hold, or calls one of its keys absent.
     (That takes the map's own hash, which opening can check only on the keys that can be read.)
 13. No bytes make opening panic.
+14. If I store saves as README.md says, and at most one device has died since I last finished saving
+    a protected map, then no power cut costs me anything, however many there are. I load every entry
+    of the last finished save, or every entry of a later one.
 
 ## Other rules that a user would notice
 - An open map is all in memory, and marking a shard as lost erases every byte that's on it. The

@@ -97,7 +97,7 @@ fn load() -> Opened {
   open_most_complete(images)
 }
 
-// If the newest save was interrupted, an earlier one lacks fewer of its images.
+// If the newest save lacks images, it may have been interrupted.
 fn open_most_complete(images: [List<u8>]) -> Opened {
   newest = ParityMap.open("birds", images)
   older = newest.set_aside.filter(aside => aside.reason is :older(_))
@@ -105,7 +105,16 @@ fn open_most_complete(images: [List<u8>]) -> Opened {
 
   // allow(may-not-terminate): each call leaves out the newest save's images.
   earlier = open_most_complete(older.map(aside => images[aside.input]))
-  if earlier.missing_shards.size < newest.missing_shards.size { earlier } else { newest }
+  if is_safer(earlier, newest) { earlier } else { newest }
+}
+
+// In an outage both can miss one shard, and that costs entries only in the interrupted save.
+fn is_safer(earlier: Opened, later: Opened) -> Bool {
+  if later.map.lost_stripes().is_empty() {
+    earlier.missing_shards.size < later.missing_shards.size
+  } else {
+    earlier.missing_shards.size <= later.missing_shards.size
+  }
 }
 
 fn main() {
@@ -151,7 +160,8 @@ fn main() {
 2. Remove the earlier images only once every new one is synced. If a device fails partway, mark its
    shard as lost and save again.
 3. Open with every image that you find. If shards are missing and older images were set aside, the
-   save may have been interrupted. Open the older ones too, and keep the save that misses fewer.
+   save may have been interrupted. Open the older ones too, and keep the save that misses fewer. If
+   they miss as many, keep the newer only if it has no lost stripes.
 4. Number the next save above every one that you found, even an interrupted one.
 
 The first save has none to fall back on, so make it while the map is empty if that matters.
