@@ -224,6 +224,53 @@ test "an empty save on a device that was away doesn't hide a later one's losses"
   expect load().number == 2 and answers(load().map).all(said => said == "possibly lost")
 }
 
+test "nor does a save on two shards, though one of its images has all of its entries" {
+  var map = ParityMap.new(shard_count)
+  for shard in [2, 3] { map.mark_lost(shard) }
+  map.put("a", "old")
+  map = saved(map)
+
+  for shard in [2, 3] { map.mark_replaced(shard) }
+  unplug(1)
+  map.mark_lost(1)
+  map.put("a", "new")
+  save(map)
+  plug_back(1)
+
+  for shard in [2, 3] { kill_device(shard) }
+  expect load().number == 2 and answer(load().map, "a") != "old"
+}
+
+// The images are those that a power cut would leave if device 0 had been replaced, and only its
+// image of save 2 had been stored. Then save 1 would be the one to load.
+test "nor does a save whose devices come back in place of the ones that replaced them" {
+  map = saved(small_map())
+  for shard in 1..4 {
+    unplug(shard)
+    plug_in(shard)
+  }
+
+  save(map)
+  for shard in 1..4 {
+    kill_device(shard)
+    plug_back(shard)
+  }
+
+  expect load().number == 2
+}
+
+test "a device that was away with the only image of an interrupted save can come back" {
+  map = saved(small_map())
+  for _ in 0..each(1, 2) { save_for_images(map, 1) }
+  unplug(0)
+  var opened = load()
+  opened.map.put("a", "new")
+  save(opened.map)
+  number = load().number
+  plug_back(0)
+  expect load().number == number and answers(load().map) == ["new", "2", "3"]
+}
+
 // The rest of this file runs random histories of writes, saves, power cuts and failed devices.
 
 // A map, and what a plain one would hold after the same calls.
