@@ -62,6 +62,8 @@ test "two power cuts during saves, and then a dead device, cost no finished save
 // Gives a shard a working device, which is empty unless it already had one.
 fn plug_in(shard: Int) { io.make_folders(folder_of(shard)) }
 
+fn has_device(shard: Int) -> Bool { Fs.is_folder("shards/{shard}") }
+
 fn kill_device(shard: Int) { io.remove_tree(folder_of(shard)) }
 
 // The first save of a map, on new devices.
@@ -283,6 +285,9 @@ type History {
   saves: List<State> = [],
   // The devices that have failed since a protected map was last saved.
   failures: Int = 0,
+  // The shard and the label of each device that has failed and could come back.
+  away: List<(Int, Int)> = [],
+  next_label: Int = 0,
 }
 
 fn History.new(seed: u32) -> History {
@@ -332,10 +337,21 @@ fn History.rebuild(edit self) {
 }
 
 fn History.fail_device(edit self, shard: Int) {
-  kill_device(shard)
+  if not has_device(shard) { return }
+  unplug(shard, @next_label)
+  @away.push((shard, @next_label))
+  @next_label += 1
   @failures += 1
   @state.map.mark_lost(shard)
   @state.lost_shards.add(shard)
+}
+
+// It takes the place of any device that has replaced it. Its shard stays marked as lost.
+fn History.bring_back_device(edit self) {
+  if @away.is_empty() { return }
+  (shard, label) = @away.remove(@rng.below(@away.size))
+  @fail_device(shard)
+  plug_back(shard, label)
 }
 
 fn History.replace(edit self, shard: Int) {
@@ -410,9 +426,28 @@ test "with one failed device since a protected save, no power cuts cost an entry
     if is_cut { history.save_until_power_cut() } else { history.go_on() }
     if history.failures == 0 and history.rng.chance(0.2) {
       history.fail_device(history.rng.below(shard_count))
+    } else if history.failures == 0 and history.rng.chance(0.1) {
+      history.bring_back_device()
     }
 
     if is_cut { history.load() }
     history.check_every_entry()
+  }
+}
+
+// One device never fails, so every finished save still has a sound image.
+test "however the other devices come and go, no old save replaces a finished one" (seed: u32) {
+  var history = History.new(seed)
+  steady = history.rng.below(shard_count)
+  for _ in 0..80 {
+    is_cut = history.rng.chance(0.3)
+    if is_cut { history.save_until_power_cut() } else { history.go_on() }
+    for shard in 0..shard_count {
+      if shard != steady and history.rng.chance(0.1) { history.fail_device(shard) }
+      if history.rng.chance(0.05) { history.bring_back_device() }
+    }
+
+    if is_cut or history.rng.chance(0.2) { history.load() }
+    history.replace(steady)
   }
 }
