@@ -25,6 +25,8 @@ None.
 14. If I store saves as README.md says, and at most one device has died since I last finished saving
     a protected map, then no power cut costs me anything, however many there are. I load every entry
     of the last finished save, or every entry of a later one.
+15. What's left of an old save on a device that was away never takes the place of a later finished
+    save that still has a sound image.
 
 ## Other rules that a user would notice
 - An open map is all in memory, and marking a shard as lost erases every byte that's on it. The

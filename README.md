@@ -55,8 +55,8 @@ const shard_count = 4
 // Each of these folders would be on its own device.
 fn folder_of(shard: Int) -> Path { "shards/{shard}" }
 
-// A file is named by its save number.
-data File { path: Path, number: Int }
+// A file is named by its save number, with ".done" added once every image of that save is stored.
+data File { path: Path, number: Int, is_done: Bool }
 
 fn saved_files() -> List<File> {
   var files = List<File>()
@@ -67,25 +67,35 @@ fn saved_files() -> List<File> {
     }
 
     for name in names {
-      number = name.to_int() else continue
-      files.push(File { path: "{folder_of(shard)}/{name}", number })
+      number = name.trim_suffix(".done").to_int() else continue
+      is_done = name.ends_with(".done")
+      files.push(File { path: "{folder_of(shard)}/{name}", number, is_done })
     }
   }
 
   files
 }
 
-// The earlier files stay until every new one is on its device, which `io.save` waits for.
+// Each change is on its device before the next begins, since these io calls wait for that.
 fn save(map: ParityMap) {
   earlier = saved_files()
   number = (earlier.map(file => file.number).max() else 0) + 1
-  map.save("birds", number, (shard, image) => io.save("{folder_of(shard)}/{number}", image))
+
+  var stored = List<Path>()
+  map.save("birds", number, (shard, image) => {
+    path: Path = "{folder_of(shard)}/{number}"
+    io.save(path, image)
+    stored.push(path)
+  })
+
+  for path in stored { io.rename(path, "{path}.done") }
   for file in earlier { io.remove(file.path) }
 }
 
 fn load() -> Opened {
-  var images = List<List<u8>>()
+  var images = List<List<u8>>(), done = Set<Int>()
   for file in saved_files() {
+    if file.is_done { done.add(file.number) }
     image = io.read(file.path) catch e {
       Log.line("passing over an image: {e}")
       continue
@@ -94,17 +104,19 @@ fn load() -> Opened {
     images.push(image)
   }
 
-  open_most_complete(images)
+  open_safest(images, done)
 }
 
-// If the newest save lacks images, it may have been interrupted.
-fn open_most_complete(images: [List<u8>]) -> Opened {
+// A save that lacks images may have been interrupted, unless its number is in `done`.
+fn open_safest(images: [List<u8>], done: Set<Int>) -> Opened {
   newest = ParityMap.open("birds", images)
   older = newest.set_aside.filter(aside => aside.reason is :older(_))
-  if newest.missing_shards.is_empty() or older.is_empty() { return newest }
+  if done.has(newest.number) or newest.missing_shards.is_empty() or older.is_empty() {
+    return newest
+  }
 
   // allow(may-not-terminate): each call leaves out the newest save's images.
-  earlier = open_most_complete(older.map(aside => images[aside.input]))
+  earlier = open_safest(older.map(aside => images[aside.input]), done)
   if is_safer(earlier, newest) { earlier } else { newest }
 }
 
@@ -157,11 +169,13 @@ fn main() {
 
 ### So that a power cut costs nothing
 1. Never write over the last save. Store each image under a new name, and sync it.
-2. Remove the earlier images only once every new one is synced. If a device fails partway, mark its
+2. Once every new image is synced, mark each one as done, by renaming it, and sync that. The save has
+   then finished, and only then do you remove the earlier files. If a device fails partway, mark its
    shard as lost and save again.
-3. Open with every image that you find. If shards are missing and older images were set aside, the
-   save may have been interrupted. Open the older ones too, and keep the save that misses fewer. If
-   they miss as many, keep the newer only if it has no lost stripes.
+3. Open with every image that you find. Keep that save if any of its files is marked as done, or if
+   it has no `missing_shards`. Otherwise it may have been interrupted, so choose among the older
+   images by this same step, and keep the save that misses fewer shards. If they miss as many, keep
+   the newer only if it has no lost stripes.
 4. Number the next save above every one that you found, even an interrupted one.
 
 The first save has none to fall back on, so make it while the map is empty if that matters.

@@ -8,8 +8,8 @@ const shard_count = 4
 // Each of these folders would be on its own device.
 fn folder_of(shard: Int) -> Path { "shards/{shard}" }
 
-// A file is named by its save number.
-data File { path: Path, number: Int }
+// A file is named by its save number, with ".done" added once every image of that save is stored.
+data File { path: Path, number: Int, is_done: Bool }
 
 fn saved_files() -> List<File> {
   var files = List<File>()
@@ -20,25 +20,35 @@ fn saved_files() -> List<File> {
     }
 
     for name in names {
-      number = name.to_int() else continue
-      files.push(File { path: "{folder_of(shard)}/{name}", number })
+      number = name.trim_suffix(".done").to_int() else continue
+      is_done = name.ends_with(".done")
+      files.push(File { path: "{folder_of(shard)}/{name}", number, is_done })
     }
   }
 
   files
 }
 
-// The earlier files stay until every new one is on its device, which `io.save` waits for.
+// Each change is on its device before the next begins, since these io calls wait for that.
 fn save(map: ParityMap) {
   earlier = saved_files()
   number = (earlier.map(file => file.number).max() else 0) + 1
-  map.save("birds", number, (shard, image) => io.save("{folder_of(shard)}/{number}", image))
+
+  var stored = List<Path>()
+  map.save("birds", number, (shard, image) => {
+    path: Path = "{folder_of(shard)}/{number}"
+    io.save(path, image)
+    stored.push(path)
+  })
+
+  for path in stored { io.rename(path, "{path}.done") }
   for file in earlier { io.remove(file.path) }
 }
 
 fn load() -> Opened {
-  var images = List<List<u8>>()
+  var images = List<List<u8>>(), done = Set<Int>()
   for file in saved_files() {
+    if file.is_done { done.add(file.number) }
     image = io.read(file.path) catch e {
       Log.line("passing over an image: {e}")
       continue
@@ -47,17 +57,19 @@ fn load() -> Opened {
     images.push(image)
   }
 
-  open_most_complete(images)
+  open_safest(images, done)
 }
 
-// If the newest save lacks images, it may have been interrupted.
-fn open_most_complete(images: [List<u8>]) -> Opened {
+// A save that lacks images may have been interrupted, unless its number is in `done`.
+fn open_safest(images: [List<u8>], done: Set<Int>) -> Opened {
   newest = ParityMap.open("birds", images)
   older = newest.set_aside.filter(aside => aside.reason is :older(_))
-  if newest.missing_shards.is_empty() or older.is_empty() { return newest }
+  if done.has(newest.number) or newest.missing_shards.is_empty() or older.is_empty() {
+    return newest
+  }
 
   // allow(may-not-terminate): each call leaves out the newest save's images.
-  earlier = open_most_complete(older.map(aside => images[aside.input]))
+  earlier = open_safest(older.map(aside => images[aside.input]), done)
   if is_safer(earlier, newest) { earlier } else { newest }
 }
 

@@ -8,7 +8,8 @@ test "the demo opens its map without one file, and leaves a whole save behind" {
   code = with Console = edit stdout { main() }
   expect code == 0
   expect stdout.out.utf8_lossy() == "save 1 opened without shards [1]\ngrey\n"
-  expect Fs.files.keys().sorted() == ["shards/0/2", "shards/1/2", "shards/2/2", "shards/3/2"]
+  expect Fs.files.keys().sorted()
+    == ["shards/0/2.done", "shards/1/2.done", "shards/2/2.done", "shards/3/2.done"]
 }
 
 const readme: Str = embed "../README.md"
@@ -48,10 +49,10 @@ test "two power cuts during saves, and then a dead device, cost no finished save
   save(map_of(1))
   var last_finished = 1
   for version in 2..=3 {
-    syncs = each(0..=16)
+    syncs = each(0..=24)
     is_finished = save_until_power_cut(version, syncs)
     if is_finished { last_finished = version }
-    expect (is_finished or syncs < 16) and (not is_finished or syncs > 0)
+    expect (is_finished or syncs < 24) and (not is_finished or syncs > 0)
     expect loaded_version() >= last_finished
   }
 
@@ -273,6 +274,44 @@ test "a device that was away with the only image of an interrupted save can come
   expect load().number == number and answers(load().map) == ["new", "2", "3"]
 }
 
+// Stores a save's first few images, as the program did before it marked them as done.
+fn store_unmarked(map: ParityMap, number: Int, images: Int = shard_count) {
+  var stored = 0
+  map.save("birds", number, (shard, image) => {
+    if stored < images { Fs.write_file("shards/{shard}/{number}", image) }
+    stored += 1
+  })
+}
+
+test "unmarked files load after a power cut in an outage, and the next save replaces them" {
+  var map = small_map()
+  store_unmarked(map, 1)
+  dead = each(0..shard_count)
+  kill_device(dead)
+  map.mark_lost(dead)
+  is_replaced = each(false, true)
+  if is_replaced { map.mark_replaced(dead) }
+  store_unmarked(map, 2, each(0..=4))
+
+  map = load().map
+  expect answers(map) == ["1", "2", "3"]
+  save(map)
+  expect Fs.files.keys().all(path => path.ends_with(".done"))
+  expect answers(load().map) == ["1", "2", "3"]
+}
+
+test "among unmarked files too, what a device that was away brings back is passed over" {
+  store_unmarked(ParityMap.new(shard_count), 1)
+  for shard in [0, 2, 3] { io.remove("shards/{shard}/1") }
+  var map = small_map()
+  map.mark_lost(1)
+  store_unmarked(map, 2)
+  for shard in [3, 2] {
+    kill_device(shard)
+    expect load().number == 2
+  }
+}
+
 // The rest of this file runs random histories of writes, saves, power cuts and failed devices.
 
 // A map, and what a plain one would hold after the same calls.
@@ -371,7 +410,7 @@ fn History.save(edit self) {
 }
 
 fn History.save_until_power_cut(edit self) {
-  if save_for_changes(@state.map, @rng.below(30), @rng.below(100)) {
+  if save_for_changes(@state.map, @rng.below(46), @rng.below(100)) {
     @note_finished_save()
   } else {
     @saves.push(@state)
