@@ -81,6 +81,11 @@ fn save(map: ParityMap) {
   earlier = saved_files()
   number = (earlier.map(file => file.number).max() else 0) + 1
 
+  // Every device learns the number first, so it isn't used again while the first image is away.
+  for shard in 0..shard_count {
+    io.save("{folder_of(shard)}/{number}", "") catch e { Log.line("passing over a device: {e}") }
+  }
+
   var stored = List<Path>()
   map.save("birds", number, (shard, image) => {
     path: Path = "{folder_of(shard)}/{number}"
@@ -168,15 +173,16 @@ fn main() {
 | `:inconsistent` | The checksums are right, but no map could have written the images. That takes forgery. |
 
 ### So that a power cut costs nothing
-1. Never write over the last save. Store each image under a new name, and sync it.
-2. Once every new image is synced, mark each one as done, by renaming it, and sync that. The save has
-   then finished, and only then do you remove the earlier files. If a device fails partway, mark its
-   shard as lost and save again.
-3. Open with every image that you find. Keep that save if any of its files is marked as done, or if
+1. Number the save above every file that you find, even an interrupted save's. Put an empty file
+   with that number on each device that works, and sync it.
+2. Store each image in place of its empty file, and sync it. Never write over an earlier save.
+3. Once every new image is synced, mark each one as done, by renaming it, and sync that. The save has
+   then finished, and only then do you remove the earlier files. If a device fails before that, mark
+   its shard as lost and save again.
+4. Open with every image that you find. Keep that save if any of its files is marked as done, or if
    it has no `missing_shards`. Otherwise it may have been interrupted, so choose among the older
    images by this same step, and keep the save that misses fewer shards. If they miss as many, keep
    the newer only if it has no lost stripes.
-4. Number the next save above every one that you found, even an interrupted one.
 
 The first save has none to fall back on, so make it while the map is empty if that matters.
 

@@ -34,6 +34,11 @@ fn save(map: ParityMap) {
   earlier = saved_files()
   number = (earlier.map(file => file.number).max() else 0) + 1
 
+  // Every device learns the number first, so it isn't used again while the first image is away.
+  for shard in 0..shard_count {
+    io.save("{folder_of(shard)}/{number}", "") catch e { Log.line("passing over a device: {e}") }
+  }
+
   var stored = List<Path>()
   map.save("birds", number, (shard, image) => {
     path: Path = "{folder_of(shard)}/{number}"

@@ -49,10 +49,10 @@ test "two power cuts during saves, and then a dead device, cost no finished save
   save(map_of(1))
   var last_finished = 1
   for version in 2..=3 {
-    syncs = each(0..=24)
+    syncs = each(0..=32)
     is_finished = save_until_power_cut(version, syncs)
     if is_finished { last_finished = version }
-    expect (is_finished or syncs < 24) and (not is_finished or syncs > 0)
+    expect (is_finished or syncs < 32) and (not is_finished or syncs > 0)
     expect loaded_version() >= last_finished
   }
 
@@ -296,7 +296,7 @@ test "unmarked files load after a power cut in an outage, and the next save repl
   map = load().map
   expect answers(map) == ["1", "2", "3"]
   save(map)
-  expect Fs.files.keys().all(path => path.ends_with(".done"))
+  expect Fs.files.all((path, bytes) => path.ends_with(".done") or bytes.is_empty())
   expect answers(load().map) == ["1", "2", "3"]
 }
 
@@ -410,7 +410,7 @@ fn History.save(edit self) {
 }
 
 fn History.save_until_power_cut(edit self) {
-  if save_for_changes(@state.map, @rng.below(46), @rng.below(100)) {
+  if save_for_changes(@state.map, @rng.below(66), @rng.below(100)) {
     @note_finished_save()
   } else {
     @saves.push(@state)
