@@ -206,6 +206,24 @@ test "1,200 entries outlast a power cut at any stage of an outage" {
   }
 }
 
+test "whichever devices have died, a power cut costs no more than they did" {
+  var map = saved(map_of(1))
+  dead = [0, 1, 2, 3].filter(_ => each(false, true))
+  if dead.size == shard_count { return }
+  for shard in dead {
+    kill_device(shard)
+    map.mark_lost(shard)
+    if each(false, true) {
+      plug_in(shard)
+      map.mark_replaced(shard)
+    }
+  }
+
+  if dead.size <= 2 { _ = map.rebuild(each(0, 3, 100)) }
+  _ = save_for_changes(map, each(0..=60), 0)
+  expect load().map.size == map.size
+}
+
 fn unplug(shard: Int, label: Int = 0) {
   io.make_folders("away")
   io.rename(folder_of(shard), "away/{shard}-{label}")
