@@ -122,16 +122,11 @@ fn open_safest(images: [List<u8>], done: Set<Int>) -> Opened {
 
   // allow(may-not-terminate): each call leaves out the newest save's images.
   earlier = open_safest(older.map(aside => images[aside.input]), done)
-  if is_safer(earlier, newest) { earlier } else { newest }
-}
+  if earlier.missing_shards.size < newest.missing_shards.size { return earlier }
+  if newest.map.lost_stripes().is_empty() { return newest }
 
-// In an outage both can miss one shard, and that costs entries only in the interrupted save.
-fn is_safer(earlier: Opened, later: Opened) -> Bool {
-  if later.map.lost_stripes().is_empty() {
-    earlier.missing_shards.size < later.missing_shards.size
-  } else {
-    earlier.missing_shards.size <= later.missing_shards.size
-  }
+  // With no marks, a save that misses several may be just what's left on a device that was away.
+  if done.is_empty() and earlier.missing_shards.size > 1 { newest } else { earlier }
 }
 
 fn main() {
@@ -179,10 +174,12 @@ fn main() {
 3. Once every new image is synced, mark each one as done, by renaming it, and sync that. The save has
    then finished, and only then do you remove the earlier files. If a device fails before that, mark
    its shard as lost and save again.
-4. Open with every image that you find. Keep that save if any of its files is marked as done, or if
-   it has no `missing_shards`. Otherwise it may have been interrupted, so choose among the older
-   images by this same step, and keep the save that misses fewer shards. If they miss as many, keep
-   the newer only if it has no lost stripes.
+4. To load, open every image that you find. Keep that save if any of its files is marked as done, if
+   it has no `missing_shards`, or if no older image was set aside.
+5. Otherwise it may have been interrupted, so load the older images, from step 4. Keep the newer
+   save only if it has no lost stripes, and misses no more shards than the older.
+6. But if no file at all is marked as done, and the older save misses two or more shards, keep the
+   one that misses fewer, or the newer if they tie.
 
 The first save has none to fall back on, so make it while the map is empty if that matters.
 

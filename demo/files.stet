@@ -75,16 +75,11 @@ fn open_safest(images: [List<u8>], done: Set<Int>) -> Opened {
 
   // allow(may-not-terminate): each call leaves out the newest save's images.
   earlier = open_safest(older.map(aside => images[aside.input]), done)
-  if is_safer(earlier, newest) { earlier } else { newest }
-}
+  if earlier.missing_shards.size < newest.missing_shards.size { return earlier }
+  if newest.map.lost_stripes().is_empty() { return newest }
 
-// In an outage both can miss one shard, and that costs entries only in the interrupted save.
-fn is_safer(earlier: Opened, later: Opened) -> Bool {
-  if later.map.lost_stripes().is_empty() {
-    earlier.missing_shards.size < later.missing_shards.size
-  } else {
-    earlier.missing_shards.size <= later.missing_shards.size
-  }
+  // With no marks, a save that misses several may be just what's left on a device that was away.
+  if done.is_empty() and earlier.missing_shards.size > 1 { newest } else { earlier }
 }
 
 fn main() {

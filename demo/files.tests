@@ -323,7 +323,9 @@ test "among unmarked files too, what a device that was away brings back is passe
   for shard in [0, 2, 3] { io.remove("shards/{shard}/1") }
   var map = small_map()
   map.mark_lost(1)
+  if each(false, true) { map.mark_replaced(1) }
   store_unmarked(map, 2)
+  io.remove("shards/1/2")
   for shard in [3, 2] {
     kill_device(shard)
     expect load().number == 2
