@@ -1,3 +1,4 @@
+import file_details
 import random
 import system { FakeDisk, FakeLog, FakeStdout }
 
@@ -222,6 +223,23 @@ test "whichever devices have died, a power cut costs no more than they did" {
   if dead.size <= 2 { _ = map.rebuild(each(0, 3, 100)) }
   _ = save_for_changes(map, each(0..=60), 0)
   expect load().map.size == map.size
+}
+
+test "a finished save clears away all that a power cut left" {
+  map = saved(small_map())
+  _ = save_for_changes(map, each(0..=60), each(0..3))
+  save(map)
+  expect Fs.files.size == shard_count
+}
+
+test "a save finishes while a lost shard's device can be read but not changed" {
+  var map = saved(small_map())
+  failing = each(0..shard_count)
+  file_details.chmod(folder_of(failing), 0o555)
+  map.mark_lost(failing)
+  map.put("a", "new")
+  save(map)
+  expect Fs.files.size == shard_count and answers(load().map) == ["new", "2", "3"]
 }
 
 fn unplug(shard: Int, label: Int = 0) {
