@@ -47,6 +47,7 @@ demo/main.stet is a longer program, which goes on to lose two shards at once.
 The package reads and writes no files. This program, which is demo/files.stet, does that for it.
 
 ```stet
+import file_changes
 import io
 import local/paritymap { Opened, ParityMap }
 
@@ -76,14 +77,18 @@ fn saved_files() -> List<File> {
   files
 }
 
+// Every device learns a save's number first, so it isn't used again while the first image is away.
+fn prepare(shard: Int, number: Int) {
+  _ = file_changes.remove_temps(folder_of(shard))  // A power cut can leave half an image.
+  io.save("{folder_of(shard)}/{number}", "")
+}
+
 // Each change is on its device before the next begins, since these io calls wait for that.
 fn save(map: ParityMap) {
   earlier = saved_files()
   number = (earlier.map(file => file.number).max() else 0) + 1
-
-  // Every device learns the number first, so it isn't used again while the first image is away.
   for shard in 0..shard_count {
-    io.save("{folder_of(shard)}/{number}", "") catch e { Log.line("passing over a device: {e}") }
+    prepare(shard, number) catch e { Log.line("passing over shard {shard}: {e}") }
   }
 
   var stored = List<Path>()
@@ -94,7 +99,9 @@ fn save(map: ParityMap) {
   })
 
   for path in stored { io.rename(path, "{path}.done") }
-  for file in earlier { io.remove(file.path) }
+  for file in earlier {
+    io.remove(file.path) catch e { Log.line("leaving an earlier file: {e}") }
+  }
 }
 
 fn load() -> Opened {

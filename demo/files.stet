@@ -1,5 +1,6 @@
 // Saves a map to a file for each shard, and opens it with one of them missing. README.md shows it.
 
+import file_changes
 import io
 import ../paritymap { Opened, ParityMap }
 
@@ -29,14 +30,18 @@ fn saved_files() -> List<File> {
   files
 }
 
+// Every device learns a save's number first, so it isn't used again while the first image is away.
+fn prepare(shard: Int, number: Int) {
+  _ = file_changes.remove_temps(folder_of(shard))  // A power cut can leave half an image.
+  io.save("{folder_of(shard)}/{number}", "")
+}
+
 // Each change is on its device before the next begins, since these io calls wait for that.
 fn save(map: ParityMap) {
   earlier = saved_files()
   number = (earlier.map(file => file.number).max() else 0) + 1
-
-  // Every device learns the number first, so it isn't used again while the first image is away.
   for shard in 0..shard_count {
-    io.save("{folder_of(shard)}/{number}", "") catch e { Log.line("passing over a device: {e}") }
+    prepare(shard, number) catch e { Log.line("passing over shard {shard}: {e}") }
   }
 
   var stored = List<Path>()
@@ -47,7 +52,9 @@ fn save(map: ParityMap) {
   })
 
   for path in stored { io.rename(path, "{path}.done") }
-  for file in earlier { io.remove(file.path) }
+  for file in earlier {
+    io.remove(file.path) catch e { Log.line("leaving an earlier file: {e}") }
+  }
 }
 
 fn load() -> Opened {
