@@ -1,7 +1,9 @@
 # Notes
 
 ## Open questions about the spec
-None.
+- **Does rule 15 have to hold for two saves that had no device in common?** It's taken not to. The
+  later can't learn the earlier's number, and only a clock that's always right could order them.
+  Nor can it always hold for saves that were stored without marks. README.md gives both limits.
 
 ## Rules that must always hold
 1. No stripe has two pieces on one shard.
@@ -55,3 +57,5 @@ None.
   inconsistent. It takes forgery to make them.
 - On five live shards, the images of many entries with 16-byte keys take at most 1.35 times the keys
   and values if the values have 1,000 bytes, and less than twice if they have 100.
+- In README.md's program, a device that works while its shard is marked as lost is left with an
+  empty file that has the save's number. Loading sets an empty file aside as damaged.

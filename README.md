@@ -175,20 +175,38 @@ fn main() {
 | `:inconsistent` | The checksums are right, but no map could have written the images. That takes forgery. |
 
 ### So that a power cut costs nothing
-1. Number the save above every file that you find, even an interrupted save's. Put an empty file
-   with that number on each device that works, and sync it.
+To save, even during an outage or a rebuild:
+1. Number the save above every file that you find, even an interrupted save's. On each device that
+   works, remove any half-written file, and sync an empty file that has the new number.
 2. Store each image in place of its empty file, and sync it. Never write over an earlier save.
-3. Once every new image is synced, mark each one as done, by renaming it, and sync that. The save has
-   then finished, and only then do you remove the earlier files. If a device fails before that, mark
-   its shard as lost and save again.
-4. To load, open every image that you find. Keep that save if any of its files is marked as done, if
-   it has no `missing_shards`, or if no older image was set aside.
-5. Otherwise it may have been interrupted, so load the older images, from step 4. Keep the newer
-   save only if it has no lost stripes, and misses no more shards than the older.
-6. But if no file at all is marked as done, and the older save misses two or more shards, keep the
-   one that misses fewer, or the newer if they tie.
+3. Once every image is synced, mark each one as done, by renaming it, and sync that. If a device
+   fails in this step or the last, mark its shard as lost and save again.
+4. The save has now finished. Remove the earlier files, and pass over any that you can't.
 
-The first save has none to fall back on, so make it while the map is empty if that matters.
+To load:
+1. Open every image that you find. Keep that save if any of its files is marked as done, if it has
+   no `missing_shards`, or if no older image was set aside.
+2. Otherwise it may have been interrupted, so load the older images too, by these same steps. Keep
+   the newer save only if it has no lost stripes, and misses no more shards than the older.
+3. There's one exception. If no file at all is marked as done, and the older save misses two or more
+   shards, keep the one that misses fewer, or the newer if they tie.
+
+If at most one device has died since you last finished saving a protected map, no number of power
+cuts costs you anything: you load every entry of the last finished save, or every entry of a later
+one. And what's left of an old save, on a device that was away, never takes the place of a later
+finished save that still has a sound image.
+
+The limits are these:
+- **When more has failed,** both saves may have lost entries, and the files can't show which ones
+  you'd miss more. Loading's step 2 is still the rule, so you get the older. You lose the changes in
+  the unfinished save, even if more of it could be read, and your next save removes it.
+- **Only the numbers put saves in order.** A save that's made with none of the previous save's
+  devices there can get the same number or a lower one. So empty those devices before they come
+  back, or loading may give the old save, or fail with `:conflict`.
+- **Files that were stored without marks** still load, and outlast a power cut with one dead device.
+  But until a save has finished by these steps, nothing says which of them were finished. So an old
+  save on a device that was away wins if it misses fewer shards, and can if both miss one.
+- **The first save** has none to fall back on, so make it while the map is empty if that matters.
 
 ### What opening can't tell
 - It can't know of a newer save that it has no sound image of. Given only older images, it opens
@@ -318,7 +336,8 @@ Apart from opening's checks, only the limit on counts relies on a check at run t
   images gives a value that the winning save didn't hold, or calls one of its keys absent.
 - Damage to an image is noticed, two states of a map have different digests, a wrong hash is refused
   as such, and a map's own images are never called inconsistent.
-- `missing_shards`, the images' size, and the example's way of surviving a power cut.
+- `missing_shards` and the images' size.
+- All that's said above of power cuts, and of devices that come back.
 - A rebuild takes at most three steps for each entry, plus one.
 - A new piece goes on the emptiest shard, so the shards fill evenly. A shard that's replaced after
   the rebuild has finished may stay empty until there are new writes.
@@ -332,6 +351,9 @@ Another test loses every pair of shards, and checks the cost by a caller's view 
 
 Random runs are also saved along the way, and go on from a random mix of their missing, repeated,
 damaged, older and foreign images. Other tests flip every bit of an image, and forge checksums.
+
+The program that saves to files is run on a simulated disk, through random histories in which the
+power is cut at any write, and devices fail, are replaced and come back.
 
 test/large_save.stet checks the space, the time and every byte of a million saved entries.
 test/large.stet takes a million entries through losses and rebuilds, and checks every byte.
