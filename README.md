@@ -91,14 +91,16 @@ fn save(map: ParityMap) {
     prepare(shard, number) catch e { Log.line("passing over shard {shard}: {e}") }
   }
 
-  var stored = List<Path>()
+  var stored = List<Int>()
   map.save("birds", number, (shard, image) => {
-    path: Path = "{folder_of(shard)}/{number}"
-    io.save(path, image)
-    stored.push(path)
+    io.save("{folder_of(shard)}/{number}", image)
+    stored.push(shard)
   })
 
-  for path in stored { io.rename(path, "{path}.done") }
+  for shard in stored {
+    io.rename("{folder_of(shard)}/{number}", "{folder_of(shard)}/{number}.done")
+  }
+
   for file in earlier {
     io.remove(file.path) catch e { Log.line("leaving an earlier file: {e}") }
   }
