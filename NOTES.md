@@ -1,9 +1,12 @@
 # Notes
 
 ## Open questions about the spec
-- **Does rule 15 have to hold for two saves that had no device in common?** It's taken not to. The
-  later can't learn the earlier's number, and only a clock that's always right could order them.
-  Nor can it always hold for saves that were stored without marks. README.md gives both limits.
+- **What should copying do to a map that has lost entries for good?** It's taken to refuse, with
+  `Incomplete`, as `each` does. A copy of just the readable entries would call the lost keys absent,
+  against rule 4, and the reports of a loss name shards that the copy may not have.
+- **Should a copy's number of shards have a practical limit?** It's taken not to. More than 2^48,
+  which no list can hold, is refused for rule 10's sake. But each shard takes 9 bytes, so a count in
+  the billions can still use up the memory, and that ends the program, as it does in any call.
 
 ## Rules that must always hold
 1. No stripe has two pieces on one shard.
@@ -28,7 +31,10 @@
     a protected map, then no power cut costs me anything, however many there are. I load every entry
     of the last finished save, or every entry of a later one.
 15. What's left of an old save on a device that was away never takes the place of a later finished
-    save that still has a sound image.
+    save that still has a sound image. (That needn't hold for two saves that had no device in
+    common, or for files that were stored without marks.)
+16. Making a copy never changes the original.
+17. A copy survives the loss of any one of its shards.
 
 ## Other rules that a user would notice
 - An open map is all in memory, and marking a shard as lost erases every byte that's on it. The
@@ -38,7 +44,11 @@
   good. Other missing keys are still called absent.
 - A lost key can be put again, and then reads normally. Its stripe is still reported, `each` still
   fails, and if the key is then removed, it goes back to being possibly lost. A loss can't be
-  written off, even by saving and opening. To be rid of one, copy the readable entries to a new map.
+  written off, even by saving and opening, and `copy_onto` refuses the map. To be rid of one, put
+  what `each_readable` gives in a new map.
+- A copy has the original's keys, values and hash, and nothing else of it: its shards are all live,
+  its width is 8 unless one is given, and its stripes are numbered afresh. If both the shape and the
+  map would be refused, the failure is the shape's.
 - An unrecoverable stripe keeps its number. Its surviving entries stay readable, and a rebuild moves
   them to other stripes.
 - An entry's length is its key's plus its value's. Lengths are similar if they agree in their top
