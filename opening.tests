@@ -2,8 +2,6 @@ import codec
 import leb128
 import random
 
-fn ParityMap.text_at(self, key: [u8]) -> Text? { @get(key)?.utf8_lossy() }
-
 fn all_but(images: [List<u8>], left_out: Int) -> List<List<u8>> {
   images[..left_out] + images[left_out + 1..]
 }

@@ -5,7 +5,7 @@
 
 pub module
 
-part opening, saving, terms
+part copying, opening, saving, terms
 
 // A panic would cost the caller every shard at once.
 must only panic explicitly
@@ -28,6 +28,8 @@ pub type ShardCount = Size where it >= 2
 
 // The most entries that share one parity record.
 pub type Width = Size where it >= 1
+
+const default_width = 8
 
 // The key isn't among the entries that can be read, but it may have been in this stripe, which
 // can't be recovered.
@@ -135,7 +137,7 @@ type Lookup = found(Place) | absent | possibly_lost(StripeId)
 // is lost for good, none of the others is called absent.
 pub fn ParityMap.new(
   shard_count: ShardCount,
-  max_width: Width = 8,
+  max_width: Width = default_width,
   take hash: fn([u8]) -> u64 = default_hash,
 ) -> ParityMap {
   claim every key: List<u8> { result.stored(key) is none }

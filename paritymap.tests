@@ -19,6 +19,8 @@ fn small_map(take hash: fn([u8]) -> u64 = default_hash) -> ParityMap {
   map
 }
 
+fn ParityMap.text_at(self, key: [u8]) -> Text? { @get(key)?.utf8_lossy() }
+
 fn ParityMap.images(self, number: Int, name: [u8] = "birds") -> List<List<u8>> {
   var images = List<List<u8>>()
   @save(name, number, (_, bytes) => images.push(copy bytes))

@@ -1,0 +1,136 @@
+import random
+
+fn dozen_key(n: Int) -> Text { "k{n.zero_pad(2)}" }
+
+fn dozen_value(n: Int) -> Text { "val{n.zero_pad(2)}" }
+
+fn dozen(shard_count: ShardCount = 3, take hash: fn([u8]) -> u64 = default_hash) -> ParityMap {
+  var map = ParityMap.new(shard_count, 8, hash)
+  for n in 0..12 { map.put(dozen_key(n), dozen_value(n)) }
+  map
+}
+
+fn check_dozen(map: ParityMap) {
+  expect map.size == 12 and map.get("k12") is none
+  for n in 0..12 { expect map.text_at(dozen_key(n)) == dozen_value(n) }
+}
+
+test "a copy on more shards is protected at once, and the original is as it was" {
+  original = dozen()
+  expect original.usage().stripes == 6 and original.usage().parity_bytes == 48
+  images = original.images(1)
+
+  var copied = original.copy_onto(5)
+  check_dozen(copied)
+  expect copied.usage()
+    == Usage { stripes: 3, entry_bytes: 96, parity_bytes: 24, bytes_by_shard: [24, 24, 24, 24, 24] }
+  expect copied.unprotected_stripes() == 0 and copied.rebuild(0)
+
+  copied.mark_lost(each(0..5))
+  check_dozen(copied)
+  expect original.images(1) == images
+}
+
+test "a copy's width is 8 unless one is given, whatever the original's was" {
+  two = dozen().copy_onto(2)
+  seven = two.copy_onto(7, 3)
+  nine = seven.copy_onto(9)
+  expect two.usage().stripes == 12 and two.usage().parity_bytes == 96
+  expect seven.usage().stripes == 4 and seven.usage().parity_bytes == 32
+  expect nine.usage().stripes == 2 and nine.usage().parity_bytes == 16
+  for map in [two, seven, nine] { check_dozen(map) }
+
+  expect filled(3, 8).copy_onto(20).usage().stripes == 1
+  expect filled(3, 9).copy_onto(20).usage().stripes == 2
+  expect dozen().copy_onto(20, Int.max_value()).usage().stripes == 1
+}
+
+test "a copy that's made in an outage has every shard, and leaves the outage as it was" {
+  (shard_count, lost, unprotected) = each((3, 1, 6), (2, 0, 12))
+  var original = dozen(shard_count)
+  original.mark_lost(lost)
+
+  copied = original.copy_onto(3)
+  check_dozen(copied)
+  expect copied.usage().bytes_by_shard == [48, 48, 48] and copied.unprotected_stripes() == 0
+  expect original.unprotected_stripes() == unprotected
+  expect original.usage().bytes_by_shard[lost] == 0
+}
+
+test "a shape that no map can have is refused" {
+  shard_count = each(1, 0, -1, Int.min_value(), (1 << 48) + 1, Int.max_value())
+  expect dozen().copy_onto(shard_count) fails BadShape { shard_count, max_width: 8 }
+
+  max_width = each(0, -1, Int.min_value())
+  expect dozen().copy_onto(5, max_width) fails BadShape { shard_count: 5, max_width }
+  expect BadShape { shard_count: 5, max_width: 0 }.text()
+    == "a map needs 2 to 2^48 shards and a width of 1 or more, not 5 and 0"
+}
+
+test "an empty map gives an empty copy, even with all of its shards lost" {
+  var original = ParityMap.new(3)
+  for shard in 0..each(0, 3) { original.mark_lost(shard) }
+  copied = original.copy_onto(5)
+  expect copied.size == 0 and copied.saved_shards() == [0, 1, 2, 3, 4]
+}
+
+test "a copy and its original are independent" {
+  var original = dozen(), copied = original.copy_onto(5)
+  copied.put("k00", "new")
+  expect original.remove("k01")
+  expect original.text_at("k00") == "val00" and copied.text_at("k01") == "val01"
+  expect copied.text_at("k00") == "new" and original.get("k01") is none
+}
+
+test "a copy keeps the hash, and its save takes the place of the original's" {
+  original = dozen(3, weak_hash)
+  images = original.images(1) + original.copy_onto(5).images(2)[..4]
+  opened = ParityMap.open("birds", images, weak_hash)
+  expect opened.number == 2 and opened.lost_shards == [4]
+  expect opened.set_aside == List.filled_by(3, input => SetAside { input, reason: :older(1) })
+  check_dozen(opened.map)
+  expect ParityMap.open("birds", images) fails :wrong_hash
+}
+
+test "a map that has lost entries for good isn't copied, even after a rebuild" {
+  var original = after_losing([1, 3])
+  _ = original.rebuild(each(0, 100))
+  expect original.copy_onto(5) fails Incomplete { lost_stripes: 1 }
+  expect original.copy_onto(1) fails BadShape { .. }
+  expect original.get(key_of(0)) fails PossiblyLost { stripe: 0 }
+}
+
+// The rest of this file copies maps in the middle of paritymap.tests's random runs.
+
+// Returns a trial that expects of the copy all that it would of a new map with the same entries.
+fn Trial.copied(self, shards: ShardCount, width: Width) -> Trial? {
+  if not @lost_entries.is_empty() {
+    lost_stripes = Set.of(@lost_entries.map(((_, id)) => id)).size
+    expect @map.copy_onto(shards, width) fails Incomplete { lost_stripes }
+    return none
+  }
+
+  var trial = Trial {
+    map: @map.copy_onto(shards, width),
+    setup: Setup { ..@setup, shards, width },
+    values: @values,
+  }
+
+  trial.check_reads()
+  trial.check_layout()
+  trial.check_space()
+  expect trial.map.rebuild(0) and trial.map.saved_shards().size == shards
+  for shard in 0..shards {
+    expect lost_keys(trial.map, @values.keys(), [shard]).is_empty()
+  }
+
+  trial
+}
+
+test "a copy that's made at any point goes on as a plain map would" (setup: SmallSetup, seed: u32) {
+  var trial = setup.trial(), rng = random.new(seed)
+  for _ in 0..6 {
+    for _ in 0..20 { trial.run(random_step(edit rng, trial.setup.shards)) }
+    trial = trial.copied(rng.between(2, 14), rng.between(1, 12)) else continue
+  }
+}
