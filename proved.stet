@@ -74,6 +74,25 @@ pub fn finish_rebuild(edit map: ParityMap, max_steps: Int) {
   }
 }
 
+// A copy survives the loss of any one of its shards, even if the original was in an outage or a
+// rebuild.
+pub fn copy_then_lose(
+  map: ParityMap,
+  shard_count: Int,
+  max_width: Int,
+  loss: Int,
+  key: [u8],
+) -> List<u8>? {
+  claim if succeeds { result == map.stored(key) }
+  claim if map.is_recoverable() and 2 <= shard_count <= 1 << 48 and max_width >= 1 {
+    succeeds == (0 <= loss < shard_count)
+  }
+
+  var copied = map.copy_onto(shard_count, max_width)
+  copied.mark_lost(loss)
+  copied.get(key)
+}
+
 // Every call that can be made on a map, with whatever a caller could have at hand.
 pub type Call =
   | put(List<u8>, List<u8>)
@@ -88,6 +107,7 @@ pub type Call =
   | unprotected_stripes
   | usage
   | save(List<u8>, Int)
+  | copy_onto(Int, Int)
 
 // No call on a map panics. A method's own claim can't say that, since it leaves out the guards that
 // a ranged type or a `require` would put in the caller.
@@ -107,5 +127,6 @@ pub fn make_any_call(edit map: ParityMap, call: Call) {
     :unprotected_stripes => _ = map.unprotected_stripes()
     :usage => _ = map.usage()
     :save(name, number) => map.save(name, number, (_, _) => {})
+    :copy_onto(shard_count, max_width) => _ = map.copy_onto(shard_count, max_width)
   }
 }

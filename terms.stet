@@ -145,6 +145,14 @@ spec fn is_as_safe(before: ParityMap, after: ParityMap) -> Bool {
     and (after.is_protected() or not before.is_protected())
 }
 
+// Whether it has the same shape, and is no more in need of a rebuild.
+spec fn stays_sound(before: ParityMap, after: ParityMap) -> Bool {
+  after.lost_shards() == before.lost_shards()
+    and after.max_width() == before.max_width()
+    and is_as_safe(before, after)
+    and (after.is_compact() or not before.is_compact())
+}
+
 // A parity record is at most a quarter longer than any entry of its stripe.
 pub proof fn parity_is_short(map: ParityMap) {
   claim every _, stripe in map.stripes {
