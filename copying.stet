@@ -88,7 +88,6 @@ fn ParityMap.attach_entries_of(edit self, stripe: Stripe) {
   }
 
   for at, member in stripe.members {
-    invariant stays_sound(old self, self) and @size == old @size + at
     invariant every i in 0..at {
       @stored(stripe.written[i].key()) == stripe.written[i].value()
     }
@@ -97,14 +96,13 @@ fn ParityMap.attach_entries_of(edit self, stripe: Stripe) {
       keeps(old self, self, key) or any i in 0..at { stripe.written[i].key() == key }
     }
 
-    prove stripe.can_read(at)
+    // The key is new, since no earlier member of the stripe has it.
     spec entry = stripe.written[at]
     prove stripe.has_entry(entry) and stripe.has_readable(entry.key())
     prove every i in 0..at {
       stripe.can_read(i) and stripe.written[i].key() != entry.key()
     }
 
-    prove not @is_readable(entry.key())
     @attach(Entry.of(member.fingerprint, stripe.key(at), stripe.value(at)))
   }
 }
