@@ -40,6 +40,7 @@ demo/main.stet is a longer program, which goes on to lose two shards at once.
 | `rebuild(max_steps)` | Restores or moves up to that many pieces, and returns true once it has finished. Given 0 or less, it only says whether it has, so a loop has to give at least 1. It needn't wait for a replacement, but fails with `TooFewShards` if there's work and only one shard is live. |
 | `lost_stripes()` | Lists the stripes that can't be recovered, and the shards that their lost entries were on. |
 | `size`, `unprotected_stripes()`, `usage()` | Count the readable entries, the stripes that wait for a rebuild, and the bytes on the shards. |
+| `copy_onto(shard_count, max_width = 8)` | Returns a new map of that shape, with the same entries and hash, and changes nothing. All of the copy's shards are live and it's protected at once, even if the original is in an outage or a rebuild. It fails with `BadShape` for fewer than two shards, more than 2^48 or a width below 1, and otherwise with `Incomplete` if any entry was lost for good, since the copy would call that key absent. |
 | `save(name, number, store)` | Calls `store(shard, image)` for each live shard, one at a time, and changes nothing. Give a later save a higher number. It fails with `NoLiveShard` if there's none, and stops if `store` fails. |
 | `ParityMap.open(name, images, hash = …)` | Opens the highest-numbered save among the images, with each shard that has no image of it marked as lost. It returns an `Opened`, or fails with `CannotOpen`. |
 
@@ -209,6 +210,17 @@ The limits are these:
   But until a save has finished by these steps, nothing says which of them were finished. So an old
   save on a device that was away wins if it misses fewer shards, and can if both miss one.
 - **The first save** has none to fall back on, so make it while the map is empty if that matters.
+
+### Moving to more devices or to fewer
+Load the map, copy it, and save the copy under the same name by the steps above, as in
+`save(load().map.copy_onto(6))`. From then on, use the copy. Until that save has finished, have the
+program look at every device, old and new, so set its `shard_count` to the larger number. After a
+power cut you load the map in one shape or the other, and can just start again.
+
+- **To more:** first add the new devices, empty. Each of the copy's shards needs one that works.
+- **To fewer:** the copy goes on the first devices, so number those that you're giving up last.
+  Loading doesn't mind which device an image is on. Take them away and lower `shard_count` only once
+  the save has finished, since until then they may hold entries that you need.
 
 ### What opening can't tell
 - It can't know of a newer save that it has no sound image of. Given only older images, it opens

@@ -350,6 +350,41 @@ test "among unmarked files too, what a device that was away brings back is passe
   }
 }
 
+fn shards_of(map: ParityMap) -> Int { map.usage().bytes_by_shard.size }
+
+fn saved_on(shards: Int) -> ParityMap { saved(map_of(1).copy_onto(shards)) }
+
+test "a saved map moves to more devices or to fewer, and then outlasts the death of any one" {
+  _ = saved_on(each(2..=4))
+  shards = each(2..=4)
+  save(load().map.copy_onto(shards))
+  expect stored_images().size == shards
+  for given_up in shards..shard_count { kill_device(given_up) }
+  expect shards_of(load().map) == shards and load().lost_shards.is_empty()
+
+  kill_device(each(0..shards))
+  expect loaded_version() == 1
+}
+
+test "any device can be given up, by numbering it last before the move" {
+  _ = saved_on(4)
+  unplug(1)
+  io.rename(folder_of(3), folder_of(1))
+  io.rename("away/1-0", folder_of(3))
+  save(load().map.copy_onto(3))
+  for shard in [3, each(0..3)] { kill_device(shard) }
+  expect loaded_version() == 1
+}
+
+test "a power cut during a move, and then a dead device, cost nothing" {
+  (before, after) = each((2, 4), (3, 4), (4, 3), (4, 2))
+  _ = saved_on(before)
+  is_finished = save_for_changes(load().map.copy_onto(after), each(0..=60), 0)
+  kill_device(each(0..shard_count))
+  expect loaded_version() == 1
+  expect shards_of(load().map) == after or (shards_of(load().map) == before and not is_finished)
+}
+
 // The rest of this file runs random histories of writes, saves, power cuts and failed devices.
 
 // A map, and what a plain one would hold after the same calls.
@@ -365,6 +400,8 @@ type History {
   // The shard and the label of each device that has failed and could come back.
   away: List<(Int, Int)> = [],
   next_label: Int = 0,
+  // Whether the map is sometimes copied onto another number of the devices.
+  has_moves: Bool = false,
 }
 
 fn History.new(seed: u32) -> History {
@@ -385,7 +422,7 @@ fn History.new(seed: u32) -> History {
   history
 }
 
-fn History.live_shards(self) -> Int { shard_count - @state.lost_shards.size }
+fn History.live_shards(self) -> Int { shards_of(@state.map) - @state.lost_shards.size }
 
 fn History.write(edit self) {
   if @live_shards() < 2 { return }
@@ -402,9 +439,17 @@ fn History.write(edit self) {
 // This is how README.md says to be rid of a loss.
 fn History.copy_to_new_map(edit self) {
   if @live_shards() < 2 { return }
-  @state.map = ParityMap.new(shard_count)
+  @state.map = ParityMap.new(shards_of(@state.map))
   for shard in @state.lost_shards { @state.map.mark_lost(shard) }
   for key, value in @state.entries { @state.map.put(key, value) }
+}
+
+// As README.md says, each of the copy's shards is given a working device.
+fn History.move(edit self) {
+  if not @state.map.lost_stripes().is_empty() { return }
+  @state.map = @state.map.copy_onto(@rng.between(2, shard_count), @rng.between(1, 3))
+  @state.lost_shards.clear()
+  for shard in 0..shards_of(@state.map) { plug_in(shard) }
 }
 
 fn History.rebuild(edit self) {
@@ -419,6 +464,7 @@ fn History.fail_device(edit self, shard: Int) {
   @away.push((shard, @next_label))
   @next_label += 1
   @failures += 1
+  if shard >= shards_of(@state.map) { return }
   @state.map.mark_lost(shard)
   @state.lost_shards.add(shard)
 }
@@ -433,6 +479,7 @@ fn History.bring_back_device(edit self) {
 
 fn History.replace(edit self, shard: Int) {
   plug_in(shard)
+  if shard >= shards_of(@state.map) { return }
   @state.map.mark_replaced(shard)
   @state.lost_shards.swap_remove(shard)
 }
@@ -462,6 +509,7 @@ fn images_of(map: ParityMap) -> List<List<u8>> {
 }
 
 fn State.is_opened_as(self, opened: Opened) -> Bool {
+  if shards_of(@map) != shards_of(opened.map) { return false }
   var map = copy @map
   for shard in opened.lost_shards { map.mark_lost(shard) }
   (images_of(map) catch _ { [] }) == images_of(opened.map)
@@ -487,6 +535,7 @@ fn History.check_every_entry(self) {
 
 // Takes one step that fails no device.
 fn History.go_on(edit self) {
+  if @has_moves and @rng.chance(0.3) { @move() }
   match @rng.below(12) {
     0..=3 => for _ in 0..3 { @write() }
     4..=6 => @rebuild()
@@ -496,35 +545,55 @@ fn History.go_on(edit self) {
   }
 }
 
-test "with one failed device since a protected save, no power cuts cost an entry" (seed: u32) {
-  var history = History.new(seed)
+fn History.run_with_one_failure(edit self) {
   for _ in 0..80 {
-    is_cut = history.rng.chance(0.3)
-    if is_cut { history.save_until_power_cut() } else { history.go_on() }
-    if history.failures == 0 and history.rng.chance(0.2) {
-      history.fail_device(history.rng.below(shard_count))
-    } else if history.failures == 0 and history.rng.chance(0.1) {
-      history.bring_back_device()
+    is_cut = @rng.chance(0.3)
+    if is_cut { @save_until_power_cut() } else { @go_on() }
+    if @failures == 0 and @rng.chance(0.2) {
+      @fail_device(@rng.below(shard_count))
+    } else if @failures == 0 and @rng.chance(0.1) {
+      @bring_back_device()
     }
 
-    if is_cut { history.load() }
-    history.check_every_entry()
+    if is_cut { @load() }
+    @check_every_entry()
   }
 }
 
+test "with one failed device since a protected save, no power cuts cost an entry" (seed: u32) {
+  var history = History.new(seed)
+  history.run_with_one_failure()
+}
+
+test "nor do they when the map moves between numbers of devices" (seed: u32) {
+  var history = History { ..History.new(seed), has_moves: true }
+  history.run_with_one_failure()
+}
+
 // One device never fails, so every finished save still has a sound image.
+fn History.run_with_steady_device(edit self, steady: Int) {
+  for _ in 0..80 {
+    is_cut = @rng.chance(0.3)
+    if is_cut { @save_until_power_cut() } else { @go_on() }
+    for shard in 0..shard_count {
+      if shard != steady and @rng.chance(0.1) { @fail_device(shard) }
+      if @rng.chance(0.05) { @bring_back_device() }
+    }
+
+    if is_cut or @rng.chance(0.2) { @load() }
+    @replace(steady)
+  }
+}
+
 test "however the other devices come and go, no old save replaces a finished one" (seed: u32) {
   var history = History.new(seed)
   steady = history.rng.below(shard_count)
-  for _ in 0..80 {
-    is_cut = history.rng.chance(0.3)
-    if is_cut { history.save_until_power_cut() } else { history.go_on() }
-    for shard in 0..shard_count {
-      if shard != steady and history.rng.chance(0.1) { history.fail_device(shard) }
-      if history.rng.chance(0.05) { history.bring_back_device() }
-    }
+  history.run_with_steady_device(steady)
+}
 
-    if is_cut or history.rng.chance(0.2) { history.load() }
-    history.replace(steady)
-  }
+// Every shape has shards 0 and 1.
+test "nor does an old save that has another number of shards" (seed: u32) {
+  var history = History { ..History.new(seed), has_moves: true }
+  steady = history.rng.below(2)
+  history.run_with_steady_device(steady)
 }
