@@ -23,6 +23,7 @@ fn poor_hash(key: [u8]) -> u64 { u64(key.first() else panic("no key is empty")) 
 fn use_every_call(take map: ParityMap) {
   var ours = map
   for key in ["gull", "tern", "skua"] { ours.put(key, "grey") }
+  Console.print("{ours.copy_onto(6, 2).get("tern")?.utf8_lossy() else "absent"}")
   ours.mark_lost(1)
   ours.mark_replaced(1)
   while not ours.rebuild(100) {}
@@ -55,10 +56,13 @@ fn main() {
 STET
 
 stet release --fresh
-test "$(out/main)" = "gull grey true
-1 0 0
+test "$(out/main)" = "grey
 gull grey true
 1 0 0
+grey
+gull grey true
+1 0 0
+grey
 gull grey true
 1 0 0
 the map was saved with another hash"

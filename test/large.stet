@@ -1,4 +1,4 @@
-// Takes large maps through a loss and a rebuild, checks every byte, and prints the times.
+// Takes large maps through a loss, a copy and a rebuild, checks every byte, and prints the times.
 
 import random
 import ../paritymap { ParityMap, ShardCount, Width }
@@ -42,6 +42,14 @@ fn Load.check_listing(self, map: ParityMap) {
   if listed != @entries { fail Wrong { what: "{listed} entries were listed" } }
 }
 
+fn Load.check_copy(self, map: ParityMap) {
+  var copied = ParityMap.new(2)
+  timed("copy through the gap", () => copied = map.copy_onto(@shards + 2))
+  if not copied.rebuild(0) { fail Wrong { what: "the copy needs a rebuild" } }
+  copied.mark_lost(0)
+  @check(copied, 1)
+}
+
 fn Load.run(self) {
   Console.print("{@entries} values of up to {@max_value_size} bytes, on {@shards} shards")
   var map = ParityMap.new(@shards, @width)
@@ -53,6 +61,7 @@ fn Load.run(self) {
   timed("lose a shard", () => map.mark_lost(1))
   timed("get through the gap", () => @check(map, 1))
   timed("list and get through the gap", () => @check_listing(map))
+  @check_copy(map)
   timed("rebuild without it", () => while not map.rebuild(100) {})
   map.mark_lost(0)
   map.mark_replaced(0)
