@@ -247,6 +247,11 @@ With those 100-byte values, a call or a rebuild step took up to three microsecon
 write looks at every shard, so on 10,000 shards it took 20 to 40. `mark_lost`, `lost_stripes` and
 `usage` look at every stripe.
 
+`copy_onto` writes every entry once, and needs room for both maps. A million of those entries took
+0.7 seconds to copy onto six shards, and 23 onto 10,000. A shard takes 9 bytes even when it's empty,
+so billions of them can use up the memory, which ends the program. Check a count that comes from
+outside.
+
 A program that imports the package proves some of it again, which adds one or two minutes to its
 first release.
 
@@ -308,6 +313,15 @@ the images and the map together.
   shard is next lost or replaced, each class has at most one whole stripe with room for another
   entry, whatever is put or removed. The same is true of a new map.
 
+**Copies**
+- A copy has just the original's keys and values, and the number of shards and the width that were
+  asked for, with the width cut down to fit the shards. Every shard is live, it's protected, and a
+  rebuild has nothing to do.
+- After any one of its shards is lost, `get` still answers for every key, as the original would.
+- Copying can't change the original, since the compiler only lets it read that.
+
+That the copy has the original's hash is only tested.
+
 **Saving and opening**
 - A save hands over one image for each live shard, and no other. It's refused just when none is
   live.
@@ -351,7 +365,7 @@ Apart from opening's checks, only the limit on counts relies on a check at run t
 - Damage to an image is noticed, two states of a map have different digests, a wrong hash is refused
   as such, and a map's own images are never called inconsistent.
 - `missing_shards` and the images' size.
-- All that's said above of power cuts, and of devices that come back.
+- All that's said above of power cuts, of devices that come back, and of moving a saved map.
 - A rebuild takes at most three steps for each entry, plus one.
 - A new piece goes on the emptiest shard, so the shards fill evenly. A shard that's replaced after
   the rebuild has finished may stay empty until there are new writes.
@@ -361,14 +375,16 @@ Apart from opening's checks, only the limit on counts relies on a check at run t
 
 Random runs of writes, losses, replacements and rebuilds are compared with a plain map, on up to 14
 shards, with stripes of up to 12 entries, keys of 0 to 10 bytes, and a good hash and a very bad one.
-Another test loses every pair of shards, and checks the cost by a caller's view alone.
+Another test loses every pair of shards, and checks the cost by a caller's view alone. Some runs go
+on from a copy of another shape, which is made at any point.
 
 Random runs are also saved along the way, and go on from a random mix of their missing, repeated,
 damaged, older and foreign images. Other tests flip every bit of an image, and forge checksums.
 
 The program that saves to files is run on a simulated disk, through random histories in which the
-power is cut at any write, and devices fail, are replaced and come back.
+power is cut at any write, and devices fail, are replaced and come back. In some, the map also moves
+between two, three and four devices.
 
 test/large_save.stet checks the space, the time and every byte of a million saved entries.
-test/large.stet takes a million entries through losses and rebuilds, and checks every byte.
+test/large.stet takes a million entries through losses, a copy and rebuilds, and checks every byte.
 slow/import.sh, which `stet test` doesn't run, releases a program that imports the package.
