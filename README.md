@@ -278,6 +278,10 @@ seconds and 46 MB of spare memory, and opening four of them took 0.6 seconds. Op
 the images and the map together.
 
 ## What's proved
+A stripe is *whole* if it has all of its pieces, which are its entries and its parity. It's *thin*
+if it has room for another entry. A map is *protected* if every entry that can still be read is in a
+whole stripe. A protected map may have lost entries earlier, so ask `lost_stripes` about those.
+
 **Where the pieces are**
 - No stripe has two pieces on one shard, and no piece is on a shard that's marked as lost.
 
@@ -288,7 +292,8 @@ the images and the map together.
 - `each_readable` visits every key that can be read, once and with its value, and nothing else.
   `size` is how many those are. `each` visits every key that a plain map would have, or, just when
   some stripe is unrecoverable, fails before its first visit.
-- `usage` and `unprotected_stripes` count what the stripes hold.
+- `usage` gives the true numbers of stripes and bytes. `unprotected_stripes` is how many stripes
+  lack a piece and still have an entry to protect.
 
 **Losses**
 - A new map is protected, and so is one whose rebuild has finished. Puts and removals keep it so.
@@ -300,7 +305,7 @@ the images and the map together.
   entries. Every key that's lost is in one of them.
 
 **Rebuilds**
-- Rebuilding and consolidating lose no entry and change no value.
+- Rebuilding and merging thin stripes lose no entry and change no value.
 - Repairs come before merging: a call that leaves the map unprotected spent every step on them.
 - `rebuild` does no more steps than it was given, and returns true just when the map is protected
   and its thin stripes are merged. On two or more live shards, calls of one step or more always get
@@ -309,9 +314,9 @@ the images and the map together.
 **Space**
 - A parity record is at most a quarter longer than any entry of its stripe, and no stripe is empty
   or wider than `max_width`.
-- There are at most four classes of length for each doubling. From the end of a rebuild until a
-  shard is next lost or replaced, each class has at most one whole stripe with room for another
-  entry, whatever is put or removed. The same is true of a new map.
+- Entries are grouped into classes by length, with at most four classes for each doubling. In a new
+  or fully rebuilt map, each class has at most one whole stripe that's thin. Puts and removals keep
+  it so, until a shard is next lost or replaced.
 
 **Copies**
 - A copy has just the original's keys and values, and the number of shards and the width that were
@@ -323,37 +328,40 @@ the images and the map together.
 That the copy has the original's hash is only tested.
 
 **Saving and opening**
-- A save hands over one image for each live shard, and no other. It's refused just when none is
-  live.
+- A save that succeeds has called `store` once for each live shard, and for no other. It fails with
+  `NoLiveShard` just when none is live.
 - Of the images that pass their check and have the right name, those with the highest number win.
   Every other input is set aside, for a reason that's true of it. `:no_image` comes just when
-  there's no winner, and `:conflict` just when two winners have different digests of the map's
-  state, which it names.
+  there's no winner. `:conflict` comes just when two winners carry different digests of the map's
+  state, and it names those two.
 - A shard of the opened map is lost, and is in `lost_shards`, just when it has no winning image.
-- Whatever bytes it came from, an opened map keeps every rule that's proved here, in later calls.
-  That's because opening checks each stripe, and refuses the images if one is wrong. There, "a plain
-  map" starts with the entries that could be read on opening.
+- Whatever bytes it came from, an opened map keeps the rules above for the entries that could be
+  read on opening, and for those that are put later. Opening checks each stripe for that, and
+  refuses the images if one is wrong.
 - No bytes make opening panic or run forever, with the same limit on counts as below.
 
-That the opened map is the one that was saved is only tested.
+That the opened map is the one that was saved is only tested. So is the rule that a lost key is
+never called absent, for a key that was already lost when the map was opened.
 
 **Refusals and panics**
-- A call on a map fails just when the table of calls says, and then leaves the map as it was. `get`
-  and `remove` fail just when the key can't be read and an entry with its fingerprint was lost for
-  good, and they name a stripe that lost one.
+- A map refuses a call just when the table of calls says, and is then left as it was.
+- `get` and `remove` fail just when the key can't be read, and an entry whose key had the same hash
+  was lost for good. They name a stripe that lost such an entry.
 - No call on a map panics, whatever its arguments are, unless a count of entries, bytes or stripes
-  passes 2^48.
+  passes 2^48. But `ParityMap.new` panics on a bad shape, and `copy_onto` with billions of shards
+  can use up the memory, which ends the program.
+
+That a save or a listing stops and fails when your `store` or `visit` fails is only tested.
 
 ### Where the proofs stop
 - They don't cover running out of memory, or of room in Stet's Map, which holds about four billion
-  entries. Nor do they cover a panic in your own `hash` or `visit`. They're made for the default
-  hash.
+  entries. Nor do they cover a panic in your own `hash`, `visit` or `store`.
+- They're made for the default hash. With a hash of your own, the rules are only tested.
 - They're about a map in memory, and say nothing of what an image holds.
-- They say what a whole, damaged or unrecoverable stripe is by the code's own few lines in
-  stripe.stet, and see a listing's visits and a save's images as calls of the one-line `hand_over`
-  and `hand_over_image`.
-- The rules on which images win and which shards are lost are proved of `choose` and `assemble`.
-  That `open` passes the images to one, and its answer to the other, is only tested.
+- They take a few lines of the code on trust: those in stripe.stet that say which stripes are whole,
+  damaged or unrecoverable, and the two that call your `visit` and `store`.
+- Which images win and which shards are lost are proved of opening's two halves, `choose` and
+  `assemble`. That `open` joins them rightly is only tested.
 - The space rule is proved for each stripe and class. No claim adds it up for a whole map.
 
 Apart from opening's checks, only the limit on counts relies on a check at run time.
@@ -371,7 +379,7 @@ Apart from opening's checks, only the limit on counts relies on a check at run t
   the rebuild has finished may stay empty until there are new writes.
 - An unrecoverable stripe keeps its number and its report through later calls.
 - The default width is 8, and the classes of length begin where NOTES.md says.
-- The wording of the failures, and that a listing passes on its closure's failure.
+- The wording of the failures.
 
 Random runs of writes, losses, replacements and rebuilds are compared with a plain map, on up to 14
 shards, with stripes of up to 12 entries, keys of 0 to 10 bytes, and a good hash and a very bad one.
