@@ -67,3 +67,74 @@ README.md or NOTES.md names the rest.
    save was cut short, though their names were marked as done.
 9. **Should loading prefer the older save when more has failed?** With two dead devices it gave the
    older save, with 400 of 1,200 entries, as README.md says. An unfinished first save gave none.
+
+## 2027-01-09, at f895b71
+Three bugs, all in README.md's program and its steps for saving. Each can lose entries for good. I
+found none in the package itself. The code hasn't changed since the review above, so its bug and its
+questions still stand.
+
+### What I tried
+- README.md's program on real files, with devices that fill up, devices in another order, a
+  deadline, few file descriptors, and odd names in the folders. A device's size was simulated, by
+  failing a write with ENOSPC if its folder would pass that size.
+- 1,664 runs of `save(load().map)`, with and without a dead device, each with a kill or one EIO at a
+  different system call. No kill cost an entry, and nor did an error in the save. For errors in the
+  load, see question 1.
+- 300,000 rebuilds of random maps on up to 16 shards. The worst took 1.6 steps for each entry.
+- Space after two million writes to a queue, after removing seven entries in eight, and with values
+  that keep growing, on 3 to 20 shards. Parity stayed within two points of what full stripes need.
+- A value of just over 2 GiB, read back through a loss, a save and an opening.
+- slow/import.sh, and the release of another importer, with a hash that carries a salt, copies from
+  several tasks at once, and a `visit` and a `store` that fail with the package's own failures.
+
+### Bugs
+Unless it says otherwise, the map has 1,200 entries with 16-byte keys and 100-byte values, and has
+been saved on four devices by README.md's program. Each image is 61,179 bytes.
+
+**1. One power cut stops all later saves on small devices, and README.md's step 3 then loses
+entries.**
+
+- **Input:** give each device room for 160,000 bytes, which is 2.6 images. Saving works, time after
+  time. Kill one save once shard 1's image is stored. No device fails. Then load, and save.
+- **The right answer:** the save finishes, and all 1,200 entries load. README.md says that "no
+  number of power cuts costs you anything", as does NOTES.md's rule 14, and neither says how much
+  room a device needs.
+- **What it did:** every save failed with `"shards/0/6": the disk is full` or the like, though all
+  1,200 entries still loaded. Step 3 says "If a device fails in this step or the last, mark its
+  shard as lost and save again". Doing so for shard 0 made the save fail on shard 1, and doing so
+  for that one let it succeed. Then 800 entries loaded, and the files that had the rest were gone.
+- With the kill after shard 2's image, 400 were left. With room for five images, four kills did the
+  same as one did above.
+
+**2. With one dead device and the others in a new order, step 3 loses two thirds of the entries.**
+
+- **Input:** remove shards/1, and rename shards/2 to shards/1 and shards/3 to shards/2, as happens
+  when drives are numbered in the order they're found. Load, which gives all 1,200 entries and
+  `lost_shards` of [1]. Save during the outage, by README.md's steps.
+- **The right answer:** all 1,200 entries still load, since only one device has died. README.md says
+  that "Loading doesn't mind which device an image is on", and that its steps hold "even during an
+  outage". It also tells users to renumber their devices before a move.
+- **What it did:** the save failed with `"shards/3/2": no such file or folder`. After
+  `mark_lost(3)`, as step 3 says, it succeeded. Then 400 entries loaded, and the earlier files were
+  gone.
+- Renaming just shards/3 to shards/1, so that the dead device is last, did the same. Saving
+  `copy_onto(3)` in place of the loaded map kept every entry.
+
+**3. A load that runs out of time succeeds, and calls sound devices lost.**
+
+- **Input:** save 100,000 entries with 1,000-byte values. With every device sound, call `opened =
+  tasks.limit_waits(8ms, () => load())`, and then `save(opened.map)`. Any deadline that passes after
+  the first file is read and before the third is will do.
+- **The right answer:** the whole map, or a failure. No device failed, and the caller only asked to
+  stop waiting.
+- **What it did:** it logged "passing over an image" twice, and returned a map of 33,334 entries
+  with `lost_shards` of [2, 3]. The save succeeded, and a load with no deadline then gave those
+  33,334. With 4 ms, one entry was left.
+
+### For the owner to decide
+1. **Should one passing read error count as a dead device?** This is question 3 above, but nothing
+   has to be unplugged. With one device dead, a single EIO while `load` listed or read another made
+   `save(load().map)` succeed and leave 400 or 800 of 1,200 entries. With none dead, it left a sound
+   device without an image.
+2. **Should a stray file's name be able to stop every save?** With a file named 9223372036854775807
+   in a shard's folder, `save` ended the program with an overflow. The saved map still loaded.
