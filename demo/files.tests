@@ -385,6 +385,32 @@ test "a power cut during a move, and then a dead device, cost nothing" {
   expect shards_of(load().map) == after or (shards_of(load().map) == before and not is_finished)
 }
 
+// Its keys have 16 bytes and its values 100, so 1,200 entries make images of about 61,200 bytes.
+fn flock(entries: Int = 1200) -> ParityMap {
+  var map = ParityMap.new(shard_count)
+  for n in 0..entries { map.put("key {n.zero_pad(12)}", n.zero_pad(100)) }
+  map
+}
+
+fn check_flock(map: ParityMap, entries: Int = 1200) {
+  expect map.size == entries
+  expect every n in 0..entries { answer(map, "key {n.zero_pad(12)}") == n.zero_pad(100) }
+}
+
+test "a map that has lost entries isn't saved, so they load once their devices are back" {
+  _ = saved(flock())
+  for device in [1, 2] { unplug(device) }
+  map = load().map
+  expect map.size == 400
+
+  files = copy Fs.files
+  expect save(map) fails _
+  expect Fs.files == files
+
+  for device in [1, 2] { plug_back(device) }
+  check_flock(load().map)
+}
+
 // The rest of this file runs random histories of writes, saves, power cuts and failed devices.
 
 // A map, and what a plain one would hold after the same calls.
