@@ -515,12 +515,22 @@ fn History.note_finished_save(edit self) {
   if @state.map.unprotected_stripes() == 0 and @live_shards() >= 2 { @failures = 0 }
 }
 
+// A map that lacks an entry which was put in it, or reports a loss, mustn't touch the devices.
+fn History.check_refusal(self) {
+  if @state.map.size == @state.entries.size and @state.map.lost_stripes().is_empty() { return }
+  changes = Fs.changes_tried
+  expect save(@state.map) fails _
+  expect Fs.changes_tried == changes
+}
+
 fn History.save(edit self) {
+  @check_refusal()
   save(@state.map)
   @note_finished_save()
 }
 
 fn History.save_until_power_cut(edit self) {
+  @check_refusal()
   if save_for_changes(@state.map, @rng.below(66), @rng.below(100)) {
     @note_finished_save()
   } else {
