@@ -35,6 +35,7 @@
     common, or for files that were stored without marks.)
 16. Making a copy never changes the original.
 17. A copy survives the loss of any one of its shards.
+18. Unless I accept the loss, a map that has lost entries is never saved over my earlier files.
 
 ## Other rules that a user would notice
 - An open map is all in memory, and marking a shard as lost erases every byte that's on it. The

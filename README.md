@@ -50,7 +50,7 @@ The package reads and writes no files. This program, which is demo/files.stet, d
 ```stet
 import file_changes
 import io
-import local/paritymap { Opened, ParityMap }
+import local/paritymap { Incomplete, Opened, ParityMap }
 
 const shard_count = 4
 
@@ -85,7 +85,11 @@ fn prepare(shard: Int, number: Int) {
 }
 
 // Each change is on its device before the next begins, since these io calls wait for that.
-fn save(map: ParityMap) {
+fn save(map: ParityMap, accept_loss: Bool = false) {
+  // What the map has lost may still be in the earlier files, as when two devices are unplugged.
+  lost_stripes = map.lost_stripes().size
+  if lost_stripes > 0 and not accept_loss { fail Incomplete { lost_stripes } }
+
   earlier = saved_files()
   number = (earlier.map(file => file.number).max() else 0) + 1
   for shard in 0..shard_count {
@@ -178,6 +182,11 @@ fn main() {
 | `:inconsistent` | The checksums are right, but no map could have written the images. That takes forgery. |
 
 ### So that a power cut costs nothing
+A map that has an unrecoverable stripe may only be missing devices that will come back, and saving it
+would remove what they need. So `save` refuses it, with `Incomplete`, before it changes any file. If
+the entries really are gone, call `save(map, accept_loss: true)`. Every later save of that map needs
+that too, until you put what `each_readable` gives in a new one.
+
 To save, even during an outage or a rebuild:
 1. Number the save above every file that you find, even an interrupted save's. On each device that
    works, remove any half-written file, and sync an empty file that has the new number.

@@ -2,7 +2,7 @@
 
 import file_changes
 import io
-import ../paritymap { Opened, ParityMap }
+import ../paritymap { Incomplete, Opened, ParityMap }
 
 const shard_count = 4
 
@@ -37,7 +37,11 @@ fn prepare(shard: Int, number: Int) {
 }
 
 // Each change is on its device before the next begins, since these io calls wait for that.
-fn save(map: ParityMap) {
+fn save(map: ParityMap, accept_loss: Bool = false) {
+  // What the map has lost may still be in the earlier files, as when two devices are unplugged.
+  lost_stripes = map.lost_stripes().size
+  if lost_stripes > 0 and not accept_loss { fail Incomplete { lost_stripes } }
+
   earlier = saved_files()
   number = (earlier.map(file => file.number).max() else 0) + 1
   for shard in 0..shard_count {

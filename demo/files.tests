@@ -83,10 +83,10 @@ fn stored_images() -> List<List<u8>> {
 }
 
 // Cuts the power after some changes to the disk, and says whether the save had finished by then.
-fn save_for_changes(map: ParityMap, changes: Int, seed: Int) -> Bool {
+fn save_for_changes(map: ParityMap, changes: Int, seed: Int, accept_loss: Bool = false) -> Bool {
   Fs.power_loss_after = changes
   var is_finished = true
-  save(map) catch _ { is_finished = false }
+  save(map, accept_loss) catch io.Error(_) { is_finished = false }
   Disk.restart(seed)
   is_finished
 }
@@ -221,7 +221,7 @@ test "whichever devices have died, a power cut costs no more than they did" {
   }
 
   if dead.size <= 2 { _ = map.rebuild(each(0, 3, 100)) }
-  _ = save_for_changes(map, each(0..=60), 0)
+  _ = save_for_changes(map, each(0..=60), 0, accept_loss: dead.size > 1)
   expect load().map.size == map.size
 }
 
@@ -404,11 +404,20 @@ test "a map that has lost entries isn't saved, so they load once their devices a
   expect map.size == 400
 
   files = copy Fs.files
-  expect save(map) fails _
+  expect save(map) fails Incomplete { lost_stripes: 400 }
   expect Fs.files == files
 
   for device in [1, 2] { plug_back(device) }
   check_flock(load().map)
+}
+
+test "a save that accepts the loss goes ahead" {
+  _ = saved(flock())
+  for device in [1, 2] { unplug(device) }
+  save(load().map, accept_loss: true)
+  opened = load()
+  expect opened.number == 2 and opened.map.size == 400 and opened.map.lost_stripes().size == 400
+  expect save(opened.map) fails Incomplete { lost_stripes: 400 }
 }
 
 // The rest of this file runs random histories of writes, saves, power cuts and failed devices.
@@ -519,19 +528,19 @@ fn History.note_finished_save(edit self) {
 fn History.check_refusal(self) {
   if @state.map.size == @state.entries.size and @state.map.lost_stripes().is_empty() { return }
   changes = Fs.changes_tried
-  expect save(@state.map) fails _
+  expect save(@state.map) fails Incomplete(_)
   expect Fs.changes_tried == changes
 }
 
 fn History.save(edit self) {
   @check_refusal()
-  save(@state.map)
+  save(@state.map, accept_loss: true)
   @note_finished_save()
 }
 
 fn History.save_until_power_cut(edit self) {
   @check_refusal()
-  if save_for_changes(@state.map, @rng.below(66), @rng.below(100)) {
+  if save_for_changes(@state.map, @rng.below(66), @rng.below(100), accept_loss: true) {
     @note_finished_save()
   } else {
     @saves.push(@state)
