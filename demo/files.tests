@@ -1,6 +1,8 @@
 import file_details
 import random
 import system { FakeDisk, FakeLog, FakeStdout }
+import tasks
+import ./devices { SlowDevices }
 
 with Fs, Disk, FileInfo, FileControl = FakeDisk.new(), Log = FakeLog.new()
 
@@ -418,6 +420,17 @@ test "a save that accepts the loss goes ahead" {
   opened = load()
   expect opened.number == 2 and opened.map.size == 400 and opened.map.lost_stripes().size == 400
   expect save(opened.map) fails Incomplete { lost_stripes: 400 }
+}
+
+// Each listing and each read takes `delay`.
+fn load_within(limit: Duration, delay: Duration) -> Opened {
+  with Fs = SlowDevices { delay } { tasks.limit_waits(limit, () => load()) }
+}
+
+test "a load that runs out of time after two of its four reads fails" {
+  _ = saved(flock())
+  expect load_within(6.5s, 1s) fails _
+  check_flock(load_within(8.5s, 1s).map)
 }
 
 // The rest of this file runs random histories of writes, saves, power cuts and failed devices.
