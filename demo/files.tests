@@ -1,6 +1,6 @@
 import file_details
 import random
-import system { FakeDisk, FakeLog, FakeStdout }
+import system { FakeDisk, FakeLog, FakeStdout, FsError }
 import tasks
 import ./devices { SlowDevices }
 
@@ -431,6 +431,47 @@ test "a load that runs out of time after two of its four reads fails" {
   _ = saved(flock())
   expect load_within(6.5s, 1s) fails _
   check_flock(load_within(8.5s, 1s).map)
+}
+
+test "whenever its deadline passes, a load fails or gives every entry with no shard lost" {
+  _ = saved(map_of(1))
+  limit = Duration.from_ms(each(0..=120))
+  opened = load_within(limit, 10ms) catch _ {
+    expect limit < 120ms
+    return
+  }
+
+  expect opened.lost_shards.is_empty() and opened.map.size == 12 and limit >= 80ms
+}
+
+// The other calls get the disk's own answers.
+fn answer_one_call(call: Int, reason: FsError) {
+  for device in 0..shard_count {
+    if device == call {
+      Fs.list.answer_next(:failed(reason))
+    } else {
+      Fs.list.answer_next(:ok(["1.done"]))
+    }
+  }
+
+  for device in 0..shard_count {
+    if call < shard_count { return }
+    image = Fs.files["shards/{device}/1.done"]
+    Fs.read.answer_next(if shard_count + device == call { :failed(reason) } else { :ok(image) })
+  }
+}
+
+test "a failure that's no fault of a device fails the load, and any other loses just its shard" {
+  _ = saved(map_of(1))
+  call = each(0..2 * shard_count)
+  reason = each(FsError.all)
+  answer_one_call(call, reason)
+  if reason is :canceled | :too_many {
+    expect load() fails _
+  } else {
+    opened = load()
+    expect opened.lost_shards == [call % shard_count] and opened.map.size == 12
+  }
 }
 
 // The rest of this file runs random histories of writes, saves, power cuts and failed devices.
