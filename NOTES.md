@@ -70,3 +70,5 @@
   and values if the values have 1,000 bytes, and less than twice if they have 100.
 - In README.md's program, a device that works while its shard is marked as lost is left with an
   empty file that has the save's number. Loading sets an empty file aside as damaged.
+- In that program, a device that times out by itself, before any deadline of the caller's, is passed
+  over as a dead one is.

@@ -50,6 +50,7 @@ The package reads and writes no files. This program, which is demo/files.stet, d
 ```stet
 import file_changes
 import io
+import tasks
 import local/paritymap { Incomplete, Opened, ParityMap }
 
 const shard_count = 4
@@ -60,11 +61,17 @@ fn folder_of(shard: Int) -> Path { "shards/{shard}" }
 // A file is named by its save number, with ".done" added once every image of that save is stored.
 data File { path: Path, number: Int, is_done: Bool }
 
+// A failure counts against a device, unless it's the program that ran out of time or of open files.
+fn pass_over(e: io.Error) {
+  if tasks.is_canceled() or e.reason is :canceled | :too_many { fail e }
+  Log.line("passing over {e}")
+}
+
 fn saved_files() -> List<File> {
   var files = List<File>()
   for shard in 0..shard_count {
     names = io.list_names(folder_of(shard)) catch e {
-      Log.line("passing over shard {shard}: {e}")
+      pass_over(e)
       continue
     }
 
@@ -93,7 +100,7 @@ fn save(map: ParityMap, accept_loss: Bool = false) {
   earlier = saved_files()
   number = (earlier.map(file => file.number).max() else 0) + 1
   for shard in 0..shard_count {
-    prepare(shard, number) catch e { Log.line("passing over shard {shard}: {e}") }
+    prepare(shard, number) catch e { pass_over(e) }
   }
 
   var stored = List<Int>()
@@ -116,7 +123,7 @@ fn load() -> Opened {
   for file in saved_files() {
     if file.is_done { done.add(file.number) }
     image = io.read(file.path) catch e {
-      Log.line("passing over an image: {e}")
+      pass_over(e)
       continue
     }
 
@@ -196,8 +203,10 @@ To save, even during an outage or a rebuild:
 4. The save has now finished. Remove the earlier files, and pass over any that you can't.
 
 To load:
-1. Open every image that you find. Keep that save if any of its files is marked as done, if it has
-   no `missing_shards`, or if no older image was set aside.
+1. Open every image that you find. Pass over a device or a file that can't be read, but fail if you
+   run out of time or of open files, since that's no fault of the device. Keep the save that opens
+   if any of its files is marked as done, if it has no `missing_shards`, or if no older image was
+   set aside.
 2. Otherwise it may have been interrupted, so load the older images too, by these same steps. Keep
    the newer save only if it has no lost stripes, and misses no more shards than the older.
 3. There's one exception. If no file at all is marked as done, and the older save misses two or more

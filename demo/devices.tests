@@ -12,7 +12,9 @@ fn SlowDevices.times_out(self) -> Bool {
 }
 
 pub SlowDevices is Fs {
-  fn list(self, at: At) -> Fs.list { if @times_out() { :timed_out } else { Fs.list(at) } }
+  fn list(self, at: At) -> Fs.list {
+    if @times_out() { :timed_out } else { Fs.list(at) }
+  }
 
   fn read(self, at: At, max_bytes: Int) -> Fs.read {
     if @times_out() { :timed_out } else { Fs.read(at, max_bytes) }

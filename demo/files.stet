@@ -2,6 +2,7 @@
 
 import file_changes
 import io
+import tasks
 import ../paritymap { Incomplete, Opened, ParityMap }
 
 const shard_count = 4
@@ -12,11 +13,17 @@ fn folder_of(shard: Int) -> Path { "shards/{shard}" }
 // A file is named by its save number, with ".done" added once every image of that save is stored.
 data File { path: Path, number: Int, is_done: Bool }
 
+// A failure counts against a device, unless it's the program that ran out of time or of open files.
+fn pass_over(e: io.Error) {
+  if tasks.is_canceled() or e.reason is :canceled | :too_many { fail e }
+  Log.line("passing over {e}")
+}
+
 fn saved_files() -> List<File> {
   var files = List<File>()
   for shard in 0..shard_count {
     names = io.list_names(folder_of(shard)) catch e {
-      Log.line("passing over shard {shard}: {e}")
+      pass_over(e)
       continue
     }
 
@@ -45,7 +52,7 @@ fn save(map: ParityMap, accept_loss: Bool = false) {
   earlier = saved_files()
   number = (earlier.map(file => file.number).max() else 0) + 1
   for shard in 0..shard_count {
-    prepare(shard, number) catch e { Log.line("passing over shard {shard}: {e}") }
+    prepare(shard, number) catch e { pass_over(e) }
   }
 
   var stored = List<Int>()
@@ -68,7 +75,7 @@ fn load() -> Opened {
   for file in saved_files() {
     if file.is_done { done.add(file.number) }
     image = io.read(file.path) catch e {
-      Log.line("passing over an image: {e}")
+      pass_over(e)
       continue
     }
 

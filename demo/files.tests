@@ -429,14 +429,14 @@ fn load_within(limit: Duration, delay: Duration) -> Opened {
 
 test "a load that runs out of time after two of its four reads fails" {
   _ = saved(flock())
-  expect load_within(6.5s, 1s) fails _
+  expect load_within(6.5s, 1s) fails io.Error { reason: :busy, .. }
   check_flock(load_within(8.5s, 1s).map)
 }
 
 test "whenever its deadline passes, a load fails or gives every entry with no shard lost" {
   _ = saved(map_of(1))
   limit = Duration.from_ms(each(0..=120))
-  opened = load_within(limit, 10ms) catch _ {
+  opened = load_within(limit, 10ms) catch io.Error(_) {
     expect limit < 120ms
     return
   }
@@ -467,7 +467,7 @@ test "a failure that's no fault of a device fails the load, and any other loses 
   reason = each(FsError.all)
   answer_one_call(call, reason)
   if reason is :canceled | :too_many {
-    expect load() fails _
+    expect load() fails io.Error { reason, .. }
   } else {
     opened = load()
     expect opened.lost_shards == [call % shard_count] and opened.map.size == 12
