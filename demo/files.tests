@@ -474,6 +474,19 @@ test "a failure that's no fault of a device fails the load, and any other loses 
   }
 }
 
+// The test fails if this takes more than `memory` bytes.
+fn load_in(memory: Int) -> Opened { tasks.isolated(tasks.Limits { memory }, f: () => load()) }
+
+test "400 unfinished saves load in 300 MB" {
+  set_time_limit(120s)
+  map = saved(flock(1000))
+  kill_device(3)
+  for number in 2..=401 { store_unmarked(map, number, 3) }
+  opened = load_in(300_000_000)
+  expect opened.number == 401 and opened.lost_shards == [3]
+  check_flock(opened.map, 1000)
+}
+
 // The rest of this file runs random histories of writes, saves, power cuts and failed devices.
 
 // A map, and what a plain one would hold after the same calls.
