@@ -487,6 +487,66 @@ test "400 unfinished saves load in 300 MB" {
   check_flock(opened.map, 1000)
 }
 
+// Leaves the files of many saves of any shape, with images missing, cut short or on other devices.
+// Just the first `marked` saves may be marked as done, or have all of their images.
+fn scatter_saves(edit rng: random.Rng, saves: Int, marked: Int) {
+  for device in 0..shard_count { plug_in(device) }
+  for number in 1..=saves {
+    shards = rng.between(2, shard_count)
+    var map = flock(rng.below(30)).copy_onto(shards), images = List<List<u8>>()
+    if shards > 2 and rng.chance(0.3) {
+      map.mark_lost(rng.below(shards))
+      if rng.chance(0.5) { _ = map.rebuild(100) }
+    }
+
+    map.save("birds", number, (_, image) => images.push(copy image))
+    rng.shuffle(edit images)
+    images.truncate(rng.between(1, images.size - Int(number > marked)))
+    for device, image in images {
+      mark = if number <= marked and rng.chance(0.1) { ".done" } else { "" }
+      size = if number > 1 and rng.chance(0.1) { rng.below(image.size) } else { image.size }
+      Fs.write_file("shards/{device}/{number}{mark}", image[..size])
+    }
+  }
+}
+
+test "whatever the saves, loading takes memory in step with their files" (seed: u32) {
+  var rng = random.new(seed)
+  saves = rng.between(1, 150)
+  scatter_saves(edit rng, saves, rng.below(3))
+  expect load_in(200_000 + 4 * Fs.files.values().sum(bytes => bytes.size)).number <= saves
+}
+
+// README.md's steps for loading, word for word, whatever they cost.
+fn load_plainly(images: [List<u8>], done: Set<Int>) -> Opened {
+  newer = ParityMap.open("birds", images)
+  older_images =
+    newer.set_aside.filter(aside => aside.reason is :older(_)).map(aside => images[aside.input])
+  if done.has(newer.number) or newer.missing_shards.is_empty() or older_images.is_empty() {
+    return newer
+  }
+
+  // allow(may-not-terminate): each call leaves out the newest save's images.
+  older = load_plainly(older_images, done)
+  is_exception = done.is_empty() and older.missing_shards.size >= 2
+  is_kept = newer.missing_shards.size <= older.missing_shards.size
+    and (is_exception or newer.map.lost_stripes().is_empty())
+  if is_kept { newer } else { older }
+}
+
+test "whatever the saves, loading gives what the steps do" (seed: u32) {
+  var rng = random.new(seed)
+  saves = rng.between(1, 8)
+  scatter_saves(edit rng, saves, rng.below(saves))
+
+  paths = Fs.files.keys().sorted()
+  done = paths.filter_map(path => path.cut_last('/').1?.strip_suffix(".done")?.to_int())
+  expected = load_plainly(paths.map(path => Fs.files[path]), Set.of(done))
+  opened = load()
+  expect opened.number == expected.number and opened.set_aside == expected.set_aside
+  expect images_of(opened.map) == images_of(expected.map)
+}
+
 // The rest of this file runs random histories of writes, saves, power cuts and failed devices.
 
 // A map, and what a plain one would hold after the same calls.
