@@ -547,6 +547,38 @@ test "whatever the saves, loading gives what the steps do" (seed: u32) {
   expect images_of(opened.map) == images_of(expected.map)
 }
 
+fn renumber(from: Int, to: Int) { io.rename(folder_of(from), folder_of(to)) }
+
+// The names of the files that aren't empty.
+fn images_on(device: Int) -> List<Text> {
+  io.list(folder_of(device)).filter(entry => entry.stat.size > 0).map(entry => entry.name)
+}
+
+test "a save finishes when one device has died and the others are renumbered" {
+  _ = saved(flock())
+  kill_device(1)
+  if each(false, true) {
+    renumber(2, 1)
+    renumber(3, 2)
+  } else {
+    renumber(3, 1)
+  }
+
+  save(load().map)
+  for device in 0..3 { expect images_on(device) == ["2.done"] }
+  opened = load()
+  expect opened.number == 2 and opened.lost_shards == [1]
+  check_flock(opened.map)
+}
+
+test "a save fails if a live shard is left without a device" {
+  _ = saved(flock())
+  map = load().map
+  kill_device(3)
+  expect save(map) fails io.Error { reason: :missing, .. }
+  check_flock(load().map)
+}
+
 // The rest of this file runs random histories of writes, saves, power cuts and failed devices.
 
 // A map, and what a plain one would hold after the same calls.
