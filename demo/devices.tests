@@ -1,6 +1,6 @@
 // Wrappers that make the fake disk's folders behave more like devices.
 
-import system { At }
+import system { At, OpenFile }
 import tasks
 
 // Each listing and each read takes this long.
@@ -21,4 +21,28 @@ pub SlowDevices is Fs {
   }
 
   forward begin, write, list_with_stat, stat_path, prefetch, mkdir, mkdir_above, rename, remove
+}
+
+// The devices in `worn` still take an empty file, but fail any write of bytes.
+pub data Devices { worn: List<Int> = [], saving_to: Int = 0 }
+
+pub Devices is Disk {
+  // Each `io.save` begins with this, and its path is "shards/DEVICE/NAME".
+  fn open_to_change(edit self, at: At) -> Disk.open_to_change {
+    if at is :path(path) and "{path}".split('/').get(1)?.to_int() is some(device) {
+      @saving_to = device
+    }
+
+    Disk.open_to_change(at)
+  }
+
+  fn write_at(self, file: OpenFile, at: Int, bytes: [u8]) -> Disk.write_at {
+    if @worn.has(@saving_to) and not bytes.is_empty() { return :failed(:other) }
+    Disk.write_at(file, at, bytes)
+  }
+
+  forward open, open_like, open_above, save_target, draft, draft_in_turn, draft_like
+  forward create_to_replace, publish, copy_range, read_at, read_at_yielding, sync, sync_yielding
+  forward resize, reserve, truncate_and_reopen, size, stat_file, lock, is_locked, sync_parent
+  forward unlink, keep_open, free_space, close, real_path
 }

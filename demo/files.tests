@@ -2,7 +2,7 @@ import file_details
 import random
 import system { FakeDisk, FakeLog, FakeStdout, FsError }
 import tasks
-import ./devices { SlowDevices }
+import ./devices { Devices, SlowDevices }
 
 with Fs, Disk, FileInfo, FileControl = FakeDisk.new(), Log = FakeLog.new()
 
@@ -579,6 +579,48 @@ test "a save fails if a live shard is left without a device" {
   check_flock(load().map)
 }
 
+type Condition = working | dead | read_only | worn
+
+test "a save finishes just when as many devices work as there are live shards" {
+  var map = saved(map_of(1)), worn = List<Int>(), working = List<Int>(), live = shard_count
+  for device in 0..shard_count {
+    match each(Condition.all) {
+      :working => working.push(device)
+      :dead => kill_device(device)
+      :read_only => file_details.chmod(folder_of(device), 0o555)
+      :worn => worn.push(device)
+    }
+
+    if live > 2 and each(false, true) {
+      map.mark_lost(device)
+      expect map.rebuild(100)
+      live -= 1
+    }
+  }
+
+  with Disk = Devices { worn } {
+    if working.size < live {
+      expect save(map) fails io.Error(_)
+      return
+    }
+
+    save(map)
+  }
+
+  expect working.count(device => images_on(device) == ["2.done"]) == live
+  expect load().number == 2 and load().missing_shards.is_empty() and loaded_version() == 1
+}
+
+test "a save keeps to its shards' own devices, and off those that a smaller map gives up" {
+  var map = saved(map_of(1)).copy_onto(3)
+  map.mark_lost(0)
+  save(map)
+  expect [0, 1, 2, 3].filter(device => not images_on(device).is_empty()) == [1, 2]
+
+  for device in [0, 1] { kill_device(device) }
+  expect save(map) fails io.Error(_)
+}
+
 // The rest of this file runs random histories of writes, saves, power cuts and failed devices.
 
 // A map, and what a plain one would hold after the same calls.
@@ -596,6 +638,8 @@ type History {
   next_label: Int = 0,
   // Whether the map is sometimes copied onto another number of the devices.
   has_moves: Bool = false,
+  // Whether the devices sometimes come up in a new order.
+  has_shuffles: Bool = false,
 }
 
 fn History.new(seed: u32) -> History {
@@ -678,6 +722,31 @@ fn History.replace(edit self, shard: Int) {
   @state.lost_shards.swap_remove(shard)
 }
 
+// Returns the new number of each device, dead or not.
+fn History.shuffle_devices(edit self) -> List<Int> {
+  var order = List.filled_by(shard_count, device => device)
+  if not @has_shuffles or @rng.chance(0.5) { return order }
+  @rng.shuffle(edit order)
+  present = List.filled_by(shard_count, device => has_device(device))
+  for device, is_present in present {
+    if is_present { unplug(device, -1) }
+  }
+
+  for device, is_present in present {
+    if is_present { io.rename("away/{device}--1", folder_of(order[device])) }
+  }
+
+  order
+}
+
+// Adds devices only until there's one for each live shard, whatever their numbers are.
+fn History.add_devices(self) {
+  shards = List.filled_by(shards_of(@state.map), shard => shard)
+  for shard in shards {
+    if shards.count(device => has_device(device)) < @live_shards() { plug_in(shard) }
+  }
+}
+
 fn History.note_finished_save(edit self) {
   @saves = [@state]
   if @state.map.unprotected_stripes() == 0 and @live_shards() >= 2 { @failures = 0 }
@@ -692,12 +761,14 @@ fn History.check_refusal(self) {
 }
 
 fn History.save(edit self) {
+  @add_devices()
   @check_refusal()
   save(@state.map, accept_loss: true)
   @note_finished_save()
 }
 
 fn History.save_until_power_cut(edit self) {
+  @add_devices()
   @check_refusal()
   if save_for_changes(@state.map, @rng.below(66), @rng.below(100), accept_loss: true) {
     @note_finished_save()
@@ -759,7 +830,11 @@ fn History.run_with_one_failure(edit self) {
       @bring_back_device()
     }
 
-    if is_cut { @load() }
+    if is_cut {
+      _ = @shuffle_devices()
+      @load()
+    }
+
     @check_every_entry()
   }
 }
@@ -774,8 +849,15 @@ test "nor do they when the map moves between numbers of devices" (seed: u32) {
   history.run_with_one_failure()
 }
 
+test "nor when the devices come up in any order" (seed: u32) {
+  var history = History { ..History.new(seed), has_shuffles: true }
+  history.has_moves = history.rng.chance(0.5)
+  history.run_with_one_failure()
+}
+
 // One device never fails, so every finished save still has a sound image.
-fn History.run_with_steady_device(edit self, steady: Int) {
+fn History.run_with_steady_device(edit self, first_number: Int) {
+  var steady = first_number
   for _ in 0..80 {
     is_cut = @rng.chance(0.3)
     if is_cut { @save_until_power_cut() } else { @go_on() }
@@ -784,7 +866,11 @@ fn History.run_with_steady_device(edit self, steady: Int) {
       if @rng.chance(0.05) { @bring_back_device() }
     }
 
-    if is_cut or @rng.chance(0.2) { @load() }
+    if is_cut or @rng.chance(0.2) {
+      steady = @shuffle_devices()[steady]
+      @load()
+    }
+
     @replace(steady)
   }
 }
@@ -799,5 +885,11 @@ test "however the other devices come and go, no old save replaces a finished one
 test "nor does an old save that has another number of shards" (seed: u32) {
   var history = History { ..History.new(seed), has_moves: true }
   steady = history.rng.below(2)
+  history.run_with_steady_device(steady)
+}
+
+test "nor does one when the devices come up in any order" (seed: u32) {
+  var history = History { ..History.new(seed), has_shuffles: true }
+  steady = history.rng.below(shard_count)
   history.run_with_steady_device(steady)
 }
