@@ -36,6 +36,7 @@
 16. Making a copy never changes the original.
 17. A copy survives the loss of any one of its shards.
 18. Unless I accept the loss, a map that has lost entries is never saved over my earlier files.
+19. Rules 14 and 15 hold whatever order the devices are in.
 
 ## Other rules that a user would notice
 - An open map is all in memory, and marking a shard as lost erases every byte that's on it. The
@@ -68,7 +69,10 @@
   inconsistent. It takes forgery to make them.
 - On five live shards, the images of many entries with 16-byte keys take at most 1.35 times the keys
   and values if the values have 1,000 bytes, and less than twice if they have 100.
-- In README.md's program, a device that works while its shard is marked as lost is left with an
-  empty file that has the save's number. Loading sets an empty file aside as damaged.
+- In README.md's program, a device that works and gets no image is left with an empty file that has
+  the save's number. Loading sets an empty file aside as damaged.
+- That program stores no image if it can tell at the start that a live shard will have no device.
+  Its failure names that shard's folder. It never uses a device beyond the map's own shards, since
+  that may be one that a move is giving up.
 - In that program, a device that times out by itself, before any deadline of the caller's, is passed
   over as a dead one is.

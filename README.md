@@ -37,6 +37,7 @@ demo/main.stet is a longer program, which goes on to lose two shards at once.
 | `each(visit)` | Visits every key and value, or fails with `Incomplete` if any was lost for good. `each_readable` visits what's left. |
 | `mark_lost(shard)` | Erases a shard, and stops using it. |
 | `mark_replaced(shard)` | Starts using an empty shard in its place. Both fail with `NoSuchShard` for a wrong number. |
+| `is_lost(shard)` | Says whether the map has that shard, and it's marked as lost. |
 | `rebuild(max_steps)` | Restores or moves up to that many pieces, and returns true once it has finished. Given 0 or less, it only says whether it has, so a loop has to give at least 1. It needn't wait for a replacement, but fails with `TooFewShards` if there's work and only one shard is live. |
 | `lost_stripes()` | Lists the stripes that can't be recovered, and the shards that their lost entries were on. |
 | `size`, `unprotected_stripes()`, `usage()` | Count the readable entries, the stripes that wait for a rebuild, and the bytes on the shards. |
@@ -56,7 +57,7 @@ import local/paritymap { Incomplete, Opened, ParityMap }
 const shard_count = 4
 
 // Each of these folders would be on its own device.
-fn folder_of(shard: Int) -> Path { "shards/{shard}" }
+fn folder_of(device: Int) -> Path { "shards/{device}" }
 
 // A file is named by its save number, with ".done" added once every image of that save is stored.
 data File { path: Path, number: Int, is_done: Bool }
@@ -69,8 +70,8 @@ fn pass_over(e: io.Error) {
 
 fn saved_files() -> List<File> {
   var files = List<File>()
-  for shard in 0..shard_count {
-    names = io.list_names(folder_of(shard)) catch e {
+  for device in 0..shard_count {
+    names = io.list_names(folder_of(device)) catch e {
       pass_over(e)
       continue
     }
@@ -78,7 +79,7 @@ fn saved_files() -> List<File> {
     for name in names {
       number = name.trim_suffix(".done").to_int() else continue
       is_done = name.ends_with(".done")
-      files.push(File { path: "{folder_of(shard)}/{name}", number, is_done })
+      files.push(File { path: "{folder_of(device)}/{name}", number, is_done })
     }
   }
 
@@ -86,9 +87,44 @@ fn saved_files() -> List<File> {
 }
 
 // Every device learns a save's number first, so it isn't used again while the first image is away.
-fn prepare(shard: Int, number: Int) {
-  _ = file_changes.remove_temps(folder_of(shard))  // A power cut can leave half an image.
-  io.save("{folder_of(shard)}/{number}", "")
+fn prepare(device: Int, number: Int) {
+  _ = file_changes.remove_temps(folder_of(device))  // A power cut can leave half an image.
+  io.save("{folder_of(device)}/{number}", "")
+}
+
+// Returns the spares, which are the working devices of lost shards, or fails if there are too few.
+fn prepare_all(map: ParityMap, number: Int) -> List<Int> {
+  shards = map.usage().bytes_by_shard.size
+  var spares = List<Int>(), failures = List<io.Error>()
+  for device in 0..shard_count {
+    prepare(device, number) catch e {
+      pass_over(e)
+      if device < shards and not map.is_lost(device) { failures.push(e) }
+      continue
+    }
+
+    if map.is_lost(device) { spares.push(device) }
+  }
+
+  if failures.get(spares.size) is some(e) { fail e }
+  spares
+}
+
+// Stores an image on its shard's device, or else on a spare, and returns the one that took it.
+fn store(shard: Int, image: [u8], number: Int, edit spares: List<Int>) -> Int {
+  var device = shard, failure: io.Error? = none
+  loop {
+    io.save("{folder_of(device)}/{number}", image) catch e {
+      pass_over(e)
+
+      // The failure names the shard's own folder, unless more room would have been enough.
+      if failure is none or e.reason is :full { failure = e }
+      device = spares.pop() else fail (failure else never)
+      continue
+    }
+
+    return device
+  }
 }
 
 // Each change is on its device before the next begins, since these io calls wait for that.
@@ -99,18 +135,10 @@ fn save(map: ParityMap, accept_loss: Bool = false) {
 
   earlier = saved_files()
   number = (earlier.map(file => file.number).max() else 0) + 1
-  for shard in 0..shard_count {
-    prepare(shard, number) catch e { pass_over(e) }
-  }
-
-  var stored = List<Int>()
-  map.save("birds", number, (shard, image) => {
-    io.save("{folder_of(shard)}/{number}", image)
-    stored.push(shard)
-  })
-
-  for shard in stored {
-    io.rename("{folder_of(shard)}/{number}", "{folder_of(shard)}/{number}.done")
+  var spares = prepare_all(map, number), used = List<Int>()
+  map.save("birds", number, (shard, image) => used.push(store(shard, image, number, edit spares)))
+  for device in used {
+    io.rename("{folder_of(device)}/{number}", "{folder_of(device)}/{number}.done")
   }
 
   for file in earlier {
@@ -180,7 +208,7 @@ fn open_safest(images: [List<u8>], done: Set<Int>) -> Opened {
 }
 
 fn main() {
-  for shard in 0..shard_count { io.make_folders(folder_of(shard)) }
+  for device in 0..shard_count { io.make_folders(folder_of(device)) }
   var map = ParityMap.new(shard_count)
   map.put("gull", "grey")
   map.put("tern", "white")
@@ -226,9 +254,12 @@ that too, until you put what `each_readable` gives in a new one.
 To save, even during an outage or a rebuild:
 1. Number the save above every file that you find, even an interrupted save's. On each device that
    works, remove any half-written file, and sync an empty file that has the new number.
-2. Store each image in place of its empty file, and sync it. Never write over an earlier save.
-3. Once every image is synced, mark each one as done, by renaming it, and sync that. If a device
-   fails in this step or the last, mark its shard as lost and save again.
+2. Store each image in place of its empty file, and sync it. If a shard's device doesn't work, use a
+   lost shard's that does, and if there's none, fail. Never put two images of one save on a device,
+   or write over an earlier save.
+3. Once every image is synced, mark each one as done, by renaming it, and sync that. If the save
+   fails because a shard has no device that works, first finish a rebuild, and only then mark that
+   shard as lost and save again. Marking a second shard before that would lose entries.
 4. The save has now finished. Remove the earlier files, and pass over any that you can't.
 
 To load:
@@ -248,6 +279,9 @@ If at most one device has died since you last finished saving a protected map, n
 cuts costs you anything: you load every entry of the last finished save, or every entry of a later
 one. And what's left of an old save, on a device that was away, never takes the place of a later
 finished save that still has a sound image.
+
+The devices may come up in any order. So a lost shard's number needn't be that of the dead device:
+put a replacement in the folder that has no device, and then mark the lost shard as replaced.
 
 The limits are these:
 - **When more has failed,** both saves may have lost entries, and the files can't show which ones

@@ -354,6 +354,14 @@ pub fn ParityMap.mark_replaced(edit self, shard: Int) fails NoSuchShard {
   @tally.set_lost(shard, false)
 }
 
+// Says whether a shard is marked as lost. One that the map doesn't have isn't.
+pub fn ParityMap.is_lost(self, shard: Int) -> Bool {
+  claim result == (0 <= shard < @lost_shards().size and @lost_shards()[shard])
+  claim never panics
+
+  @tally.shards.is_lost.get(shard) == true
+}
+
 // Does up to `max_steps` steps of work, and says whether the rebuild has finished. A step restores
 // one piece or moves one entry. Protection comes first, and then merging thin stripes. With a
 // `max_steps` of 0 or less it only says whether it has finished, so a loop has to give at least 1.

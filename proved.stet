@@ -102,6 +102,7 @@ pub type Call =
   | list_readable
   | mark_lost(Int)
   | mark_replaced(Int)
+  | is_lost(Int)
   | rebuild(Int)
   | lost_stripes
   | unprotected_stripes
@@ -122,6 +123,7 @@ pub fn make_any_call(edit map: ParityMap, call: Call) {
     :list_readable => map.each_readable((_, _) => {})
     :mark_lost(shard) => map.mark_lost(shard)
     :mark_replaced(shard) => map.mark_replaced(shard)
+    :is_lost(shard) => _ = map.is_lost(shard)
     :rebuild(max_steps) => _ = map.rebuild(max_steps)
     :lost_stripes => _ = map.lost_stripes()
     :unprotected_stripes => _ = map.unprotected_stripes()

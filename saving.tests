@@ -5,6 +5,7 @@ test "a save gives an image for each live shard, even an empty one, until none i
   expect map.saved_shards() == [0, 1, 2, 3]
   map.mark_lost(1)
   expect map.saved_shards() == [0, 2, 3]
+  expect [-1, 0, 1, 2, 3, 4].filter(shard => map.is_lost(shard)) == [1]
   map.mark_lost(0)
   map.mark_lost(2)
   expect map.saved_shards() == [3]

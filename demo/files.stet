@@ -8,7 +8,7 @@ import ../paritymap { Incomplete, Opened, ParityMap }
 const shard_count = 4
 
 // Each of these folders would be on its own device.
-fn folder_of(shard: Int) -> Path { "shards/{shard}" }
+fn folder_of(device: Int) -> Path { "shards/{device}" }
 
 // A file is named by its save number, with ".done" added once every image of that save is stored.
 data File { path: Path, number: Int, is_done: Bool }
@@ -21,8 +21,8 @@ fn pass_over(e: io.Error) {
 
 fn saved_files() -> List<File> {
   var files = List<File>()
-  for shard in 0..shard_count {
-    names = io.list_names(folder_of(shard)) catch e {
+  for device in 0..shard_count {
+    names = io.list_names(folder_of(device)) catch e {
       pass_over(e)
       continue
     }
@@ -30,7 +30,7 @@ fn saved_files() -> List<File> {
     for name in names {
       number = name.trim_suffix(".done").to_int() else continue
       is_done = name.ends_with(".done")
-      files.push(File { path: "{folder_of(shard)}/{name}", number, is_done })
+      files.push(File { path: "{folder_of(device)}/{name}", number, is_done })
     }
   }
 
@@ -38,9 +38,44 @@ fn saved_files() -> List<File> {
 }
 
 // Every device learns a save's number first, so it isn't used again while the first image is away.
-fn prepare(shard: Int, number: Int) {
-  _ = file_changes.remove_temps(folder_of(shard))  // A power cut can leave half an image.
-  io.save("{folder_of(shard)}/{number}", "")
+fn prepare(device: Int, number: Int) {
+  _ = file_changes.remove_temps(folder_of(device))  // A power cut can leave half an image.
+  io.save("{folder_of(device)}/{number}", "")
+}
+
+// Returns the spares, which are the working devices of lost shards, or fails if there are too few.
+fn prepare_all(map: ParityMap, number: Int) -> List<Int> {
+  shards = map.usage().bytes_by_shard.size
+  var spares = List<Int>(), failures = List<io.Error>()
+  for device in 0..shard_count {
+    prepare(device, number) catch e {
+      pass_over(e)
+      if device < shards and not map.is_lost(device) { failures.push(e) }
+      continue
+    }
+
+    if map.is_lost(device) { spares.push(device) }
+  }
+
+  if failures.get(spares.size) is some(e) { fail e }
+  spares
+}
+
+// Stores an image on its shard's device, or else on a spare, and returns the one that took it.
+fn store(shard: Int, image: [u8], number: Int, edit spares: List<Int>) -> Int {
+  var device = shard, failure: io.Error? = none
+  loop {
+    io.save("{folder_of(device)}/{number}", image) catch e {
+      pass_over(e)
+
+      // The failure names the shard's own folder, unless more room would have been enough.
+      if failure is none or e.reason is :full { failure = e }
+      device = spares.pop() else fail (failure else never)
+      continue
+    }
+
+    return device
+  }
 }
 
 // Each change is on its device before the next begins, since these io calls wait for that.
@@ -51,18 +86,10 @@ fn save(map: ParityMap, accept_loss: Bool = false) {
 
   earlier = saved_files()
   number = (earlier.map(file => file.number).max() else 0) + 1
-  for shard in 0..shard_count {
-    prepare(shard, number) catch e { pass_over(e) }
-  }
-
-  var stored = List<Int>()
-  map.save("birds", number, (shard, image) => {
-    io.save("{folder_of(shard)}/{number}", image)
-    stored.push(shard)
-  })
-
-  for shard in stored {
-    io.rename("{folder_of(shard)}/{number}", "{folder_of(shard)}/{number}.done")
+  var spares = prepare_all(map, number), used = List<Int>()
+  map.save("birds", number, (shard, image) => used.push(store(shard, image, number, edit spares)))
+  for device in used {
+    io.rename("{folder_of(device)}/{number}", "{folder_of(device)}/{number}.done")
   }
 
   for file in earlier {
@@ -132,7 +159,7 @@ fn open_safest(images: [List<u8>], done: Set<Int>) -> Opened {
 }
 
 fn main() {
-  for shard in 0..shard_count { io.make_folders(folder_of(shard)) }
+  for device in 0..shard_count { io.make_folders(folder_of(device)) }
   var map = ParityMap.new(shard_count)
   map.put("gull", "grey")
   map.put("tern", "white")

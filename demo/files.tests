@@ -708,9 +708,11 @@ fn History.fail_device(edit self, shard: Int) {
 }
 
 // It takes the place of any device that has replaced it. Its shard stays marked as lost.
-fn History.bring_back_device(edit self) {
+fn History.bring_back_device(edit self, steady: Int? = none) {
   if @away.is_empty() { return }
-  (shard, label) = @away.remove(@rng.below(@away.size))
+  at = @rng.below(@away.size)
+  if @away[at].0 == steady { return }  // After a shuffle, that device may be in its place.
+  (shard, label) = @away.remove(at)
   @fail_device(shard)
   plug_back(shard, label)
 }
@@ -863,7 +865,7 @@ fn History.run_with_steady_device(edit self, first_number: Int) {
     if is_cut { @save_until_power_cut() } else { @go_on() }
     for shard in 0..shard_count {
       if shard != steady and @rng.chance(0.1) { @fail_device(shard) }
-      if @rng.chance(0.05) { @bring_back_device() }
+      if @rng.chance(0.05) { @bring_back_device(steady) }
     }
 
     if is_cut or @rng.chance(0.2) {
