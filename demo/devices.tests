@@ -1,7 +1,9 @@
 // Wrappers that make the fake disk's folders behave more like devices.
 
-import system { At, OpenFile }
+import system { At, FakeDisk, OpenFile }
 import tasks
+
+with Fs, Disk, FileInfo, FileControl = FakeDisk.new()
 
 // Each listing and each read takes this long.
 pub data SlowDevices { delay: Duration }
@@ -23,8 +25,13 @@ pub SlowDevices is Fs {
   forward begin, write, list_with_stat, stat_path, prefetch, mkdir, mkdir_above, rename, remove
 }
 
-// The devices in `worn` still take an empty file, but fail any write of bytes.
-pub data Devices { worn: List<Int> = [], saving_to: Int = 0 }
+// Each device holds `room` bytes. Those in `worn` take an empty file, but fail any write of bytes.
+pub data Devices { room: Int = Int.max_value(), worn: List<Int> = [], saving_to: Int = 0 }
+
+fn bytes_on(device: Int) -> Int {
+  folder = "shards/{device}/"
+  Fs.files.map((path, bytes) => if path.starts_with(folder) { bytes.size } else { 0 }).sum()
+}
 
 pub Devices is Disk {
   // Each `io.save` begins with this, and its path is "shards/DEVICE/NAME".
@@ -38,6 +45,7 @@ pub Devices is Disk {
 
   fn write_at(self, file: OpenFile, at: Int, bytes: [u8]) -> Disk.write_at {
     if @worn.has(@saving_to) and not bytes.is_empty() { return :failed(:other) }
+    if bytes.size > max(@room - bytes_on(@saving_to), 0) { return :failed(:full) }
     Disk.write_at(file, at, bytes)
   }
 

@@ -89,7 +89,7 @@ fn save_for_changes(map: ParityMap, changes: Int, seed: Int, accept_loss: Bool =
   Fs.power_loss_after = changes
   var is_finished = true
   save(map, accept_loss) catch io.Error(_) { is_finished = false }
-  Disk.restart(seed)
+  Fs.restart(seed)
   is_finished
 }
 
@@ -619,6 +619,52 @@ test "a save keeps to its shards' own devices, and off those that a smaller map 
 
   for device in [0, 1] { kill_device(device) }
   expect save(map) fails io.Error(_)
+}
+
+test "a save finishes on small devices after a power cut" {
+  with Disk = Devices { room: 160_000 } {
+    save_for_images(saved(flock()), 2)
+    save(load().map)
+  }
+
+  expect load().lost_shards.is_empty()
+  check_flock(load().map)
+}
+
+test "two earlier saves don't stop one on small devices, whether or not the second finished" {
+  map = saved(flock())
+  store_unmarked(map, 2, each(1..=4))
+  for device in 0..each(0, 1, 4) {
+    if stored_images().size == 8 { io.rename("shards/{device}/2", "shards/{device}/2.done") }
+  }
+
+  with Disk = Devices { room: 130_000 } { save(load().map) }
+  for device in 0..shard_count { expect io.list_names(folder_of(device)) == ["3.done"] }
+  check_flock(load().map)
+}
+
+test "with room for less than two images, a save says that the disk is full and costs nothing" {
+  _ = saved(flock())
+  for _ in 0..5 {
+    with Disk = Devices { room: 100_000 } {
+      expect save(load().map) fails io.Error { reason: :full, .. }
+    }
+
+    expect load().lost_shards.is_empty()
+    check_flock(load().map)
+  }
+}
+
+test "a save says so too if it's a lost shard's device that has no room" {
+  _ = saved(flock())
+  kill_device(1)
+  renumber(3, 1)
+  io.save("shards/1/ballast", List.filled(10_000, u8(0)))
+  with Disk = Devices { room: 130_000 } {
+    expect save(load().map) fails io.Error { reason: :full, .. }
+  }
+
+  check_flock(load().map)
 }
 
 // The rest of this file runs random histories of writes, saves, power cuts and failed devices.
