@@ -667,6 +667,113 @@ test "a save says so too if it's a lost shard's device that has no room" {
   check_flock(load().map)
 }
 
+// No save in these tests makes more changes to the disk, so cuts up to here are at every point.
+const max_changes = 110
+
+fn room_for_two_images(map: ParityMap) -> Int {
+  2 * (images_of(map).map(image => image.size).max() else 0)
+}
+
+fn check_power_cuts(entries: Int, room: Int, cuts: [Int]) {
+  with Disk = Devices { room } {
+    _ = saved(flock(entries))
+    for changes in cuts {
+      _ = save_for_changes(load().map, changes, changes % 3)
+      opened = load()
+      expect opened.lost_shards.is_empty()
+      check_flock(opened.map, entries)
+    }
+
+    changes_before = Fs.changes_tried
+    save(load().map)
+    expect Fs.changes_tried - changes_before <= max_changes and Fs.files.size == shard_count
+  }
+}
+
+test "with room for two images, a save finishes after a power cut at any point of the last two" {
+  check_power_cuts(12, room_for_two_images(flock(12)), [each(0..=66), each(0..=max_changes)])
+}
+
+test "so does the flock's" {
+  check_power_cuts(1200, 130_000, [6 * each(0..=11), 10 * each(0..=max_changes / 10)])
+}
+
+test "power cuts leave a device with two images at most, and few files" (seed: u32) {
+  var rng = random.new(seed)
+  map = saved(small_map())
+  for _ in 0..40 {
+    _ = save_for_changes(map, rng.below(70), rng.below(100))
+    for device in 0..shard_count {
+      expect images_on(device).size <= 2 and io.list_names(folder_of(device)).size <= 8
+    }
+  }
+}
+
+// Leaves what save 2 would if the power were cut just after its first mark.
+fn save_for_one_mark(map: ParityMap) {
+  store_unmarked(map, 2)
+  io.rename("shards/0/2", "shards/0/2.done")
+}
+
+test "a save whose only mark is on a device that's away outlasts a power cut in the next" {
+  save_for_one_mark(saved(flock()))
+  unplug(0)
+  with Disk = Devices { room: each(130_000, 1_000_000) } {
+    _ = save_for_changes(load().map, each(0..=max_changes), 0)
+  }
+
+  plug_back(0)
+  expect load().number >= 2
+  check_flock(load().map)
+}
+
+test "nor does such a mark cost an entry if it's the save before that loads without it" {
+  var map = map_of(1)
+  map.mark_lost(0)
+  expect map.rebuild(100)
+  room = each(room_for_two_images(map), 1_000_000)
+  _ = saved(map)
+  save_for_one_mark(map_of(2))
+  unplug(0)
+  expect load().number == 1
+
+  with Disk = Devices { room } {
+    for changes in [each(0..=70), 10 * each(0..=7)] { _ = save_for_changes(load().map, changes, 0) }
+  }
+
+  plug_back(0)
+  expect loaded_version() >= 1
+}
+
+// Save 2 loads, but needs all three of the other devices. Save 1 has an image on device 3 too.
+fn unplug_after_unfinished_save() {
+  _ = saved(map_of(1))
+  var map = map_of(2)
+  if each(false, true) { map.mark_lost(3) }
+  store_unmarked(map, 2, 3)
+  unplug(3)
+  expect loaded_version() == 2
+}
+
+test "a power cut in an outage doesn't take back an unfinished save that has loaded" {
+  unplug_after_unfinished_save()
+  with Disk = Devices { room: each(room_for_two_images(map_of(1)), 1_000_000) } {
+    _ = save_for_changes(load().map, each(0..=max_changes), 0)
+    expect loaded_version() == 2
+    save(load().map)
+  }
+}
+
+test "given room, the finished save before it is kept too, for a device that comes back" {
+  unplug_after_unfinished_save()
+  var map = load().map
+  expect map.rebuild(100)
+  _ = save_for_changes(map, each(0..=max_changes), 0)
+  plug_back(3)
+  kill_device(each(0..3))
+  expect loaded_version() >= 1
+}
+
 // The rest of this file runs random histories of writes, saves, power cuts and failed devices.
 
 // A map, and what a plain one would hold after the same calls.
@@ -686,6 +793,9 @@ type History {
   has_moves: Bool = false,
   // Whether the devices sometimes come up in a new order.
   has_shuffles: Bool = false,
+  // Whether each device has room for just two of the largest image so far.
+  has_small_devices: Bool = false,
+  room: Int = 0,
 }
 
 fn History.new(seed: u32) -> History {
@@ -808,21 +918,26 @@ fn History.check_refusal(self) {
   expect Fs.changes_tried == changes
 }
 
-fn History.save(edit self) {
+fn History.devices_for_save(edit self) -> Devices {
   @add_devices()
   @check_refusal()
-  save(@state.map, accept_loss: true)
+
+  // A later save's number can take one more byte.
+  @room = max(@room, room_for_two_images(@state.map) + 2)
+  if @has_small_devices { Devices { room: @room } } else { Devices {} }
+}
+
+fn History.save(edit self) {
+  with Disk = @devices_for_save() { save(@state.map, accept_loss: true) }
   @note_finished_save()
 }
 
 fn History.save_until_power_cut(edit self) {
-  @add_devices()
-  @check_refusal()
-  if save_for_changes(@state.map, @rng.below(66), @rng.below(100), accept_loss: true) {
-    @note_finished_save()
-  } else {
-    @saves.push(@state)
+  is_finished = with Disk = @devices_for_save() {
+    save_for_changes(@state.map, @rng.below(max_changes - 20), @rng.below(100), accept_loss: true)
   }
+
+  if is_finished { @note_finished_save() } else { @saves.push(@state) }
 }
 
 fn images_of(map: ParityMap) -> List<List<u8>> {
@@ -903,6 +1018,13 @@ test "nor when the devices come up in any order" (seed: u32) {
   history.run_with_one_failure()
 }
 
+test "nor on devices that have room for just two images" (seed: u32) {
+  var history = History { ..History.new(seed), has_small_devices: true }
+  history.has_moves = history.rng.chance(0.5)
+  history.has_shuffles = history.rng.chance(0.5)
+  history.run_with_one_failure()
+}
+
 // One device never fails, so every finished save still has a sound image.
 fn History.run_with_steady_device(edit self, first_number: Int) {
   var steady = first_number
@@ -940,4 +1062,43 @@ test "nor does one when the devices come up in any order" (seed: u32) {
   var history = History { ..History.new(seed), has_shuffles: true }
   steady = history.rng.below(shard_count)
   history.run_with_steady_device(steady)
+}
+
+test "nor does one on devices that have room for just two images" (seed: u32) {
+  var history = History { ..History.new(seed), has_small_devices: true }
+  history.has_shuffles = history.rng.chance(0.5)
+  steady = history.rng.below(shard_count)
+  history.run_with_steady_device(steady)
+}
+
+fn History.plug_back_last(edit self) {
+  (device, label) = @away.pop() else return
+  plug_back(device, label)
+}
+
+// No device dies, and the one that's numbered 3 is never away.
+fn History.run_with_loose_cables(edit self) {
+  for _ in 0..60 {
+    @write()
+    if @rng.chance(0.7) { @rebuild() }
+    @save_until_power_cut()
+    if @rng.chance(0.4) { @plug_back_last() }
+    if @rng.chance(0.4) { @fail_device(@rng.below(3)) }
+    @load()
+    if @state.map.size < @state.entries.size {
+      while not @away.is_empty() { @plug_back_last() }
+      @load()
+    }
+
+    @check_every_entry()
+    for device in 0..shard_count {
+      if has_device(device) { @replace(device) }
+    }
+  }
+}
+
+test "whatever was away during power cuts, every entry loads once it's all back" (seed: u32) {
+  var history = History.new(seed)
+  history.has_small_devices = history.rng.chance(0.5)
+  history.run_with_loose_cables()
 }
