@@ -36,7 +36,9 @@
 16. Making a copy never changes the original.
 17. A copy survives the loss of any one of its shards.
 18. Unless I accept the loss, a map that has lost entries is never saved over my earlier files.
-19. Rules 14 and 15 hold whatever order the devices are in.
+19. Rules 14 and 15 hold whatever order the devices are in, and however a save makes room.
+20. If each device works and has room for two images, no number of power cuts stops my next save
+    from finishing.
 
 ## Other rules that a user would notice
 - An open map is all in memory, and marking a shard as lost erases every byte that's on it. The
@@ -76,3 +78,5 @@
   that may be one that a move is giving up.
 - In that program, a device that times out by itself, before any deadline of the caller's, is passed
   over as a dead one is.
+- A save that finds files of more than one save loads them first, so it needs the time and memory of
+  a load too. If none of them opens, it removes no numbered file until it has finished.

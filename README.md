@@ -46,13 +46,15 @@ demo/main.stet is a longer program, which goes on to lose two shards at once.
 | `ParityMap.open(name, images, hash = …)` | Opens the highest-numbered save among the images, with each shard that has no image of it marked as lost. It returns an `Opened`, or fails with `CannotOpen`. |
 
 ## Saving and opening
-The package reads and writes no files. This program, which is demo/files.stet, does that for it.
+The package reads and writes no files. This program, which is demo/files.stet, does that for it. Its
+folders are for one map and one program at a time, and a save may remove any file there that has a
+number for its name.
 
 ```stet
 import file_changes
 import io
 import tasks
-import local/paritymap { Incomplete, Opened, ParityMap }
+import local/paritymap { CannotOpen, Incomplete, Opened, ParityMap }
 
 const shard_count = 4
 
@@ -60,7 +62,17 @@ const shard_count = 4
 fn folder_of(device: Int) -> Path { "shards/{device}" }
 
 // A file is named by its save number, with ".done" added once every image of that save is stored.
-data File { path: Path, number: Int, is_done: Bool }
+// An empty file such as "7.back-to-4" says that saves 5 to 7 were dropped to make room.
+data File { path: Path, number: Int, is_done: Bool, back_to: Int? }
+
+fn files_on(device: Int) -> List<File> {
+  io.list_names(folder_of(device)).filter_map(name => {
+    (front, back) = name.cut_text(".back-to-")
+    number = try front.trim_suffix(".done").to_int()
+    is_done = front.ends_with(".done")
+    File { path: "{folder_of(device)}/{name}", number, is_done, back_to: back?.to_int() }
+  })
+}
 
 // A failure counts against a device, unless it's the program that ran out of time or of open files.
 fn pass_over(e: io.Error) {
@@ -71,33 +83,121 @@ fn pass_over(e: io.Error) {
 fn saved_files() -> List<File> {
   var files = List<File>()
   for device in 0..shard_count {
-    names = io.list_names(folder_of(device)) catch e {
-      pass_over(e)
-      continue
-    }
-
-    for name in names {
-      number = name.trim_suffix(".done").to_int() else continue
-      is_done = name.ends_with(".done")
-      files.push(File { path: "{folder_of(device)}/{name}", number, is_done })
-    }
+    files.append(files_on(device)) catch e { pass_over(e) }
   }
 
   files
 }
 
+// A dropped save's mark doesn't count. It can come back on a device that was away.
+fn done_saves(files: [File]) -> Set<Int> {
+  var done = Set.of(files.filter(file => file.is_done).map(file => file.number))
+  for file in files {
+    if file.back_to is some(kept) { done.retain(number => not kept < number <= file.number) }
+  }
+
+  done
+}
+
+fn mark_done(device: Int, number: Int) {
+  io.rename("{folder_of(device)}/{number}", "{folder_of(device)}/{number}.done")
+}
+
+fn is_empty(path: Path) -> Bool {
+  (io.stat(path)?.size == 0) catch e {
+    pass_over(e)
+    false
+  }
+}
+
+fn remove_all(files: [File]) {
+  for file in files {
+    io.remove(file.path) catch e { Log.line("leaving an earlier file: {e}") }
+  }
+}
+
+// The save that loads now, which the next one keeps when it makes room. The saves after it are
+// dropped, up to `last_dropped`.
+data Kept { number: Int, is_protected: Bool, last_dropped: Int }
+
+// Returns none if there's just one save, or if none opens.
+fn save_to_keep(files: [File]) -> Kept? {
+  if files.all(file => file.number == files[0].number) { return none }
+  opened = load() catch CannotOpen(_) { return none }
+
+  // A save that left only empty files doesn't count, since a later one may get its number.
+  stored = files.filter(file => file.back_to is not none or not is_empty(file.path))
+  Kept {
+    number: opened.number,
+    is_protected: opened.missing_shards.is_empty() and opened.map.unprotected_stripes() == 0,
+    last_dropped: stored.map(file => file.number).max() else opened.number,
+  }
+}
+
+// Says on a device which saves are dropped, in place of what it said of them before.
+fn Kept.note_dropped(self, device: Int) {
+  if @last_dropped > @number {
+    io.save("{folder_of(device)}/{@last_dropped}.back-to-{@number}", "")
+  }
+
+  notes = files_on(device).filter(file => file.back_to is not none and file.number >= @number)
+  remove_all(notes.filter(note => note.number != @last_dropped or note.back_to != @number))
+}
+
+// A save that's under way.
+data Plan { number: Int, kept: Kept? }
+
+// The saves before the kept one may be needed if a device comes back, so they stay unless it's
+// protected or this device is full.
+fn Plan.make_room(self, device: Int, is_full: Bool) {
+  kept = @kept else return
+  files = files_on(device)
+  remove_all(files.filter(file => kept.number < file.number < @number and file.back_to is none))
+  if not kept.is_protected and not is_full { return }
+
+  // Before the kept save takes the place of a finished one, it's marked on every device.
+  older = files.filter(file => file.number < kept.number)
+  if older.any(file => file.is_done) {
+    for other in 0..shard_count {
+      mark_done(other, kept.number) catch e {
+        if e.reason is not :missing { pass_over(e) }
+      }
+    }
+  }
+
+  remove_all(older)
+}
+
+fn Plan.write_image(self, device: Int, image: [u8]) {
+  @make_room(device, is_full: false)
+  io.save("{folder_of(device)}/{@number}", image) catch io.Error { reason: :full, .. } {
+    @make_room(device, is_full: true)
+    io.save("{folder_of(device)}/{@number}", image)
+  }
+}
+
 // Every device learns a save's number first, so it isn't used again while the first image is away.
-fn prepare(device: Int, number: Int) {
-  _ = file_changes.remove_temps(folder_of(device))  // A power cut can leave half an image.
-  io.save("{folder_of(device)}/{number}", "")
+fn Plan.prepare(self, device: Int) {
+  folder = folder_of(device)
+  _ = file_changes.remove_temps(folder)  // A power cut can leave half an image.
+
+  // The last save's empty file is used again, so that they can't pile up.
+  latest = files_on(device).map(file => file.number).max() else 0
+  if latest < @number and is_empty("{folder}/{latest}") {
+    io.rename("{folder}/{latest}", "{folder}/{@number}")
+  } else {
+    io.save("{folder}/{@number}", "")
+  }
+
+  if @kept is some(kept) { kept.note_dropped(device) }
 }
 
 // Returns the spares, which are the working devices of lost shards, or fails if there are too few.
-fn prepare_all(map: ParityMap, number: Int) -> List<Int> {
+fn Plan.prepare_all(self, map: ParityMap) -> List<Int> {
   shards = map.usage().bytes_by_shard.size
   var spares = List<Int>(), failures = List<io.Error>()
   for device in 0..shard_count {
-    prepare(device, number) catch e {
+    @prepare(device) catch e {
       pass_over(e)
       if device < shards and not map.is_lost(device) { failures.push(e) }
       continue
@@ -111,10 +211,10 @@ fn prepare_all(map: ParityMap, number: Int) -> List<Int> {
 }
 
 // Stores an image on its shard's device, or else on a spare, and returns the one that took it.
-fn store(shard: Int, image: [u8], number: Int, edit spares: List<Int>) -> Int {
+fn Plan.store(self, shard: Int, image: [u8], edit spares: List<Int>) -> Int {
   var device = shard, failure: io.Error? = none
   loop {
-    io.save("{folder_of(device)}/{number}", image) catch e {
+    @write_image(device, image) catch e {
       pass_over(e)
 
       // The failure names the shard's own folder, unless more room would have been enough.
@@ -135,30 +235,24 @@ fn save(map: ParityMap, accept_loss: Bool = false) {
 
   earlier = saved_files()
   number = (earlier.map(file => file.number).max() else 0) + 1
-  var spares = prepare_all(map, number), used = List<Int>()
-  map.save("birds", number, (shard, image) => used.push(store(shard, image, number, edit spares)))
-  for device in used {
-    io.rename("{folder_of(device)}/{number}", "{folder_of(device)}/{number}.done")
-  }
+  plan = Plan { number, kept: save_to_keep(earlier) }
+  var spares = plan.prepare_all(map), used = List<Int>()
+  map.save("birds", number, (shard, image) => used.push(plan.store(shard, image, edit spares)))
+  for device in used { mark_done(device, number) }
 
-  for file in earlier {
-    io.remove(file.path) catch e { Log.line("leaving an earlier file: {e}") }
+  remove_all(saved_files().filter(file => file.number < number)) catch e {
+    Log.line("leaving the earlier files: {e}")
   }
 }
 
 fn load() -> Opened {
-  var images = List<List<u8>>(), done = Set<Int>()
-  for file in saved_files() {
-    if file.is_done { done.add(file.number) }
-    image = io.read(file.path) catch e {
-      pass_over(e)
-      continue
-    }
-
-    images.push(image)
+  files = saved_files()
+  var images = List<List<u8>>()
+  for file in files {
+    images.push(io.read(file.path)) catch e { pass_over(e) }
   }
 
-  open_safest(images, done)
+  open_safest(images, done_saves(files))
 }
 
 // What loading compares saves by, so that it needn't hold a map for each.
@@ -253,20 +347,33 @@ that too, until you put what `each_readable` gives in a new one.
 
 To save, even during an outage or a rebuild:
 1. Number the save above every file that you find, even an interrupted save's. On each device that
-   works, remove any half-written file, and sync an empty file that has the new number.
-2. Store each image in place of its empty file, and sync it. If a shard's device doesn't work, use a
-   lost shard's that does, and if there's none, fail. Never put two images of one save on a device,
-   or write over an earlier save.
+   works, remove any half-written file, and sync an empty file that has the new number, by renaming
+   the last save's if it left one.
+2. Make room for each image, as below, and store and sync it in place of its empty file. If a
+   shard's device doesn't work, use a lost shard's that does, and if there's none, fail. Never put
+   two images of one save on a device, or write over an earlier save.
 3. Once every image is synced, mark each one as done, by renaming it, and sync that. If the save
    fails because a shard has no device that works, first finish a rebuild, and only then mark that
-   shard as lost and save again. Marking a second shard before that would lose entries.
+   shard as lost and save again. Marking a second shard before that would lose entries. **A full
+   device isn't a lost shard,** and nor is one that you ran out of time for: just free some space,
+   or allow more time, and save again.
 4. The save has now finished. Remove the earlier files, and pass over any that you can't.
+
+**Each device needs room for just two images,** an earlier save's and the new one's, and for a few
+empty files, however many saves were interrupted. If you find files of more than one save, load
+them, and *keep* the save that loads. Then:
+1. If a later save has an image, sync an empty file on every device that says which saves are
+   dropped, in place of any that said so before. One may be marked as done on a device that's away.
+2. Just before a device gets its new image, remove its files of the saves after the kept one.
+3. Remove those of the saves before it too, if it misses no shard and has no unprotected stripe, or
+   else once the device turns out to be full. If any is marked as done, first mark the kept save as
+   done on every device.
 
 To load:
 1. Open every image that you find. Pass over a device or a file that can't be read, but fail if you
    run out of time or of open files, since that's no fault of the device. Keep the save that opens
-   if any of its files is marked as done, if it has no `missing_shards`, or if no older image was
-   set aside.
+   if any of its files is marked as done and none says that it was dropped, if it has no
+   `missing_shards`, or if no older image was set aside.
 2. Otherwise it may have been interrupted, so load the older images too, by these same steps. Keep
    the newer save only if it has no lost stripes, and misses no more shards than the older.
 3. There's one exception. If no file at all is marked as done, and the older save misses two or more
@@ -293,6 +400,9 @@ The limits are these:
 - **Files that were stored without marks** still load, and outlast a power cut with one dead device.
   But until a save has finished by these steps, nothing says which of them were finished. So an old
   save on a device that was away wins if it misses fewer shards, and can if both miss one.
+- **A full device in an outage** gives up the last finished save for an unfinished one that loads in
+  its place. If a device then comes back and another dies before a save finishes, that can cost
+  entries which the finished save had. With room for a third image, both are usually kept.
 - **The first save** has none to fall back on, so make it while the map is empty if that matters.
 
 ### Moving to more devices or to fewer

@@ -52,10 +52,11 @@ test "two power cuts during saves, and then a dead device, cost no finished save
   save(map_of(1))
   var last_finished = 1
   for version in 2..=3 {
-    syncs = each(0..=32)
+    max_syncs = if version == 2 { 32 } else { 48 }  // The later save has to make room too.
+    syncs = each(0..=max_syncs)
     is_finished = save_until_power_cut(version, syncs)
     if is_finished { last_finished = version }
-    expect (is_finished or syncs < 32) and (not is_finished or syncs > 0)
+    expect (is_finished or syncs < max_syncs) and (not is_finished or syncs > 0)
     expect loaded_version() >= last_finished
   }
 
@@ -96,11 +97,11 @@ fn save_for_changes(map: ParityMap, changes: Int, seed: Int, accept_loss: Bool =
 // Cuts the power as soon as this many of the save's images are stored.
 fn save_for_images(map: ParityMap, images: Int) {
   files = copy Fs.files
-  goal = stored_images().size + images
-  for changes in 0..100 {
+  earlier = stored_images()
+  for changes in 0..=max_changes {
     Fs.files = copy files
     _ = save_for_changes(map, changes, 0)
-    if stored_images().size == goal { return }
+    if stored_images().count(image => not earlier.has(image)) == images { return }
   }
 
   panic("the save never had {images} images")
@@ -698,6 +699,17 @@ test "so does the flock's" {
   check_power_cuts(1200, 130_000, [6 * each(0..=11), 10 * each(0..=max_changes / 10)])
 }
 
+test "so does the first save" {
+  map = flock(12)
+  for device in 0..shard_count { plug_in(device) }
+  with Disk = Devices { room: room_for_two_images(map) } {
+    for _ in 0..3 { _ = save_for_changes(map, 10 * each(2..=7), 0) }
+    save(map)
+  }
+
+  check_flock(load().map, 12)
+}
+
 test "power cuts leave a device with two images at most, and few files" (seed: u32) {
   var rng = random.new(seed)
   map = saved(small_map())
@@ -707,6 +719,23 @@ test "power cuts leave a device with two images at most, and few files" (seed: u
       expect images_on(device).size <= 2 and io.list_names(folder_of(device)).size <= 8
     }
   }
+}
+
+test "nor do empty files pile up if the cuts all come at one point, even in the first save" {
+  for device in 0..shard_count { plug_in(device) }
+  if each(false, true) { save(small_map()) }
+  changes = each(0..=max_changes)
+  for _ in 0..12 { _ = save_for_changes(small_map(), changes, 0) }
+  expect io.list_names(folder_of(0)).size - images_on(0).size <= 4
+}
+
+test "a lost shard's device whose files can be listed and no more doesn't stop a save" {
+  var map = saved(small_map())
+  save_for_images(map, 2)
+  file_details.chmod(folder_of(1), 0o444)
+  map.mark_lost(1)
+  save(map)
+  expect load().number == 3 and answers(load().map) == ["1", "2", "3"]
 }
 
 // Leaves what save 2 would if the power were cut just after its first mark.
@@ -743,6 +772,52 @@ test "nor does such a mark cost an entry if it's the save before that loads with
 
   plug_back(0)
   expect loaded_version() >= 1
+}
+
+test "a dropped save that turns out to be whole can be kept after all, and is then marked" {
+  save_for_one_mark(saved(map_of(1)))
+  io.save("shards/1/2.back-to-1", "")
+  expect load().number == 2 and not done_saves(saved_files()).has(2)
+  save_for_images(load().map, 1)
+  expect load().number == 2 and done_saves(saved_files()).has(2)
+}
+
+test "no image is dropped until every device says so, since another may be away next time" {
+  // An old loss makes a save that misses an image look unsafe.
+  var map = small_map()
+  for shard in 0..shard_count { map.mark_lost(shard) }
+  for shard in 0..shard_count { map.mark_replaced(shard) }
+  for n in 0..12 { map.put("key {n}", "version 1") }
+  store_unmarked(map, 1)
+  for device in 0..shard_count { mark_done(device, 1) }
+  save_for_one_mark(map)
+
+  with Disk = Devices { room: room_for_two_images(map) } {
+    for (device, changes) in [(0, each(0..=70)), (1, 10 * each(0..=7))] {
+      unplug(device)
+      _ = save_for_changes(load().map, changes, 0, accept_loss: true)
+      plug_back(device)
+      expect loaded_version() == 1
+      if load().number > 2 { return }  // It was saved in the outage, so it can't spare a device.
+    }
+  }
+}
+
+test "a kept save is marked on every device before the finished one is removed from any" {
+  _ = saved(map_of(1))
+  unplug(3)
+  save(map_of(2).copy_onto(2))
+  plug_back(3)
+
+  // Save 3 is on devices 1 and 2, and an old loss makes it look the worse for a missing image.
+  var map = small_map()
+  for shard in [0, 3] { map.mark_lost(shard) }
+  expect map.rebuild(100) and map.lost_stripes().size == 1
+  store_unmarked(map, 3)
+
+  _ = save_for_changes(map, each(0..=max_changes), 0, accept_loss: true)
+  kill_device(1)
+  expect load().number >= 2
 }
 
 // Save 2 loads, but needs all three of the other devices. Save 1 has an image on device 3 too.
