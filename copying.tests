@@ -67,6 +67,15 @@ test "a shape that no map can have is refused" {
     == "a map needs 2 to 2^48 shards and a width of 1 or more, not 5 and 0"
 }
 
+test "a copy may have a million shards, and no more" {
+  original = filled(3, 1)
+  expect original.copy_onto(1_000_000).get(key_of(0)) == original.get(key_of(0))
+
+  shard_count = 1_000_001
+  expect original.copy_onto(shard_count) fails BadShape { shard_count, max_width: 8 }
+  expect original.size == 1 and original.get(key_of(0)) is not none
+}
+
 test "an empty map gives an empty copy, even with all of its shards lost" {
   var original = ParityMap.new(3)
   for shard in 0..each(0, 3) { original.mark_lost(shard) }
