@@ -20,7 +20,7 @@ BadShape is Shown {
 // It fails if any entry has been lost for good, since the copy would call that key absent.
 pub fn ParityMap.copy_onto(self, shard_count: Int, max_width: Int = default_width) -> ParityMap
     fails BadShape | Incomplete {
-  spec is_shape = 2 <= shard_count <= 1 << 48 and max_width >= 1
+  spec is_shape = 2 <= shard_count <= 1_000_000 and max_width >= 1
   claim (fails BadShape(_)) == not is_shape
   claim (fails Incomplete(_)) == (is_shape and not @is_recoverable())
   claim if succeeds {

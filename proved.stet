@@ -84,7 +84,7 @@ pub fn copy_then_lose(
   key: [u8],
 ) -> List<u8>? {
   claim if succeeds { result == map.stored(key) }
-  claim if map.is_recoverable() and 2 <= shard_count <= 1 << 48 and max_width >= 1 {
+  claim if map.is_recoverable() and 2 <= shard_count <= 1_000_000 and max_width >= 1 {
     succeeds == (0 <= loss < shard_count)
   }
 
