@@ -1,12 +1,7 @@
 # Notes
 
 ## Open questions about the spec
-- **What should copying do to a map that has lost entries for good?** It's taken to refuse, with
-  `Incomplete`, as `each` does. A copy of just the readable entries would call the lost keys absent,
-  against rule 4, and the reports of a loss name shards that the copy may not have.
-- **Should a copy's number of shards have a practical limit?** It's taken not to. More than 2^48,
-  which no list can hold, is refused for rule 10's sake. But each shard takes 9 bytes, so a count in
-  the billions can still use up the memory, and that ends the program, as it does in any call.
+None.
 
 ## Rules that must always hold
 1. No stripe has two pieces on one shard.
@@ -48,8 +43,8 @@
   good. Other missing keys are still called absent.
 - A lost key can be put again, and then reads normally. Its stripe is still reported, `each` still
   fails, and if the key is then removed, it goes back to being possibly lost. A loss can't be
-  written off, even by saving and opening, and `copy_onto` refuses the map. To be rid of one, put
-  what `each_readable` gives in a new map.
+  written off, even by saving and opening, and `copy_onto` refuses the map even once every lost key
+  has been put again. To be rid of one, put what `each_readable` gives in a new map.
 - A copy has the original's keys, values and hash, and nothing else of it: its shards are all live,
   its width is 8 unless one is given, and its stripes are numbered afresh. If both the shape and the
   map would be refused, the failure is the shape's.

@@ -41,7 +41,7 @@ demo/main.stet is a longer program, which goes on to lose two shards at once.
 | `rebuild(max_steps)` | Restores or moves up to that many pieces, and returns true once it has finished. Given 0 or less, it only says whether it has, so a loop has to give at least 1. It needn't wait for a replacement, but fails with `TooFewShards` if there's work and only one shard is live. |
 | `lost_stripes()` | Lists the stripes that can't be recovered, and the shards that their lost entries were on. |
 | `size`, `unprotected_stripes()`, `usage()` | Count the readable entries, the stripes that wait for a rebuild, and the bytes on the shards. |
-| `copy_onto(shard_count, max_width = 8)` | Returns a new map of that shape, with the same entries and hash, and changes nothing. All of the copy's shards are live and it's protected at once, even if the original is in an outage or a rebuild. It fails with `BadShape` for fewer than two shards, more than 2^48 or a width below 1, and otherwise with `Incomplete` if any entry was lost for good, since the copy would call that key absent. |
+| `copy_onto(shard_count, max_width = 8)` | Returns a new map of that shape, with the same entries and hash, and changes nothing. All of the copy's shards are live and it's protected at once, even if the original is in an outage or a rebuild. It fails with `BadShape` for fewer than two shards, more than 1,000,000 or a width below 1, and otherwise with `Incomplete` if any entry was lost for good, since the copy would call that key absent. |
 | `save(name, number, store)` | Calls `store(shard, image)` for each live shard, one at a time, and changes nothing. Give a later save a higher number. It fails with `NoLiveShard` if there's none, and stops if `store` fails. |
 | `ParityMap.open(name, images, hash = …)` | Opens the highest-numbered save among the images, with each shard that has no image of it marked as lost. It returns an `Opened`, or fails with `CannotOpen`. |
 
@@ -443,8 +443,8 @@ write looks at every shard, so on 10,000 shards it took 20 to 40. `mark_lost`, `
 
 `copy_onto` writes every entry once, and needs room for both maps. A million of those entries took
 0.7 seconds to copy onto six shards, and 23 onto 10,000. A shard takes 9 bytes even when it's empty,
-so billions of them can use up the memory, which ends the program. Check a count that comes from
-outside.
+which is why a copy has at most a million. `ParityMap.new` has no such limit, and billions of shards
+can use up the memory, which ends the program. So check a count that comes from outside.
 
 A program that imports the package proves some of it again, which adds one or two minutes to its
 first release.
@@ -542,8 +542,8 @@ never called absent, for a key that was already lost when the map was opened.
 - `get` and `remove` fail just when the key can't be read, and an entry whose key had the same hash
   was lost for good. They name a stripe that lost such an entry.
 - No call on a map panics, whatever its arguments are, unless a count of entries, bytes or stripes
-  passes 2^48. But `ParityMap.new` panics on a bad shape, and `copy_onto` with billions of shards
-  can use up the memory, which ends the program.
+  passes 2^48. But `ParityMap.new` panics on a bad shape, and with billions of shards it can use up
+  the memory, which ends the program.
 
 That a save or a listing stops and fails when your `store` or `visit` fails is only tested.
 

@@ -2,15 +2,16 @@
 
 part of paritymap
 
-// No list is longer than this, so asking for more shards would be a panic on any machine.
-const max_shard_count = 1 << 48
+// Even an empty shard takes memory, and running out of that would cost the caller the original too.
+const max_shard_count = 1_000_000
 
-// No map can have this number of shards and this width.
+// No copy can have this number of shards and this width.
 pub data BadShape { shard_count: Int, max_width: Int }
 
 BadShape is Shown {
   fn text(self) -> Text {
-    "a map needs 2 to 2^48 shards and a width of 1 or more, not {@shard_count} and {@max_width}"
+    "a copy needs 2 to {max_shard_count.with_commas()} shards and a width of 1 or more, "
+      + "not {@shard_count} and {@max_width}"
   }
 }
 

@@ -64,14 +64,14 @@ test "a shape that no map can have is refused" {
   max_width = each(0, -1, Int.min_value())
   expect dozen().copy_onto(5, max_width) fails BadShape { shard_count: 5, max_width }
   expect BadShape { shard_count: 5, max_width: 0 }.text()
-    == "a map needs 2 to 2^48 shards and a width of 1 or more, not 5 and 0"
+    == "a copy needs 2 to 1,000,000 shards and a width of 1 or more, not 5 and 0"
 }
 
 test "a copy may have a million shards, and no more" {
   original = filled(3, 1)
   expect original.copy_onto(1_000_000).get(key_of(0)) == original.get(key_of(0))
 
-  shard_count = 1_000_001
+  shard_count = each(1_000_001, 10_000_000_000, 1 << 48)
   expect original.copy_onto(shard_count) fails BadShape { shard_count, max_width: 8 }
   expect original.size == 1 and original.get(key_of(0)) is not none
 }
