@@ -1,7 +1,11 @@
 # Notes
 
 ## Open questions about the spec
-None.
+- **Which save should a full device keep in an outage?** An unfinished save can load in place of the
+  last finished one, though it can't spare another device, and with room for two images only one of
+  them can stay. It's taken to be the one that loads, so that a power cut doesn't take back what has
+  been loaded. The price comes if a device then returns and another dies before a save finishes,
+  which the finished save would have outlasted. Keeping both would stop every save in that outage.
 
 ## Rules that must always hold
 1. No stripe has two pieces on one shard.
@@ -31,7 +35,8 @@ None.
 16. Making a copy never changes the original.
 17. A copy survives the loss of any one of its shards.
 18. Unless I accept the loss, a map that has lost entries is never saved over my earlier files.
-19. Rules 14 and 15 hold whatever order the devices are in, and however a save makes room.
+19. Rules 14 and 15 hold whatever order the devices are in, and while a save makes room. (On a full
+    device, rule 14 counts one that was away as having died. See the question above.)
 20. If each device works and has room for two images, no number of power cuts stops my next save
     from finishing.
 

@@ -340,10 +340,10 @@ fn main() {
 | `:inconsistent` | The checksums are right, but no map could have written the images. That takes forgery. |
 
 ### So that a power cut costs nothing
-A map that has an unrecoverable stripe may only be missing devices that will come back, and saving it
-would remove what they need. So `save` refuses it, with `Incomplete`, before it changes any file. If
-the entries really are gone, call `save(map, accept_loss: true)`. Every later save of that map needs
-that too, until you put what `each_readable` gives in a new one.
+A map that has an unrecoverable stripe may just be missing devices that will come back, and saving
+it would lose those entries for good. So `save` refuses it, with `Incomplete`, before it changes any
+file. If they really are gone, call `save(map, accept_loss: true)`. Every later save of that map
+needs that too, until you put what `each_readable` gives in a new one.
 
 To save, even during an outage or a rebuild:
 1. Number the save above every file that you find, even an interrupted save's. On each device that
@@ -402,7 +402,7 @@ The limits are these:
   save on a device that was away wins if it misses fewer shards, and can if both miss one.
 - **A full device in an outage** gives up the last finished save for an unfinished one that loads in
   its place. If a device then comes back and another dies before a save finishes, that can cost
-  entries which the finished save had. With room for a third image, both are usually kept.
+  entries which the finished save had. Until a device is full, it keeps both.
 - **The first save** has none to fall back on, so make it while the map is empty if that matters.
 
 ### Moving to more devices or to fewer
@@ -487,7 +487,7 @@ whole stripe. A protected map may have lost entries earlier, so ask `lost_stripe
   `size` is how many those are. `each` visits every key that a plain map would have, or, just when
   some stripe is unrecoverable, fails before its first visit.
 - `usage` gives the true numbers of stripes and bytes. `unprotected_stripes` is how many stripes
-  lack a piece and still have an entry to protect.
+  lack a piece and still have an entry to protect. `is_lost` is true of just the lost shards.
 
 **Losses**
 - A new map is protected, and so is one whose rebuild has finished. Puts and removals keep it so.
@@ -567,7 +567,8 @@ Apart from opening's checks, only the limit on counts relies on a check at run t
 - Damage to an image is noticed, two states of a map have different digests, a wrong hash is refused
   as such, and a map's own images are never called inconsistent.
 - `missing_shards` and the images' size.
-- All that's said above of power cuts, of devices that come back, and of moving a saved map.
+- All that's said above of the program that saves to files: power cuts, devices that come back, fill
+  up or change order, deadlines, refusing a map that has lost entries, and moving a saved map.
 - A rebuild takes at most three steps for each entry, plus one.
 - A new piece goes on the emptiest shard, so the shards fill evenly. A shard that's replaced after
   the rebuild has finished may stay empty until there are new writes.
@@ -585,7 +586,7 @@ damaged, older and foreign images. Other tests flip every bit of an image, and f
 
 The program that saves to files is run on a simulated disk, through random histories in which the
 power is cut at any write, and devices fail, are replaced and come back. In some, the map also moves
-between two, three and four devices.
+between two, three and four devices, or the devices change order, or have room for just two images.
 
 test/large_save.stet checks the space, the time and every byte of a million saved entries.
 test/large.stet takes a million entries through losses, a copy and rebuilds, and checks every byte.

@@ -25,7 +25,7 @@ fn use_every_call(take map: ParityMap) {
   for key in ["gull", "tern", "skua"] { ours.put(key, "grey") }
   Console.print("{ours.copy_onto(6, 2).get("tern")?.utf8_lossy() else "absent"}")
   ours.mark_lost(1)
-  ours.mark_replaced(1)
+  if ours.is_lost(1) { ours.mark_replaced(1) }
   while not ours.rebuild(100) {}
   _ = ours.remove("skua")
   _ = ours.remove("tern")

@@ -28,11 +28,12 @@ fn main() {
   taken = Clock.monotonic() - start
   Log.line("loading took {taken}")
 
-  right = List.filled_by(1000, n => n).count(n => opened.map.get(key_of(n)) == n.zero_pad(100).bytes)
-  Console.print("save {opened.number}, {right} entries, {opened.lost_shards}, in time: {taken < 2s}")
+  var right = 0
+  for n in 0..1000 { right += Int(opened.map.get(key_of(n)) == n.zero_pad(100).bytes) }
+  Console.print("save {opened.number}, {right} entries, {opened.lost_shards}, fast: {taken < 2s}")
 }
 STET
 
 stet build "$folder/main.stet" -o "$folder/main"
 cd "$folder"
-test "$(./main)" = "save 401, 1000 entries, [3], in time: true"
+test "$(./main)" = "save 401, 1000 entries, [3], fast: true"
