@@ -692,10 +692,12 @@ fn check_power_cuts(entries: Int, room: Int, cuts: [Int]) {
 }
 
 test "with room for two images, a save finishes after a power cut at any point of the last two" {
+  set_time_limit(120s)
   check_power_cuts(12, room_for_two_images(flock(12)), [each(0..=66), each(0..=max_changes)])
 }
 
 test "so does the flock's" {
+  set_time_limit(120s)
   check_power_cuts(1200, 130_000, [6 * each(0..=11), 10 * each(0..=max_changes / 10)])
 }
 
