@@ -36,7 +36,7 @@ demo/main.stet is a longer program, which goes on to lose two shards at once.
 | `remove(key)` | Removes a key and says whether it was there, or fails with `PossiblyLost`. |
 | `each(visit)` | Visits every key and value, or fails with `Incomplete` if any was lost for good. `each_readable` visits what's left. |
 | `mark_lost(shard)` | Erases a shard, and stops using it. |
-| `mark_replaced(shard)` | Starts using an empty shard in its place. Both fail with `NoSuchShard` for a wrong number. |
+| `mark_replaced(shard)` | Starts using an empty shard in its place. Both fail with `NoSuchShard` for a wrong number, and do nothing to a shard that's already so. |
 | `is_lost(shard)` | Says whether the map has that shard, and it's marked as lost. |
 | `rebuild(max_steps)` | Restores or moves up to that many pieces, and returns true once it has finished. Given 0 or less, it only says whether it has, so a loop has to give at least 1. It needn't wait for a replacement, but fails with `TooFewShards` if there's work and only one shard is live. |
 | `lost_stripes()` | Lists the stripes that can't be recovered, and the shards that their lost entries were on. |
@@ -570,8 +570,9 @@ Apart from opening's checks, only the limit on counts relies on a check at run t
 - All that's said above of the program that saves to files: power cuts, devices that come back, fill
   up or change order, deadlines, refusing a map that has lost entries, and moving a saved map.
 - A rebuild takes at most three steps for each entry, plus one.
-- A new piece goes on the emptiest shard, so the shards fill evenly. A shard that's replaced after
-  the rebuild has finished may stay empty until there are new writes.
+- A new piece goes on the live shard that has the fewest bytes and no piece of its stripe, so the
+  shards fill evenly. A rebuild doesn't move full stripes to even them out, so a shard that's
+  replaced after the rebuild has finished may stay empty until there are new writes.
 - An unrecoverable stripe keeps its number and its report through later calls.
 - The default width is 8, and the classes of length begin where NOTES.md says.
 - The wording of the failures.
