@@ -147,6 +147,24 @@ test "a lost key can be stored again, and its old value never comes back" {
   expect map.get(key_of(0)) fails PossiblyLost { stripe: 0 }
 }
 
+test "a loss is still reported once every lost key has been stored again" {
+  var map = small_map()
+  for shard in [1, 2] { map.mark_lost(shard) }
+  for shard in [1, 2] { map.mark_replaced(shard) }
+  map.put("a", "3")
+  map.put("b", "4")
+  expect map.rebuild(100) and map.size == 2
+  expect map.get("a")?.utf8() == "3" and map.get("b")?.utf8() == "4"
+
+  var listed = List<Text>()
+  map.each_readable((key, value) => listed.push("{key.utf8_lossy()} is {value.utf8_lossy()}"))
+  expect listed.sorted() == ["a is 3", "b is 4"]
+
+  expect map.lost_stripes() == [LostStripe { stripe: 0, shards: [1, 2] }]
+  expect map.each((_, _) => {}) fails Incomplete { lost_stripes: 1 }
+  expect map.copy_onto(4) fails Incomplete { lost_stripes: 1 }
+}
+
 test "with one shard left, a write is refused and the old value stays" {
   var map = filled(2, 1)
   map.mark_lost(each(0, 1))
@@ -208,6 +226,18 @@ test "stripes that were narrowed are merged when the shard comes back" {
   expect map.rebuild(30) and map.usage() == filled(5, 120).usage()
 }
 
+test "a shard that's replaced after the rebuild stays empty until the next write" {
+  var map = filled(12, 120, max_width: 4)
+  map.mark_lost(0)
+  expect map.rebuild(1000)
+  map.mark_replaced(0)
+  expect not map.is_lost(0) and map.rebuild(0)
+  expect map.usage().stripes == 30 and map.usage().bytes_by_shard[0] == 0
+
+  map.put(key_of(120), value_of(120))
+  expect map.usage().stripes == 31 and map.usage().bytes_by_shard[0] == 20
+}
+
 test "a second loss during a rebuild only hurts the stripes that it hadn't reached" {
   var map = filled(5, 100)
   map.mark_lost(0)
@@ -258,6 +288,17 @@ data Stop {}
 
 test "a listing passes on its closure's failure" {
   expect filled(3, 5).each((_, _) => fail Stop {}) fails Stop {}
+}
+
+test "a listing of what's readable stops at its closure's failure" {
+  var map = filled(3, 5), calls = 0
+  map.mark_lost(1)
+  expect map.each_readable((_, _) => {
+    calls += 1
+    if calls == 2 { fail Stop {} }
+  }) fails Stop {}
+
+  expect calls == 2 and map.size == 5
 }
 
 test "each failure says what went wrong" {

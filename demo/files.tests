@@ -1,5 +1,6 @@
 import file_details
 import random
+import sim
 import system { FakeDisk, FakeLog, FakeStdout, FsError }
 import tasks
 import ./devices { Devices, SlowDevices }
@@ -849,6 +850,81 @@ test "given room, the finished save before it is kept too, for a device that com
   plug_back(3)
   kill_device(each(0..3))
   expect loaded_version() >= 1
+}
+
+fn names_on(device: Int) -> List<Text> { io.list_names(folder_of(device)) }
+
+test "loading from empty folders fails, and leaves them empty" {
+  for device in 0..shard_count { plug_in(device) }
+  expect load() fails CannotOpen.no_image([])
+  for device in 0..shard_count { expect names_on(device).is_empty() }
+}
+
+test "a stray file is left alone, unless its name is a number" {
+  _ = saved(flock())
+  io.save("shards/0/notes.txt", "feed the gulls")
+  io.save("shards/1/2024", "a good year for terns")
+  opened = load()
+  expect opened.number == 1 and opened.lost_shards.is_empty()
+
+  save(opened.map)
+  expect names_on(0) == ["2025.done", "notes.txt"]
+  for device in 1..shard_count { expect names_on(device) == ["2025.done"] }
+  expect io.read("shards/0/notes.txt").utf8() == "feed the gulls"
+}
+
+test "a damaged image loses its shard, until that's marked as replaced and rebuilt" {
+  _ = saved(flock())
+  Fs.files["shards/2/1.done"][30_000] ^= 1
+  damaged = load()
+  expect damaged.lost_shards == [2]
+  check_flock(damaged.map)
+
+  save(damaged.map)
+  for device in [0, 1, 3] { expect names_on(device) == ["2.done"] }
+  expect names_on(2) == ["2"] and images_on(2).is_empty()
+
+  var map = load().map
+  map.mark_replaced(2)
+  expect map.rebuild(10_000)
+  save(map)
+  for device in 0..shard_count { expect names_on(device) == ["3.done"] }
+  expect load().lost_shards.is_empty()
+  check_flock(load().map)
+}
+
+test "two saves that had no device in common can conflict" {
+  var map = ParityMap.new(2)
+  map.put("a", "1")
+  map = saved(map)
+  for device in 0..shard_count { unplug(device) }
+  map.put("a", "2")
+  _ = saved(map)
+
+  for (device, place) in [(0, 2), (1, 3)] {
+    kill_device(place)
+    io.rename("away/{device}-0", folder_of(place))
+  }
+
+  expect load() fails CannotOpen.conflict(_, _)
+}
+
+test "a stray file that's named the largest Int ends the program at the next save" {
+  sim.allow_panics(1)
+  _ = saved(small_map())
+  io.save("shards/0/9223372036854775807", "stray")
+  map = load().map
+  expect tasks.isolated(f: () => save(map)) fails tasks.StopReport { reason: :panic, .. }
+  expect answers(load().map) == ["1", "2", "3"]
+}
+
+test "a map with more shards than there are devices is saved, but only their images load" {
+  _ = saved(flock())
+  for unlisted in [4, 5] { plug_in(unlisted) }
+  save(load().map.copy_onto(6))
+  expect stored_images().size == 6
+  opened = load()
+  expect opened.number == 2 and opened.lost_shards == [4, 5] and opened.map.size == 720
 }
 
 // The rest of this file runs random histories of writes, saves, power cuts and failed devices.
