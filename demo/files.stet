@@ -1,4 +1,4 @@
-// Saves a map to a file for each shard, and opens it with one of them missing. README.md shows it.
+// Saves a map to a file for each shard, and opens it with one of them missing.
 
 import file_changes
 import io

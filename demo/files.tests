@@ -16,14 +16,6 @@ test "the demo opens its map without one file, and leaves a whole save behind" {
     == ["shards/0/2.done", "shards/1/2.done", "shards/2/2.done", "shards/3/2.done"]
 }
 
-const readme: Str = embed "../README.md"
-const program: Str = embed "files.stet"
-
-test "README.md shows the program that's tested here" {
-  (_, after_imports) = program.cut_text("const shard_count")
-  expect readme.contains(after_imports else never)
-}
-
 fn map_of(version: Int) -> ParityMap {
   var map = ParityMap.new(shard_count)
   for n in 0..12 { map.put("key {n}", "version {version}") }

@@ -1,5 +1,6 @@
 #!/bin/sh
-# Adds the package to a new program, releases that, and runs it. Run it from the project's top.
+# Adds the package to a new program, runs README.md's programs there, and then releases and runs one
+# that makes every call. Run it from the project's top.
 #
 # An importer's release proves the package's guards again, with its own hash and closures and
 # without proofs/found, so it can fail where the package's own proofs pass.
@@ -13,6 +14,15 @@ cd "$program"
 stet new . tool empty
 stet add "$package" local/paritymap
 rm -f src/main.tests
+
+mkdir -p tmp
+awk -v folder=tmp -f "$package/test/helpers/examples.awk" "$package/README.md"
+for example in tmp/*.example; do
+  cp "$example" src/main.stet
+  stet run > tmp/printed
+  diff "$example.output" tmp/printed
+done
+
 cat > src/main.stet <<'STET'
 must only panic explicitly
 

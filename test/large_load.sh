@@ -1,5 +1,5 @@
 #!/bin/sh
-# Builds README.md's program with another main, and times it on real files.
+# Builds demo/files.stet with another main, and times it on real files.
 set -eu
 
 mkdir -p tmp
