@@ -74,8 +74,9 @@ save 1 opened without shards [1]
 grey
 ```
 
-demo/files.stet is a program that stores the images in files. Its folders are for one map and one
-program at a time, and a save may remove any file there that has a number for its name.
+demo/storage/ is a program that stores the images in files, and demo/files.stet uses it. Its folders
+are for one map and one program at a time, and a save may remove any file there that has a number
+for its name.
 
 | An `Opened` has | |
 |-|-|
@@ -161,12 +162,12 @@ The limits are these:
 ### Moving to more devices or to fewer
 Load the map, copy it, and save the copy under the same name by the steps above, as in
 `save(load().map.copy_onto(6))`. From then on, use the copy. Until that save has finished, have the
-program look at every device, old and new, so set its `shard_count` to the larger number. After a
+program look at every device, old and new, so set its `device_count` to the larger number. After a
 power cut you load the map in one shape or the other, and can just start again.
 
 - **To more:** first add the new devices, empty. Each of the copy's shards needs one that works.
 - **To fewer:** the copy goes on the first devices, so number those that you're giving up last.
-  Loading doesn't mind which device an image is on. Take them away and lower `shard_count` only once
+  Loading doesn't mind which device an image is on. Take them away and lower `device_count` only once
   the save has finished, since until then they may hold entries that you need.
 
 ### What opening can't tell
