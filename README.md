@@ -74,9 +74,9 @@ save 1 opened without shards [1]
 grey
 ```
 
-demo/storage/ is a program that stores the images in files, and demo/files.stet uses it. Its folders
-are for one map and one program at a time, and a save may remove any file there that has a number
-for its name.
+demo/storage/ is a program that stores the images in files, and demo/files.stet uses it. Copy that
+folder, and change the import and the settings in its storage.stet. The devices' folders are for one
+map and one program at a time, and a save may remove any file there that has a number for its name.
 
 | An `Opened` has | |
 |-|-|
