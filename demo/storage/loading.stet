@@ -13,7 +13,7 @@ pub fn load() -> Opened {
 }
 
 fn open_safest(images: [List<u8>], done: Set<Int>) -> Opened {
-  newest = ParityMap.open("birds", images)
+  newest = ParityMap.open(map_name, images)
   if is_complete(newest, done) { return newest }
 
   // Each older save is opened from just its own images, since there may be hundreds of saves.
@@ -24,7 +24,7 @@ fn open_safest(images: [List<u8>], done: Set<Int>) -> Opened {
   inputs_of = older.group_by(((number, _)) => number)
   var saves: List<Summary> = [summarize(newest)]
   for number in reverse inputs_of.keys().sorted() {
-    opened = ParityMap.open("birds", inputs_of[number].map(((_, input)) => images[input]))
+    opened = ParityMap.open(map_name, inputs_of[number].map(((_, input)) => images[input]))
     saves.push(summarize(opened))
     if is_complete(opened, done) { break }
   }
@@ -34,7 +34,7 @@ fn open_safest(images: [List<u8>], done: Set<Int>) -> Opened {
   if safest.number == newest.number { return newest }
 
   left = older.filter(((number, _)) => number <= safest.number)
-  ParityMap.open("birds", left.map(((_, input)) => images[input]))
+  ParityMap.open(map_name, left.map(((_, input)) => images[input]))
 }
 
 // A save that lacks images may have been interrupted, unless its number is in `done`.

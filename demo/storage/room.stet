@@ -11,8 +11,8 @@ fn save_to_keep(files: [File]) -> Kept? {
   if files.all(file => file.number == files[0].number) { return none }
   opened = load() catch CannotOpen(_) { return none }
 
-  // A save that left only empty files doesn't count, since a later one may get its number.
-  stored = files.filter(file => file.back_to is not none or not is_empty(file.path))
+  // A save that left only reservations doesn't count, since a later one may get its number.
+  stored = files.filter(file => file.is_note() or not is_reservation(file.path))
   Kept {
     number: opened.number,
     is_protected: opened.missing_shards.is_empty() and opened.map.unprotected_stripes() == 0,
@@ -22,11 +22,8 @@ fn save_to_keep(files: [File]) -> Kept? {
 
 // Says on a device which saves are dropped, in place of what it said of them before.
 fn Kept.note_dropped(self, device: Int) {
-  if @last_dropped > @number {
-    io.save("{folder_of(device)}/{@last_dropped}.back-to-{@number}", "")
-  }
-
-  notes = files_on(device).filter(file => file.back_to is not none and file.number >= @number)
+  if @last_dropped > @number { io.save(note_path(device, @last_dropped, @number), "") }
+  notes = files_on(device).filter(file => file.is_note() and file.number >= @number)
   remove_all(notes.filter(note => note.number != @last_dropped or note.back_to != @number))
 }
 
@@ -35,7 +32,7 @@ fn Kept.note_dropped(self, device: Int) {
 fn Plan.make_room(self, device: Int, is_full: Bool) {
   kept = @kept else return
   files = files_on(device)
-  remove_all(files.filter(file => kept.number < file.number < @number and file.back_to is none))
+  remove_all(files.filter(file => kept.number < file.number < @number and not file.is_note()))
   if not kept.is_protected and not is_full { return }
 
   // Before the kept save takes the place of a finished one, it's marked on every device.

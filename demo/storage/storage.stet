@@ -2,7 +2,7 @@
 // storing.stet and `load` is in loading.stet, and the package's README.md gives their steps.
 //
 // To use it, copy this folder into your program. This is the only file that you need to change:
-// import the package by the name that you gave it, and say where your devices are.
+// import the package by the name that you gave it, name your map, and say where your devices are.
 
 part names, room, storing, loading
 
@@ -10,6 +10,9 @@ import file_changes
 import io
 import tasks
 import ../../paritymap { CannotOpen, Incomplete, Opened, ParityMap }
+
+// Every image carries this name, and loading passes over those that have another.
+const map_name = "birds"
 
 pub const device_count = 4
 

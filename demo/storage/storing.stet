@@ -9,10 +9,10 @@ pub fn save(map: ParityMap, accept_loss: Bool = false) {
   if lost_stripes > 0 and not accept_loss { fail Incomplete { lost_stripes } }
 
   earlier = saved_files()
-  number = (earlier.map(file => file.number).max() else 0) + 1
+  number = highest_number(earlier) + 1
   plan = Plan { number, kept: save_to_keep(earlier) }
   var spares = plan.prepare_all(map), used = List<Int>()
-  map.save("birds", number, (shard, image) => used.push(plan.store(shard, image, edit spares)))
+  map.save(map_name, number, (shard, image) => used.push(plan.store(shard, image, edit spares)))
   for device in used { mark_done(device, number) }
 
   remove_all(saved_files().filter(file => file.number < number)) catch e {
@@ -43,17 +43,8 @@ fn Plan.prepare_all(self, map: ParityMap) -> List<Int> {
 
 // Every device learns a save's number first, so it isn't used again while the first image is away.
 fn Plan.prepare(self, device: Int) {
-  folder = folder_of(device)
-  _ = file_changes.remove_temps(folder)  // A power cut can leave half an image.
-
-  // The last save's empty file is used again, so that they can't pile up.
-  latest = files_on(device).map(file => file.number).max() else 0
-  if latest < @number and is_empty("{folder}/{latest}") {
-    io.rename("{folder}/{latest}", "{folder}/{@number}")
-  } else {
-    io.save("{folder}/{@number}", "")
-  }
-
+  _ = file_changes.remove_temps(folder_of(device))  // A power cut can leave half an image.
+  reserve(device, @number)
   if @kept is some(kept) { kept.note_dropped(device) }
 }
 
@@ -76,8 +67,8 @@ fn Plan.store(self, shard: Int, image: [u8], edit spares: List<Int>) -> Int {
 
 fn Plan.write_image(self, device: Int, image: [u8]) {
   @make_room(device, is_full: false)
-  io.save("{folder_of(device)}/{@number}", image) catch io.Error { reason: :full, .. } {
+  io.save(image_path(device, @number), image) catch io.Error { reason: :full, .. } {
     @make_room(device, is_full: true)
-    io.save("{folder_of(device)}/{@number}", image)
+    io.save(image_path(device, @number), image)
   }
 }
