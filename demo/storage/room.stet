@@ -2,9 +2,12 @@
 
 part of storage
 
-// The save that loads now, which the next one keeps when it makes room. The saves after it are
-// dropped, up to `last_dropped`.
-data Kept { number: Int, is_protected: Bool, last_dropped: Int }
+// The save that loads now, which the next one keeps when it makes room.
+data Kept {
+  number: Int,
+  can_spare_a_device: Bool,  // It misses no image, and its map is protected.
+  last_dropped: Int,         // The saves after it are dropped, up to this one.
+}
 
 // Returns none if there's just one save, or if none opens.
 fn save_to_keep(files: [File]) -> Kept? {
@@ -15,7 +18,7 @@ fn save_to_keep(files: [File]) -> Kept? {
   stored = files.filter(file => file.is_note() or not is_reservation(file.path))
   Kept {
     number: opened.number,
-    is_protected: opened.missing_shards.is_empty() and opened.map.unprotected_stripes() == 0,
+    can_spare_a_device: opened.missing_shards.is_empty() and opened.map.unprotected_stripes() == 0,
     last_dropped: stored.map(file => file.number).max() else opened.number,
   }
 }
@@ -27,23 +30,40 @@ fn Kept.note_dropped(self, device: Int) {
   remove_all(notes.filter(note => note.number != @last_dropped or note.back_to != @number))
 }
 
-// The saves before the kept one may be needed if a device comes back, so they stay unless it's
-// protected or this device is full.
-fn Plan.make_room(self, device: Int, is_full: Bool) {
+// The saves before the kept one may be needed if a device comes back, so they stay if it can't
+// spare a device.
+fn Plan.make_room(self, device: Int) {
   kept = @kept else return
   files = files_on(device)
-  remove_all(files.filter(file => kept.number < file.number < @number and not file.is_note()))
-  if not kept.is_protected and not is_full { return }
+  kept.remove_later_saves(files, @number)
+  if kept.can_spare_a_device { kept.remove_earlier_saves(files) }
+}
 
-  // Before the kept save takes the place of a finished one, it's marked on every device.
-  older = files.filter(file => file.number < kept.number)
-  if older.any(file => file.is_done) {
-    for other in 0..device_count {
-      mark_done(other, kept.number) catch e {
-        if e.reason is not :missing { pass_over(e) }
-      }
+// A full device keeps just the save that loads. README.md says what that can cost in an outage.
+fn Plan.clear_full_device(self, device: Int) {
+  kept = @kept else return
+  files = files_on(device)
+  kept.remove_later_saves(files, @number)
+  kept.remove_earlier_saves(files)
+}
+
+// The notes about those saves stay, and so does the new save's reservation.
+fn Kept.remove_later_saves(self, files: [File], new_number: Int) {
+  remove_all(files.filter(file => @number < file.number < new_number and not file.is_note()))
+}
+
+// Before the kept save takes the place of a finished one, it's marked on every device.
+fn Kept.remove_earlier_saves(self, files: [File]) {
+  earlier = files.filter(file => file.number < @number)
+  if earlier.any(file => file.is_done) { @mark_on_every_device() }
+  remove_all(earlier)
+}
+
+// A device may have no image of it, or one that's already marked.
+fn Kept.mark_on_every_device(self) {
+  for device in 0..device_count {
+    mark_done(device, @number) catch e {
+      if e.reason is not :missing { pass_over(e) }
     }
   }
-
-  remove_all(older)
 }

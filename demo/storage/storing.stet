@@ -66,9 +66,9 @@ fn Plan.store(self, shard: Int, image: [u8], edit spares: List<Int>) -> Int {
 }
 
 fn Plan.write_image(self, device: Int, image: [u8]) {
-  @make_room(device, is_full: false)
+  @make_room(device)
   io.save(image_path(device, @number), image) catch io.Error { reason: :full, .. } {
-    @make_room(device, is_full: true)
+    @clear_full_device(device)
     io.save(image_path(device, @number), image)
   }
 }
