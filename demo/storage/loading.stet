@@ -22,15 +22,15 @@ fn open_safest(images: [List<u8>], done: Set<Int>) -> Opened {
   })
 
   inputs_of = older.group_by(((number, _)) => number)
-  var saves: List<Summary> = [summarize(newest)]
+  var saves: List<Summary> = [summarize(newest, done)]
   for number in reverse inputs_of.keys().sorted() {
     opened = ParityMap.open(map_name, inputs_of[number].map(((_, input)) => images[input]))
-    saves.push(summarize(opened))
+    saves.push(summarize(opened, done))
     if is_complete(opened, done) { break }
   }
 
   var safest = saves.pop() else never
-  for newer in reverse saves { safest = safer(newer, safest, done) }
+  for newer in reverse saves { safest = safer(newer, safest) }
   if safest.number == newest.number { return newest }
 
   left = older.filter(((number, _)) => number <= safest.number)
@@ -42,18 +42,26 @@ fn is_complete(opened: Opened, done: Set<Int>) -> Bool {
   done.has(opened.number) or opened.missing_shards.is_empty()
 }
 
-// What loading compares saves by, so that it needn't hold a map for each.
-data Summary { number: Int, missing: Int, has_lost_stripes: Bool }
-
-fn summarize(opened: Opened) -> Summary {
-  has_lost_stripes = not opened.map.lost_stripes().is_empty()
-  Summary { number: opened.number, missing: opened.missing_shards.size, has_lost_stripes }
+// With no marks at all, nothing says which saves finished. Then one that misses several images may
+// be just what's left on a device that was away.
+fn may_be_leftover(opened: Opened, done: Set<Int>) -> Bool {
+  done.is_empty() and opened.missing_shards.size > 1
 }
 
-fn safer(newer: Summary, older: Summary, done: Set<Int>) -> Summary {
-  if older.missing < newer.missing { return older }
-  if not newer.has_lost_stripes { return newer }
+// What loading compares saves by, so that it needn't hold a map for each.
+data Summary { number: Int, missing: Int, has_lost_stripes: Bool, may_be_leftover: Bool }
 
-  // With no marks, a save that misses several may be just what's left on a device that was away.
-  if done.is_empty() and older.missing > 1 { newer } else { older }
+fn summarize(opened: Opened, done: Set<Int>) -> Summary {
+  Summary {
+    number: opened.number,
+    missing: opened.missing_shards.size,
+    has_lost_stripes: not opened.map.lost_stripes().is_empty(),
+    may_be_leftover: may_be_leftover(opened, done),
+  }
+}
+
+// The newer save may have been interrupted, so it gives way if it's in worse shape.
+fn safer(newer: Summary, older: Summary) -> Summary {
+  if older.missing < newer.missing { return older }
+  if newer.has_lost_stripes and not older.may_be_leftover { older } else { newer }
 }
