@@ -14,7 +14,7 @@ fn map_of(version: Int) -> ParityMap {
 }
 
 // Cuts the power after some syncs, and says whether the save had finished by then.
-fn save_until_power_cut(version: Int, syncs: Int) -> Bool {
+fn save_for_syncs(version: Int, syncs: Int) -> Bool {
   Fs.syncs_before_failure = syncs
   var is_finished = true
   save(map_of(version)) catch _ { is_finished = false }
@@ -32,13 +32,13 @@ fn loaded_version() -> Int {
 }
 
 test "two power cuts during saves, and then a dead device, cost no finished save" {
-  for shard in 0..device_count { io.make_folders(folder_of(shard)) }
+  for device in 0..device_count { io.make_folders(folder_of(device)) }
   save(map_of(1))
   var last_finished = 1
   for version in 2..=3 {
     max_syncs = if version == 2 { 32 } else { 48 }  // The later save has to make room too.
     syncs = each(0..=max_syncs)
-    is_finished = save_until_power_cut(version, syncs)
+    is_finished = save_for_syncs(version, syncs)
     if is_finished { last_finished = version }
     expect (is_finished or syncs < max_syncs) and (not is_finished or syncs > 0)
     expect loaded_version() >= last_finished
@@ -48,16 +48,16 @@ test "two power cuts during saves, and then a dead device, cost no finished save
   expect loaded_version() >= last_finished
 }
 
-// Gives a shard a working device, which is empty unless it already had one.
-fn plug_in(shard: Int) { io.make_folders(folder_of(shard)) }
+// Gives a folder a working device, which is empty unless it already had one.
+fn plug_in(device: Int) { io.make_folders(folder_of(device)) }
 
-fn has_device(shard: Int) -> Bool { Fs.is_folder("shards/{shard}") }
+fn has_device(device: Int) -> Bool { Fs.is_folder("shards/{device}") }
 
-fn kill_device(shard: Int) { io.remove_tree(folder_of(shard)) }
+fn kill_device(device: Int) { io.remove_tree(folder_of(device)) }
 
 // The first save of a map, on new devices.
 fn saved(take map: ParityMap) -> ParityMap {
-  for shard in 0..device_count { plug_in(shard) }
+  for device in 0..device_count { plug_in(device) }
   save(map)
   map
 }
@@ -144,7 +144,7 @@ test "a power cut before a replaced shard is rebuilt costs nothing" {
   expect opened.number == 1 and answers(opened.map) == ["1", "2", "3"]
 }
 
-test "nor does a second power cut, and the next whole save is all that's left" {
+test "two power cuts in an outage cost nothing, and the next whole save is all that's left" {
   save_for_images(small_map_in_outage(), 2)
   save_for_images(load().map, 2)
   var map = load().map
@@ -198,12 +198,12 @@ test "whichever devices have died, a power cut costs no more than they did" {
   var map = saved(map_of(1))
   dead = [0, 1, 2, 3].filter(_ => each(false, true))
   if dead.size == device_count { return }
-  for shard in dead {
-    kill_device(shard)
-    map.mark_lost(shard)
+  for device in dead {
+    kill_device(device)
+    map.mark_lost(device)
     if each(false, true) {
-      plug_in(shard)
-      map.mark_replaced(shard)
+      plug_in(device)
+      map.mark_replaced(device)
     }
   }
 
@@ -229,12 +229,12 @@ test "a save finishes while a lost shard's device can be read but not changed" {
   expect Fs.files.size == device_count and answers(load().map) == ["new", "2", "3"]
 }
 
-fn unplug(shard: Int, label: Int = 0) {
+fn unplug(device: Int, label: Int = 0) {
   io.make_folders("away")
-  io.rename(folder_of(shard), "away/{shard}-{label}")
+  io.rename(folder_of(device), "away/{device}-{label}")
 }
 
-fn plug_back(shard: Int, label: Int = 0) { io.rename("away/{shard}-{label}", folder_of(shard)) }
+fn plug_back(device: Int, label: Int = 0) { io.rename("away/{device}-{label}", folder_of(device)) }
 
 test "an empty save on a device that was away doesn't hide a later one's losses" {
   _ = saved(ParityMap.new(device_count))
@@ -250,7 +250,7 @@ test "an empty save on a device that was away doesn't hide a later one's losses"
   expect load().number == 2 and answers(load().map).all(said => said == "possibly lost")
 }
 
-test "nor does a save on two shards, though one of its images has all of its entries" {
+test "an old two-shard save on a device that was away doesn't win, though it has every entry" {
   var map = ParityMap.new(device_count)
   for shard in [2, 3] { map.mark_lost(shard) }
   map.put("a", "old")
@@ -263,23 +263,23 @@ test "nor does a save on two shards, though one of its images has all of its ent
   save(map)
   plug_back(1)
 
-  for shard in [2, 3] { kill_device(shard) }
+  for device in [2, 3] { kill_device(device) }
   expect load().number == 2 and answer(load().map, "a") != "old"
 }
 
 // The images are those that a power cut would leave if device 0 had been replaced, and only its
 // image of save 2 had been stored. Then save 1 would be the one to load.
-test "nor does a save whose devices come back in place of the ones that replaced them" {
+test "an old save doesn't win when its devices come back in place of their replacements" {
   map = saved(small_map())
-  for shard in 1..4 {
-    unplug(shard)
-    plug_in(shard)
+  for device in 1..4 {
+    unplug(device)
+    plug_in(device)
   }
 
   save(map)
-  for shard in 1..4 {
-    kill_device(shard)
-    plug_back(shard)
+  for device in 1..4 {
+    kill_device(device)
+    plug_back(device)
   }
 
   expect load().number == 2
@@ -323,16 +323,16 @@ test "unmarked files load after a power cut in an outage, and the next save repl
   expect answers(load().map) == ["1", "2", "3"]
 }
 
-test "among unmarked files too, what a device that was away brings back is passed over" {
+test "among unmarked files, what a device that was away brings back is passed over" {
   store_unmarked(ParityMap.new(device_count), 1)
-  for shard in [0, 2, 3] { io.remove("shards/{shard}/1") }
+  for device in [0, 2, 3] { io.remove("shards/{device}/1") }
   var map = small_map()
   map.mark_lost(1)
   if each(false, true) { map.mark_replaced(1) }
   store_unmarked(map, 2)
   io.remove("shards/1/2")
-  for shard in [3, 2] {
-    kill_device(shard)
+  for device in [3, 2] {
+    kill_device(device)
     expect load().number == 2
   }
 }
@@ -359,7 +359,7 @@ test "any device can be given up, by numbering it last before the move" {
   io.rename(folder_of(3), folder_of(1))
   io.rename("away/1-0", folder_of(3))
   save(load().map.copy_onto(3))
-  for shard in [3, each(0..3)] { kill_device(shard) }
+  for device in [3, each(0..3)] { kill_device(device) }
   expect loaded_version() == 1
 }
 
@@ -398,7 +398,7 @@ test "a map that has lost entries isn't saved, so they load once their devices a
   check_flock(load().map)
 }
 
-test "a save that accepts the loss goes ahead" {
+test "a map that has lost entries is saved if the caller accepts the loss" {
   _ = saved(flock())
   for device in [1, 2] { unplug(device) }
   save(load().map, accept_loss: true)
@@ -519,7 +519,7 @@ fn load_plainly(images: [List<u8>], done: Set<Int>) -> Opened {
   if is_kept { newer } else { older }
 }
 
-test "whatever the saves, loading gives what the steps do" (seed: u32) {
+test "whatever the saves, loading gives what README.md's steps do" (seed: u32) {
   var rng = random.new(seed)
   saves = rng.between(1, 8)
   scatter_saves(edit rng, saves, rng.below(saves))
@@ -640,7 +640,7 @@ test "with room for less than two images, a save says that the disk is full and 
   }
 }
 
-test "a save says so too if it's a lost shard's device that has no room" {
+test "a save says that the disk is full if it's a lost shard's device that has no room" {
   _ = saved(flock())
   kill_device(1)
   renumber(3, 1)
@@ -680,12 +680,12 @@ test "with room for two images, a save finishes after a power cut at any point o
   check_power_cuts(12, room_for_two_images(flock(12)), [each(0..=66), each(0..=max_changes)])
 }
 
-test "so does the flock's" {
+test "on small devices, a save of 1,200 entries finishes after power cuts in the last two" {
   set_time_limit(120s)
   check_power_cuts(1200, 130_000, [6 * each(0..=11), 10 * each(0..=max_changes / 10)])
 }
 
-test "so does the first save" {
+test "with room for two images, the first save finishes after three power cuts" {
   map = flock(12)
   for device in 0..device_count { plug_in(device) }
   with Disk = Devices { room: room_for_two_images(map) } {
@@ -707,7 +707,7 @@ test "power cuts leave a device with two images at most, and few files" (seed: u
   }
 }
 
-test "nor do empty files pile up if the cuts all come at one point, even in the first save" {
+test "empty files don't pile up if power cuts all come at one point, even in the first save" {
   for device in 0..device_count { plug_in(device) }
   if each(false, true) { save(small_map()) }
   changes = each(0..=max_changes)
@@ -742,7 +742,7 @@ test "a save whose only mark is on a device that's away outlasts a power cut in 
   check_flock(load().map)
 }
 
-test "nor does such a mark cost an entry if it's the save before that loads without it" {
+test "a dropped save's mark costs no entry when it comes back on a device that was away" {
   var map = map_of(1)
   map.mark_lost(0)
   expect map.rebuild(100)
@@ -825,7 +825,7 @@ test "a power cut in an outage doesn't take back an unfinished save that has loa
   }
 }
 
-test "given room, the finished save before it is kept too, for a device that comes back" {
+test "given room, the finished save before the one that loads is kept for a device's return" {
   unplug_after_unfinished_save()
   var map = load().map
   expect map.rebuild(100)
@@ -922,7 +922,7 @@ type History {
   saves: List<State> = [],
   // The devices that have failed since a protected map was last saved.
   failures: Int = 0,
-  // The shard and the label of each device that has failed and could come back.
+  // The number and the label of each device that has failed and could come back.
   away: List<(Int, Int)> = [],
   next_label: Int = 0,
   // Whether the map is sometimes copied onto another number of the devices.
@@ -947,7 +947,7 @@ fn History.new(seed: u32) -> History {
     for shard in 0..device_count { history.state.map.mark_replaced(shard) }
   }
 
-  for shard in 0..device_count { plug_in(shard) }
+  for device in 0..device_count { plug_in(device) }
   history.save()
   history
 }
@@ -979,7 +979,7 @@ fn History.move(edit self) {
   if not @state.map.lost_stripes().is_empty() { return }
   @state.map = @state.map.copy_onto(@rng.between(2, device_count), @rng.between(1, 3))
   @state.lost_shards.clear()
-  for shard in 0..shards_of(@state.map) { plug_in(shard) }
+  for device in 0..shards_of(@state.map) { plug_in(device) }
 }
 
 fn History.rebuild(edit self) {
@@ -988,15 +988,15 @@ fn History.rebuild(edit self) {
   }
 }
 
-fn History.fail_device(edit self, shard: Int) {
-  if not has_device(shard) { return }
-  unplug(shard, @next_label)
-  @away.push((shard, @next_label))
+fn History.fail_device(edit self, device: Int) {
+  if not has_device(device) { return }
+  unplug(device, @next_label)
+  @away.push((device, @next_label))
   @next_label += 1
   @failures += 1
-  if shard >= shards_of(@state.map) { return }
-  @state.map.mark_lost(shard)
-  @state.lost_shards.add(shard)
+  if device >= shards_of(@state.map) { return }
+  @state.map.mark_lost(device)
+  @state.lost_shards.add(device)
 }
 
 // It takes the place of any device that has replaced it. Its shard stays marked as lost.
@@ -1004,16 +1004,16 @@ fn History.bring_back_device(edit self, steady: Int? = none) {
   if @away.is_empty() { return }
   at = @rng.below(@away.size)
   if @away[at].0 == steady { return }  // After a shuffle, that device may be in its place.
-  (shard, label) = @away.remove(at)
-  @fail_device(shard)
-  plug_back(shard, label)
+  (device, label) = @away.remove(at)
+  @fail_device(device)
+  plug_back(device, label)
 }
 
-fn History.replace(edit self, shard: Int) {
-  plug_in(shard)
-  if shard >= shards_of(@state.map) { return }
-  @state.map.mark_replaced(shard)
-  @state.lost_shards.swap_remove(shard)
+fn History.replace(edit self, device: Int) {
+  plug_in(device)
+  if device >= shards_of(@state.map) { return }
+  @state.map.mark_replaced(device)
+  @state.lost_shards.swap_remove(device)
 }
 
 // Returns the new number of each device, dead or not.
@@ -1035,9 +1035,9 @@ fn History.shuffle_devices(edit self) -> List<Int> {
 
 // Adds devices only until there's one for each live shard, whatever their numbers are.
 fn History.add_devices(self) {
-  shards = List.filled_by(shards_of(@state.map), shard => shard)
-  for shard in shards {
-    if shards.count(device => has_device(device)) < @live_shards() { plug_in(shard) }
+  devices = List.filled_by(shards_of(@state.map), device => device)
+  for device in devices {
+    if devices.count(other => has_device(other)) < @live_shards() { plug_in(device) }
   }
 }
 
@@ -1143,18 +1143,18 @@ test "with one failed device since a protected save, no power cuts cost an entry
   history.run_with_one_failure()
 }
 
-test "nor do they when the map moves between numbers of devices" (seed: u32) {
+test "no power cuts cost an entry when the map moves between numbers of devices" (seed: u32) {
   var history = History { ..History.new(seed), has_moves: true }
   history.run_with_one_failure()
 }
 
-test "nor when the devices come up in any order" (seed: u32) {
+test "no power cuts cost an entry when the devices come up in any order" (seed: u32) {
   var history = History { ..History.new(seed), has_shuffles: true }
   history.has_moves = history.rng.chance(0.5)
   history.run_with_one_failure()
 }
 
-test "nor on devices that have room for just two images" (seed: u32) {
+test "no power cuts cost an entry on devices that have room for just two images" (seed: u32) {
   var history = History { ..History.new(seed), has_small_devices: true }
   history.has_moves = history.rng.chance(0.5)
   history.has_shuffles = history.rng.chance(0.5)
@@ -1167,8 +1167,8 @@ fn History.run_with_steady_device(edit self, first_number: Int) {
   for _ in 0..80 {
     is_cut = @rng.chance(0.3)
     if is_cut { @save_until_power_cut() } else { @go_on() }
-    for shard in 0..device_count {
-      if shard != steady and @rng.chance(0.1) { @fail_device(shard) }
+    for device in 0..device_count {
+      if device != steady and @rng.chance(0.1) { @fail_device(device) }
       if @rng.chance(0.05) { @bring_back_device(steady) }
     }
 
@@ -1188,19 +1188,19 @@ test "however the other devices come and go, no old save replaces a finished one
 }
 
 // Every shape has shards 0 and 1.
-test "nor does an old save that has another number of shards" (seed: u32) {
+test "no old save that has another number of shards replaces a finished one" (seed: u32) {
   var history = History { ..History.new(seed), has_moves: true }
   steady = history.rng.below(2)
   history.run_with_steady_device(steady)
 }
 
-test "nor does one when the devices come up in any order" (seed: u32) {
+test "no old save replaces a finished one when the devices come up in any order" (seed: u32) {
   var history = History { ..History.new(seed), has_shuffles: true }
   steady = history.rng.below(device_count)
   history.run_with_steady_device(steady)
 }
 
-test "nor does one on devices that have room for just two images" (seed: u32) {
+test "no old save replaces a finished one on devices with room for just two images" (seed: u32) {
   var history = History { ..History.new(seed), has_small_devices: true }
   history.has_shuffles = history.rng.chance(0.5)
   steady = history.rng.below(device_count)
