@@ -2,16 +2,18 @@ import file_details
 import random
 import sim
 import system { FakeDisk, FakeLog, FsError }
-import tasks
-import ../devices { Devices, SlowDevices }
+import ../tests/helpers/devices {
+  Devices, SlowDevices, has_device, images_on, kill_device, names_on, plug_back, plug_in, renumber,
+  stored_images, unplug,
+}
+import ../tests/helpers/maps {
+  answer, answers, check_flock, flock, images_of, map_of, room_for_two_images, shards_of, small_map,
+}
+import ../tests/helpers/saves {
+  loaded_version, max_changes, save_for_changes, save_for_images, saved, store_unmarked,
+}
 
 with Fs, Disk, FileInfo, FileControl = FakeDisk.new(), Log = FakeLog.new()
-
-fn map_of(version: Int) -> ParityMap {
-  var map = ParityMap.new(device_count)
-  for n in 0..12 { map.put("key {n}", "version {version}") }
-  map
-}
 
 // Cuts the power after some syncs, and says whether the save had finished by then.
 fn save_for_syncs(version: Int, syncs: Int) -> Bool {
@@ -21,14 +23,6 @@ fn save_for_syncs(version: Int, syncs: Int) -> Bool {
   Disk.restart(syncs)
   Fs.syncs_before_failure = none
   is_finished
-}
-
-// It fails unless every entry is there, and all are of one version.
-fn loaded_version() -> Int {
-  map = load().map
-  version = [1, 2, 3].first_where(n => map.get("key 0")?.utf8() == "version {n}") else 0
-  for n in 0..12 { expect map.get("key {n}")?.utf8() == "version {version}" }
-  version
 }
 
 test "two power cuts during saves, and then a dead device, cost no finished save" {
@@ -47,63 +41,6 @@ test "two power cuts during saves, and then a dead device, cost no finished save
   io.remove_tree(folder_of(each(0..device_count)))
   expect loaded_version() >= last_finished
 }
-
-// Gives a folder a working device, which is empty unless it already had one.
-fn plug_in(device: Int) { io.make_folders(folder_of(device)) }
-
-fn has_device(device: Int) -> Bool { Fs.is_folder("shards/{device}") }
-
-fn kill_device(device: Int) { io.remove_tree(folder_of(device)) }
-
-// The first save of a map, on new devices.
-fn saved(take map: ParityMap) -> ParityMap {
-  for device in 0..device_count { plug_in(device) }
-  save(map)
-  map
-}
-
-fn stored_images() -> List<List<u8>> {
-  Fs.files.filter_map((path, bytes) => {
-    is_stored = path.starts_with("shards/") and not path.contains("/.") and not bytes.is_empty()
-    if is_stored { some(copy bytes) } else { none }
-  })
-}
-
-// Cuts the power after some changes to the disk, and says whether the save had finished by then.
-fn save_for_changes(map: ParityMap, changes: Int, seed: Int, accept_loss: Bool = false) -> Bool {
-  Fs.power_loss_after = changes
-  var is_finished = true
-  save(map, accept_loss) catch io.Error(_) { is_finished = false }
-  Fs.restart(seed)
-  is_finished
-}
-
-// Cuts the power as soon as this many of the save's images are stored.
-fn save_for_images(map: ParityMap, images: Int) {
-  files = copy Fs.files
-  earlier = stored_images()
-  for changes in 0..=max_changes {
-    Fs.files = copy files
-    _ = save_for_changes(map, changes, 0)
-    if stored_images().count(image => not earlier.has(image)) == images { return }
-  }
-
-  panic("the save never had {images} images")
-}
-
-// Its one stripe has its parity on shard 0, "a" on shard 1, "b" on shard 2 and "c" on shard 3.
-fn small_map() -> ParityMap {
-  var map = ParityMap.new(device_count)
-  for (key, value) in [("a", "1"), ("b", "2"), ("c", "3")] { map.put(key, value) }
-  map
-}
-
-fn answer(map: ParityMap, key: Str) -> Text {
-  value = map.get(key) catch _ { return "possibly lost" }
-  value?.utf8_lossy() else "absent"
-}
-
-fn answers(map: ParityMap) -> List<Text> { ["a", "b", "c"].map(key => answer(map, key)) }
 
 fn small_map_in_outage() -> ParityMap {
   var map = saved(small_map())
@@ -229,13 +166,6 @@ test "a save finishes while a lost shard's device can be read but not changed" {
   expect Fs.files.size == device_count and answers(load().map) == ["new", "2", "3"]
 }
 
-fn unplug(device: Int, label: Int = 0) {
-  io.make_folders("away")
-  io.rename(folder_of(device), "away/{device}-{label}")
-}
-
-fn plug_back(device: Int, label: Int = 0) { io.rename("away/{device}-{label}", folder_of(device)) }
-
 test "an empty save on a device that was away doesn't hide a later one's losses" {
   _ = saved(ParityMap.new(device_count))
   var map = small_map()
@@ -297,15 +227,6 @@ test "a device that was away with the only image of an interrupted save can come
   expect load().number == number and answers(load().map) == ["new", "2", "3"]
 }
 
-// Stores a save's first few images, as the program did before it marked them as done.
-fn store_unmarked(map: ParityMap, number: Int, images: Int = device_count) {
-  var stored = 0
-  map.save("birds", number, (shard, image) => {
-    if stored < images { Fs.write_file("shards/{shard}/{number}", image) }
-    stored += 1
-  })
-}
-
 test "unmarked files load after a power cut in an outage, and the next save replaces them" {
   var map = small_map()
   store_unmarked(map, 1)
@@ -336,8 +257,6 @@ test "among unmarked files, what a device that was away brings back is passed ov
     expect load().number == 2
   }
 }
-
-fn shards_of(map: ParityMap) -> Int { map.usage().bytes_by_shard.size }
 
 fn saved_on(shards: Int) -> ParityMap { saved(map_of(1).copy_onto(shards)) }
 
@@ -370,18 +289,6 @@ test "a power cut during a move, and then a dead device, cost nothing" {
   kill_device(each(0..device_count))
   expect loaded_version() == 1
   expect shards_of(load().map) == after or (shards_of(load().map) == before and not is_finished)
-}
-
-// Its keys have 16 bytes and its values 100, so 1,200 entries make images of about 61,200 bytes.
-fn flock(entries: Int = 1200) -> ParityMap {
-  var map = ParityMap.new(device_count)
-  for n in 0..entries { map.put("key {n.zero_pad(12)}", n.zero_pad(100)) }
-  map
-}
-
-fn check_flock(map: ParityMap, entries: Int = 1200) {
-  expect map.size == entries
-  expect every n in 0..entries { answer(map, "key {n.zero_pad(12)}") == n.zero_pad(100) }
 }
 
 test "a map that has lost entries isn't saved, so they load once their devices are back" {
@@ -532,13 +439,6 @@ test "whatever the saves, loading gives what README.md's steps do" (seed: u32) {
   expect images_of(opened.map) == images_of(expected.map)
 }
 
-fn renumber(from: Int, to: Int) { io.rename(folder_of(from), folder_of(to)) }
-
-// The names of the files that aren't empty.
-fn images_on(device: Int) -> List<Text> {
-  io.list(folder_of(device)).filter(entry => entry.stat.size > 0).map(entry => entry.name)
-}
-
 test "a save finishes when one device has died and the others are renumbered" {
   _ = saved(flock())
   kill_device(1)
@@ -650,13 +550,6 @@ test "a save says that the disk is full if it's a lost shard's device that has n
   }
 
   check_flock(load().map)
-}
-
-// No save in these tests makes more changes to the disk, so cuts up to here are at every point.
-const max_changes = 110
-
-fn room_for_two_images(map: ParityMap) -> Int {
-  2 * (images_of(map).map(image => image.size).max() else 0)
 }
 
 fn check_power_cuts(entries: Int, room: Int, cuts: [Int]) {
@@ -834,8 +727,6 @@ test "given room, the finished save before the one that loads is kept for a devi
   kill_device(each(0..3))
   expect loaded_version() >= 1
 }
-
-fn names_on(device: Int) -> List<Text> { io.list_names(folder_of(device)) }
 
 test "loading from empty folders fails, and leaves them empty" {
   for device in 0..device_count { plug_in(device) }
@@ -1074,12 +965,6 @@ fn History.save_until_power_cut(edit self) {
   }
 
   if is_finished { @note_finished_save() } else { @saves.push(@state) }
-}
-
-fn images_of(map: ParityMap) -> List<List<u8>> {
-  var images = List<List<u8>>()
-  map.save("birds", 0, (_, image) => images.push(copy image))
-  images
 }
 
 fn State.is_opened_as(self, opened: Opened) -> Bool {

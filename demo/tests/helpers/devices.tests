@@ -1,9 +1,45 @@
-// Wrappers that make the fake disk's folders behave more like devices.
+// Makes the fake disk's folders behave like devices, which come and go, fill up and are slow.
 
+import io
 import system { At, FakeDisk, OpenFile }
 import tasks
+import ../../storage/storage { folder_of }
 
 with Fs, Disk, FileInfo, FileControl = FakeDisk.new()
+
+// Gives a folder a working device, which is empty unless it already had one.
+pub fn plug_in(device: Int) { io.make_folders(folder_of(device)) }
+
+pub fn has_device(device: Int) -> Bool { Fs.is_folder("shards/{device}") }
+
+pub fn kill_device(device: Int) { io.remove_tree(folder_of(device)) }
+
+// Takes a device away. The label tells it from others that were taken from the same folder.
+pub fn unplug(device: Int, label: Int = 0) {
+  io.make_folders("away")
+  io.rename(folder_of(device), "away/{device}-{label}")
+}
+
+pub fn plug_back(device: Int, label: Int = 0) {
+  io.rename("away/{device}-{label}", folder_of(device))
+}
+
+pub fn renumber(from: Int, to: Int) { io.rename(folder_of(from), folder_of(to)) }
+
+pub fn names_on(device: Int) -> List<Text> { io.list_names(folder_of(device)) }
+
+// The names of the files that aren't empty.
+pub fn images_on(device: Int) -> List<Text> {
+  io.list(folder_of(device)).filter(entry => entry.stat.size > 0).map(entry => entry.name)
+}
+
+// The images on every device, without the empty files and the half-written ones.
+pub fn stored_images() -> List<List<u8>> {
+  Fs.files.filter_map((path, bytes) => {
+    is_stored = path.starts_with("shards/") and not path.contains("/.") and not bytes.is_empty()
+    if is_stored { some(copy bytes) } else { none }
+  })
+}
 
 // Each listing and each read takes this long.
 pub data SlowDevices { delay: Duration }
