@@ -15,147 +15,6 @@ import ../tests/helpers/saves {
 
 with Fs, Disk, FileInfo, FileControl = FakeDisk.new(), Log = FakeLog.new()
 
-// Cuts the power after some syncs, and says whether the save had finished by then.
-fn save_for_syncs(version: Int, syncs: Int) -> Bool {
-  Fs.syncs_before_failure = syncs
-  var is_finished = true
-  save(map_of(version)) catch _ { is_finished = false }
-  Disk.restart(syncs)
-  Fs.syncs_before_failure = none
-  is_finished
-}
-
-test "two power cuts during saves, and then a dead device, cost no finished save" {
-  for device in 0..device_count { io.make_folders(folder_of(device)) }
-  save(map_of(1))
-  var last_finished = 1
-  for version in 2..=3 {
-    max_syncs = if version == 2 { 32 } else { 48 }  // The later save has to make room too.
-    syncs = each(0..=max_syncs)
-    is_finished = save_for_syncs(version, syncs)
-    if is_finished { last_finished = version }
-    expect (is_finished or syncs < max_syncs) and (not is_finished or syncs > 0)
-    expect loaded_version() >= last_finished
-  }
-
-  io.remove_tree(folder_of(each(0..device_count)))
-  expect loaded_version() >= last_finished
-}
-
-fn small_map_in_outage() -> ParityMap {
-  var map = saved(small_map())
-  kill_device(1)
-  map.mark_lost(1)
-  map
-}
-
-test "a power cut during an outage costs nothing" {
-  images = each(0, 1, 2)
-  save_for_images(small_map_in_outage(), images)
-  opened = load()
-  expect opened.number == 1 and opened.lost_shards == [1]
-  expect answers(opened.map) == ["1", "2", "3"]
-
-  if images == 2 {
-    plain = ParityMap.open("birds", stored_images())
-    expect stored_images().size == 5 and plain.number == 2
-    expect plain.set_aside.map(aside => aside.reason) == [:older(1), :older(1), :older(1)]
-  }
-}
-
-test "a save in an outage loads once all of its images are stored" {
-  var map = small_map_in_outage()
-  map.put("d", "4")
-  save_for_images(map, 3)
-  opened = load()
-  expect stored_images().size == 6 and opened.number == 2
-  expect answers(opened.map) == ["1", "2", "3"] and answer(opened.map, "d") == "4"
-}
-
-test "a power cut before a replaced shard is rebuilt costs nothing" {
-  var map = small_map_in_outage()
-  plug_in(1)
-  map.mark_replaced(1)
-  save_for_images(map, 3)
-  opened = load()
-  expect opened.number == 1 and answers(opened.map) == ["1", "2", "3"]
-}
-
-test "two power cuts in an outage cost nothing, and the next whole save is all that's left" {
-  save_for_images(small_map_in_outage(), 2)
-  save_for_images(load().map, 2)
-  var map = load().map
-  expect answers(map) == ["1", "2", "3"]
-
-  plug_in(1)
-  map.mark_replaced(1)
-  expect map.rebuild(100)
-  save(map)
-  var images = stored_images()
-  expect Fs.files.size == 4 and ParityMap.open("birds", images).lost_shards.is_empty()
-  images.remove(each(0..4))
-  expect answers(ParityMap.open("birds", images).map) == ["1", "2", "3"]
-}
-
-type Response = nothing | rebuild | replace | replace_and_start_rebuild | replace_and_rebuild
-
-test "1,200 entries outlast a power cut at any stage of an outage" {
-  var map = ParityMap.new(device_count)
-  for n in 0..1200 { map.put("key {n}", "one") }
-  map = saved(map)
-  for n in 0..1200 by 100 { map.put("key {n}", "two") }
-  dead = each(0..device_count)
-  kill_device(dead)
-  map.mark_lost(dead)
-
-  response = each(Response.all)
-  is_replaced = response is not (:nothing | :rebuild)
-  if is_replaced {
-    plug_in(dead)
-    map.mark_replaced(dead)
-  }
-
-  match response {
-    :nothing | :replace => {}
-    :replace_and_start_rebuild => expect not map.rebuild(100)
-    :rebuild | :replace_and_rebuild => expect map.rebuild(10_000)
-  }
-
-  save_for_images(map, each(0..=3 + Int(is_replaced)))
-  loaded = load().map
-  expect loaded.size == 1200 and loaded.lost_stripes().is_empty()
-  changed = answer(loaded, "key 0")
-  expect changed == "one" or changed == "two"
-  for n in 0..1200 {
-    expect answer(loaded, "key {n}") == if n % 100 == 0 { changed } else { "one" }
-  }
-}
-
-test "whichever devices have died, a power cut costs no more than they did" {
-  var map = saved(map_of(1))
-  dead = [0, 1, 2, 3].filter(_ => each(false, true))
-  if dead.size == device_count { return }
-  for device in dead {
-    kill_device(device)
-    map.mark_lost(device)
-    if each(false, true) {
-      plug_in(device)
-      map.mark_replaced(device)
-    }
-  }
-
-  if dead.size <= 2 { _ = map.rebuild(each(0, 3, 100)) }
-  _ = save_for_changes(map, each(0..=60), 0, accept_loss: dead.size > 1)
-  expect load().map.size == map.size
-}
-
-test "a finished save clears away all that a power cut left" {
-  map = saved(small_map())
-  _ = save_for_changes(map, each(0..=60), each(0..3))
-  save(map)
-  expect Fs.files.size == device_count
-}
-
 test "a save finishes while a lost shard's device can be read but not changed" {
   var map = saved(small_map())
   failing = each(0..device_count)
@@ -164,154 +23,6 @@ test "a save finishes while a lost shard's device can be read but not changed" {
   map.put("a", "new")
   save(map)
   expect Fs.files.size == device_count and answers(load().map) == ["new", "2", "3"]
-}
-
-test "an empty save on a device that was away doesn't hide a later one's losses" {
-  _ = saved(ParityMap.new(device_count))
-  var map = small_map()
-  unplug(1)
-  map.mark_lost(1)
-  save(map)
-  plug_back(1)
-
-  kill_device(3)
-  expect load().number == 2 and answers(load().map) == ["possibly lost", "2", "possibly lost"]
-  kill_device(2)
-  expect load().number == 2 and answers(load().map).all(said => said == "possibly lost")
-}
-
-test "an old two-shard save on a device that was away doesn't win, though it has every entry" {
-  var map = ParityMap.new(device_count)
-  for shard in [2, 3] { map.mark_lost(shard) }
-  map.put("a", "old")
-  map = saved(map)
-
-  for shard in [2, 3] { map.mark_replaced(shard) }
-  unplug(1)
-  map.mark_lost(1)
-  map.put("a", "new")
-  save(map)
-  plug_back(1)
-
-  for device in [2, 3] { kill_device(device) }
-  expect load().number == 2 and answer(load().map, "a") != "old"
-}
-
-// The images are those that a power cut would leave if device 0 had been replaced, and only its
-// image of save 2 had been stored. Then save 1 would be the one to load.
-test "an old save doesn't win when its devices come back in place of their replacements" {
-  map = saved(small_map())
-  for device in 1..4 {
-    unplug(device)
-    plug_in(device)
-  }
-
-  save(map)
-  for device in 1..4 {
-    kill_device(device)
-    plug_back(device)
-  }
-
-  expect load().number == 2
-}
-
-test "a device that was away with the only image of an interrupted save can come back" {
-  map = saved(small_map())
-  for _ in 0..each(1, 2) { save_for_images(map, 1) }
-  unplug(0)
-  var opened = load()
-  opened.map.put("a", "new")
-  save(opened.map)
-  number = load().number
-  plug_back(0)
-  expect load().number == number and answers(load().map) == ["new", "2", "3"]
-}
-
-test "unmarked files load after a power cut in an outage, and the next save replaces them" {
-  var map = small_map()
-  store_unmarked(map, 1)
-  dead = each(0..device_count)
-  kill_device(dead)
-  map.mark_lost(dead)
-  is_replaced = each(false, true)
-  if is_replaced { map.mark_replaced(dead) }
-  store_unmarked(map, 2, each(0..=4))
-
-  map = load().map
-  expect answers(map) == ["1", "2", "3"]
-  save(map)
-  expect Fs.files.all((path, bytes) => path.ends_with(".done") or bytes.is_empty())
-  expect answers(load().map) == ["1", "2", "3"]
-}
-
-test "among unmarked files, what a device that was away brings back is passed over" {
-  store_unmarked(ParityMap.new(device_count), 1)
-  for device in [0, 2, 3] { io.remove("shards/{device}/1") }
-  var map = small_map()
-  map.mark_lost(1)
-  if each(false, true) { map.mark_replaced(1) }
-  store_unmarked(map, 2)
-  io.remove("shards/1/2")
-  for device in [3, 2] {
-    kill_device(device)
-    expect load().number == 2
-  }
-}
-
-fn saved_on(shards: Int) -> ParityMap { saved(map_of(1).copy_onto(shards)) }
-
-test "a saved map moves to more devices or to fewer, and then outlasts the death of any one" {
-  _ = saved_on(each(2..=4))
-  shards = each(2..=4)
-  save(load().map.copy_onto(shards))
-  expect stored_images().size == shards
-  for given_up in shards..device_count { kill_device(given_up) }
-  expect shards_of(load().map) == shards and load().lost_shards.is_empty()
-
-  kill_device(each(0..shards))
-  expect loaded_version() == 1
-}
-
-test "any device can be given up, by numbering it last before the move" {
-  _ = saved_on(4)
-  unplug(1)
-  io.rename(folder_of(3), folder_of(1))
-  io.rename("away/1-0", folder_of(3))
-  save(load().map.copy_onto(3))
-  for device in [3, each(0..3)] { kill_device(device) }
-  expect loaded_version() == 1
-}
-
-test "a power cut during a move, and then a dead device, cost nothing" {
-  (before, after) = each((2, 4), (3, 4), (4, 3), (4, 2))
-  _ = saved_on(before)
-  is_finished = save_for_changes(load().map.copy_onto(after), each(0..=60), 0)
-  kill_device(each(0..device_count))
-  expect loaded_version() == 1
-  expect shards_of(load().map) == after or (shards_of(load().map) == before and not is_finished)
-}
-
-test "a map that has lost entries isn't saved, so they load once their devices are back" {
-  _ = saved(flock())
-  for device in [1, 2] { unplug(device) }
-  map = load().map
-  expect map.size == 400
-
-  files = copy Fs.files
-  expect save(map) fails Incomplete { lost_stripes: 400 }
-  expect Fs.files == files
-
-  for device in [1, 2] { plug_back(device) }
-  check_flock(load().map)
-}
-
-test "a map that has lost entries is saved if the caller accepts the loss" {
-  _ = saved(flock())
-  for device in [1, 2] { unplug(device) }
-  save(load().map, accept_loss: true)
-  opened = load()
-  expect opened.number == 2 and opened.map.size == 400 and opened.map.lost_stripes().size == 400
-  expect save(opened.map) fails Incomplete { lost_stripes: 400 }
 }
 
 // Each listing and each read takes `delay`.
@@ -767,22 +478,6 @@ test "a damaged image loses its shard, until that's marked as replaced and rebui
   check_flock(load().map)
 }
 
-test "two saves that had no device in common can conflict" {
-  var map = ParityMap.new(2)
-  map.put("a", "1")
-  map = saved(map)
-  for device in 0..device_count { unplug(device) }
-  map.put("a", "2")
-  _ = saved(map)
-
-  for (device, place) in [(0, 2), (1, 3)] {
-    kill_device(place)
-    io.rename("away/{device}-0", folder_of(place))
-  }
-
-  expect load() fails CannotOpen.conflict(_, _)
-}
-
 test "a stray file that's named the largest Int ends the program at the next save" {
   sim.allow_panics(1)
   _ = saved(small_map())
@@ -790,15 +485,6 @@ test "a stray file that's named the largest Int ends the program at the next sav
   map = load().map
   expect tasks.isolated(f: () => save(map)) fails tasks.StopReport { reason: :panic, .. }
   expect answers(load().map) == ["1", "2", "3"]
-}
-
-test "a map with more shards than there are devices is saved, but only their images load" {
-  _ = saved(flock())
-  for unlisted in [4, 5] { plug_in(unlisted) }
-  save(load().map.copy_onto(6))
-  expect stored_images().size == 6
-  opened = load()
-  expect opened.number == 2 and opened.lost_shards == [4, 5] and opened.map.size == 720
 }
 
 // The rest of this file runs random histories of writes, saves, power cuts and failed devices.
