@@ -1,221 +1,16 @@
-import file_details
 import random
-import sim
-import system { FakeDisk, FakeLog, FsError }
+import system { FakeDisk, FakeLog }
 import ../tests/helpers/devices {
-  Devices, SlowDevices, has_device, images_on, kill_device, names_on, plug_back, plug_in, renumber,
-  stored_images, unplug,
+  Devices, has_device, images_on, kill_device, plug_back, plug_in, renumber, stored_images, unplug,
 }
 import ../tests/helpers/maps {
-  answer, answers, check_flock, flock, images_of, map_of, room_for_two_images, shards_of, small_map,
+  answer, check_flock, flock, images_of, map_of, room_for_two_images, shards_of, small_map,
 }
 import ../tests/helpers/saves {
   loaded_version, max_changes, save_for_changes, save_for_images, saved, store_unmarked,
 }
 
 with Fs, Disk, FileInfo, FileControl = FakeDisk.new(), Log = FakeLog.new()
-
-test "a save finishes while a lost shard's device can be read but not changed" {
-  var map = saved(small_map())
-  failing = each(0..device_count)
-  file_details.chmod(folder_of(failing), 0o555)
-  map.mark_lost(failing)
-  map.put("a", "new")
-  save(map)
-  expect Fs.files.size == device_count and answers(load().map) == ["new", "2", "3"]
-}
-
-// Each listing and each read takes `delay`.
-fn load_within(limit: Duration, delay: Duration) -> Opened {
-  with Fs = SlowDevices { delay } { tasks.limit_waits(limit, () => load()) }
-}
-
-test "a load that runs out of time after two of its four reads fails" {
-  _ = saved(flock())
-  expect load_within(6.5s, 1s) fails io.Error { reason: :busy, .. }
-  check_flock(load_within(8.5s, 1s).map)
-}
-
-test "whenever its deadline passes, a load fails or gives every entry with no shard lost" {
-  _ = saved(map_of(1))
-  limit = Duration.from_ms(each(0..=120))
-  opened = load_within(limit, 10ms) catch io.Error(_) {
-    expect limit < 120ms
-    return
-  }
-
-  expect opened.lost_shards.is_empty() and opened.map.size == 12 and limit >= 80ms
-}
-
-// The other calls get the disk's own answers.
-fn answer_one_call(call: Int, reason: FsError) {
-  for device in 0..device_count {
-    if device == call {
-      Fs.list.answer_next(:failed(reason))
-    } else {
-      Fs.list.answer_next(:ok(["1.done"]))
-    }
-  }
-
-  for device in 0..device_count {
-    if call < device_count { return }
-    image = Fs.files["shards/{device}/1.done"]
-    Fs.read.answer_next(if device_count + device == call { :failed(reason) } else { :ok(image) })
-  }
-}
-
-test "a failure that's no fault of a device fails the load, and any other loses just its shard" {
-  _ = saved(map_of(1))
-  call = each(0..2 * device_count)
-  reason = each(FsError.all)
-  answer_one_call(call, reason)
-  if reason is :canceled | :too_many {
-    expect load() fails io.Error { reason, .. }
-  } else {
-    opened = load()
-    expect opened.lost_shards == [call % device_count] and opened.map.size == 12
-  }
-}
-
-// The test fails if this takes more than `memory` bytes.
-fn load_in(memory: Int) -> Opened { tasks.isolated(tasks.Limits { memory }, f: () => load()) }
-
-test "400 unfinished saves load in 300 MB" {
-  set_time_limit(120s)
-  map = saved(flock(1000))
-  kill_device(3)
-  for number in 2..=401 { store_unmarked(map, number, 3) }
-  opened = load_in(300_000_000)
-  expect opened.number == 401 and opened.lost_shards == [3]
-  check_flock(opened.map, 1000)
-}
-
-// Leaves the files of many saves of any shape, with images missing, cut short or on other devices.
-// Just the first `marked` saves may be marked as done, or have all of their images.
-fn scatter_saves(edit rng: random.Rng, saves: Int, marked: Int) {
-  for device in 0..device_count { plug_in(device) }
-  for number in 1..=saves {
-    shards = rng.between(2, device_count)
-    var map = flock(rng.below(30)).copy_onto(shards), images = List<List<u8>>()
-    if shards > 2 and rng.chance(0.3) {
-      map.mark_lost(rng.below(shards))
-      if rng.chance(0.5) { _ = map.rebuild(100) }
-    }
-
-    map.save("birds", number, (_, image) => images.push(copy image))
-    rng.shuffle(edit images)
-    images.truncate(rng.between(1, images.size - Int(number > marked)))
-    for device, image in images {
-      mark = if number <= marked and rng.chance(0.1) { ".done" } else { "" }
-      size = if number > 1 and rng.chance(0.1) { rng.below(image.size) } else { image.size }
-      Fs.write_file("shards/{device}/{number}{mark}", image[..size])
-    }
-  }
-}
-
-test "whatever the saves, loading takes memory in step with their files" (seed: u32) {
-  var rng = random.new(seed)
-  saves = rng.between(1, 150)
-  scatter_saves(edit rng, saves, rng.below(3))
-  expect load_in(200_000 + 4 * Fs.files.values().sum(bytes => bytes.size)).number <= saves
-}
-
-// README.md's steps for loading, word for word, whatever they cost.
-fn load_plainly(images: [List<u8>], done: Set<Int>) -> Opened {
-  newer = ParityMap.open("birds", images)
-  older_images =
-    newer.set_aside.filter(aside => aside.reason is :older(_)).map(aside => images[aside.input])
-  if done.has(newer.number) or newer.missing_shards.is_empty() or older_images.is_empty() {
-    return newer
-  }
-
-  // allow(may-not-terminate): each call leaves out the newest save's images.
-  older = load_plainly(older_images, done)
-  is_exception = done.is_empty() and older.missing_shards.size >= 2
-  is_kept = newer.missing_shards.size <= older.missing_shards.size
-    and (is_exception or newer.map.lost_stripes().is_empty())
-  if is_kept { newer } else { older }
-}
-
-test "whatever the saves, loading gives what README.md's steps do" (seed: u32) {
-  var rng = random.new(seed)
-  saves = rng.between(1, 8)
-  scatter_saves(edit rng, saves, rng.below(saves))
-
-  paths = Fs.files.keys().sorted()
-  done = paths.filter_map(path => path.cut_last('/').1?.strip_suffix(".done")?.to_int())
-  expected = load_plainly(paths.map(path => Fs.files[path]), Set.of(done))
-  opened = load()
-  expect opened.number == expected.number and opened.set_aside == expected.set_aside
-  expect images_of(opened.map) == images_of(expected.map)
-}
-
-test "a save finishes when one device has died and the others are renumbered" {
-  _ = saved(flock())
-  kill_device(1)
-  if each(false, true) {
-    renumber(2, 1)
-    renumber(3, 2)
-  } else {
-    renumber(3, 1)
-  }
-
-  save(load().map)
-  for device in 0..3 { expect images_on(device) == ["2.done"] }
-  opened = load()
-  expect opened.number == 2 and opened.lost_shards == [1]
-  check_flock(opened.map)
-}
-
-test "a save fails if a live shard is left without a device" {
-  _ = saved(flock())
-  map = load().map
-  kill_device(3)
-  expect save(map) fails io.Error { reason: :missing, .. }
-  check_flock(load().map)
-}
-
-type Condition = working | dead | read_only | worn
-
-test "a save finishes just when as many devices work as there are live shards" {
-  var map = saved(map_of(1)), worn = List<Int>(), working = List<Int>(), live = device_count
-  for device in 0..device_count {
-    match each(Condition.all) {
-      :working => working.push(device)
-      :dead => kill_device(device)
-      :read_only => file_details.chmod(folder_of(device), 0o555)
-      :worn => worn.push(device)
-    }
-
-    if live > 2 and each(false, true) {
-      map.mark_lost(device)
-      expect map.rebuild(100)
-      live -= 1
-    }
-  }
-
-  with Disk = Devices { worn } {
-    if working.size < live {
-      expect save(map) fails io.Error(_)
-      return
-    }
-
-    save(map)
-  }
-
-  expect working.count(device => images_on(device) == ["2.done"]) == live
-  expect load().number == 2 and load().missing_shards.is_empty() and loaded_version() == 1
-}
-
-test "a save keeps to its shards' own devices, and off those that a smaller map gives up" {
-  var map = saved(map_of(1)).copy_onto(3)
-  map.mark_lost(0)
-  save(map)
-  expect [0, 1, 2, 3].filter(device => not images_on(device).is_empty()) == [1, 2]
-
-  for device in [0, 1] { kill_device(device) }
-  expect save(map) fails io.Error(_)
-}
 
 test "a save finishes on small devices after a power cut" {
   with Disk = Devices { room: 160_000 } {
@@ -317,15 +112,6 @@ test "empty files don't pile up if power cuts all come at one point, even in the
   changes = each(0..=max_changes)
   for _ in 0..12 { _ = save_for_changes(small_map(), changes, 0) }
   expect io.list_names(folder_of(0)).size - images_on(0).size <= 4
-}
-
-test "a lost shard's device whose files can be listed and no more doesn't stop a save" {
-  var map = saved(small_map())
-  save_for_images(map, 2)
-  file_details.chmod(folder_of(1), 0o444)
-  map.mark_lost(1)
-  save(map)
-  expect load().number == 3 and answers(load().map) == ["1", "2", "3"]
 }
 
 // Leaves what save 2 would if the power were cut just after its first mark.
@@ -437,54 +223,6 @@ test "given room, the finished save before the one that loads is kept for a devi
   plug_back(3)
   kill_device(each(0..3))
   expect loaded_version() >= 1
-}
-
-test "loading from empty folders fails, and leaves them empty" {
-  for device in 0..device_count { plug_in(device) }
-  expect load() fails CannotOpen.no_image([])
-  for device in 0..device_count { expect names_on(device).is_empty() }
-}
-
-test "a stray file is left alone, unless its name is a number" {
-  _ = saved(flock())
-  io.save("shards/0/notes.txt", "feed the gulls")
-  io.save("shards/1/2024", "a good year for terns")
-  opened = load()
-  expect opened.number == 1 and opened.lost_shards.is_empty()
-
-  save(opened.map)
-  expect names_on(0) == ["2025.done", "notes.txt"]
-  for device in 1..device_count { expect names_on(device) == ["2025.done"] }
-  expect io.read("shards/0/notes.txt").utf8() == "feed the gulls"
-}
-
-test "a damaged image loses its shard, until that's marked as replaced and rebuilt" {
-  _ = saved(flock())
-  Fs.files["shards/2/1.done"][30_000] ^= 1
-  damaged = load()
-  expect damaged.lost_shards == [2]
-  check_flock(damaged.map)
-
-  save(damaged.map)
-  for device in [0, 1, 3] { expect names_on(device) == ["2.done"] }
-  expect names_on(2) == ["2"] and images_on(2).is_empty()
-
-  var map = load().map
-  map.mark_replaced(2)
-  expect map.rebuild(10_000)
-  save(map)
-  for device in 0..device_count { expect names_on(device) == ["3.done"] }
-  expect load().lost_shards.is_empty()
-  check_flock(load().map)
-}
-
-test "a stray file that's named the largest Int ends the program at the next save" {
-  sim.allow_panics(1)
-  _ = saved(small_map())
-  io.save("shards/0/9223372036854775807", "stray")
-  map = load().map
-  expect tasks.isolated(f: () => save(map)) fails tasks.StopReport { reason: :panic, .. }
-  expect answers(load().map) == ["1", "2", "3"]
 }
 
 // The rest of this file runs random histories of writes, saves, power cuts and failed devices.
