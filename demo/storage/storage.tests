@@ -1,229 +1,13 @@
 import random
 import system { FakeDisk, FakeLog }
-import ../tests/helpers/devices {
-  Devices, has_device, images_on, kill_device, plug_back, plug_in, renumber, stored_images, unplug,
-}
-import ../tests/helpers/maps {
-  answer, check_flock, flock, images_of, map_of, room_for_two_images, shards_of, small_map,
-}
-import ../tests/helpers/saves {
-  loaded_version, max_changes, save_for_changes, save_for_images, saved, store_unmarked,
-}
+import ../tests/helpers/devices { Devices, has_device, plug_back, plug_in, unplug }
+import ../tests/helpers/maps { answer, images_of, room_for_two_images, shards_of, small_map }
+import ../tests/helpers/saves { max_changes, save_for_changes }
 
 with Fs, Disk, FileInfo, FileControl = FakeDisk.new(), Log = FakeLog.new()
 
-test "a save finishes on small devices after a power cut" {
-  with Disk = Devices { room: 160_000 } {
-    save_for_images(saved(flock()), 2)
-    save(load().map)
-  }
-
-  expect load().lost_shards.is_empty()
-  check_flock(load().map)
-}
-
-test "two earlier saves don't stop one on small devices, whether or not the second finished" {
-  map = saved(flock())
-  store_unmarked(map, 2, each(1..=4))
-  for device in 0..each(0, 1, 4) {
-    if stored_images().size == 8 { io.rename("shards/{device}/2", "shards/{device}/2.done") }
-  }
-
-  with Disk = Devices { room: 130_000 } { save(load().map) }
-  for device in 0..device_count { expect io.list_names(folder_of(device)) == ["3.done"] }
-  check_flock(load().map)
-}
-
-test "with room for less than two images, a save says that the disk is full and costs nothing" {
-  _ = saved(flock())
-  for _ in 0..5 {
-    with Disk = Devices { room: 100_000 } {
-      expect save(load().map) fails io.Error { reason: :full, .. }
-    }
-
-    expect load().lost_shards.is_empty()
-    check_flock(load().map)
-  }
-}
-
-test "a save says that the disk is full if it's a lost shard's device that has no room" {
-  _ = saved(flock())
-  kill_device(1)
-  renumber(3, 1)
-  io.save("shards/1/ballast", List.filled(10_000, u8(0)))
-  with Disk = Devices { room: 130_000 } {
-    expect save(load().map) fails io.Error { reason: :full, .. }
-  }
-
-  check_flock(load().map)
-}
-
-fn check_power_cuts(entries: Int, room: Int, cuts: [Int]) {
-  with Disk = Devices { room } {
-    _ = saved(flock(entries))
-    for changes in cuts {
-      _ = save_for_changes(load().map, changes, changes % 3)
-      opened = load()
-      expect opened.lost_shards.is_empty()
-      check_flock(opened.map, entries)
-    }
-
-    changes_before = Fs.changes_tried
-    save(load().map)
-    expect Fs.changes_tried - changes_before <= max_changes and Fs.files.size == device_count
-  }
-}
-
-test "with room for two images, a save finishes after a power cut at any point of the last two" {
-  set_time_limit(120s)
-  check_power_cuts(12, room_for_two_images(flock(12)), [each(0..=66), each(0..=max_changes)])
-}
-
-test "on small devices, a save of 1,200 entries finishes after power cuts in the last two" {
-  set_time_limit(120s)
-  check_power_cuts(1200, 130_000, [6 * each(0..=11), 10 * each(0..=max_changes / 10)])
-}
-
-test "with room for two images, the first save finishes after three power cuts" {
-  map = flock(12)
-  for device in 0..device_count { plug_in(device) }
-  with Disk = Devices { room: room_for_two_images(map) } {
-    for _ in 0..3 { _ = save_for_changes(map, 10 * each(2..=7), 0) }
-    save(map)
-  }
-
-  check_flock(load().map, 12)
-}
-
-test "power cuts leave a device with two images at most, and few files" (seed: u32) {
-  var rng = random.new(seed)
-  map = saved(small_map())
-  for _ in 0..40 {
-    _ = save_for_changes(map, rng.below(70), rng.below(100))
-    for device in 0..device_count {
-      expect images_on(device).size <= 2 and io.list_names(folder_of(device)).size <= 8
-    }
-  }
-}
-
-test "empty files don't pile up if power cuts all come at one point, even in the first save" {
-  for device in 0..device_count { plug_in(device) }
-  if each(false, true) { save(small_map()) }
-  changes = each(0..=max_changes)
-  for _ in 0..12 { _ = save_for_changes(small_map(), changes, 0) }
-  expect io.list_names(folder_of(0)).size - images_on(0).size <= 4
-}
-
-// Leaves what save 2 would if the power were cut just after its first mark.
-fn save_for_one_mark(map: ParityMap) {
-  store_unmarked(map, 2)
-  io.rename("shards/0/2", "shards/0/2.done")
-}
-
-test "a save whose only mark is on a device that's away outlasts a power cut in the next" {
-  save_for_one_mark(saved(flock()))
-  unplug(0)
-  with Disk = Devices { room: each(130_000, 1_000_000) } {
-    _ = save_for_changes(load().map, each(0..=max_changes), 0)
-  }
-
-  plug_back(0)
-  expect load().number >= 2
-  check_flock(load().map)
-}
-
-test "a dropped save's mark costs no entry when it comes back on a device that was away" {
-  var map = map_of(1)
-  map.mark_lost(0)
-  expect map.rebuild(100)
-  room = each(room_for_two_images(map), 1_000_000)
-  _ = saved(map)
-  save_for_one_mark(map_of(2))
-  unplug(0)
-  expect load().number == 1
-
-  with Disk = Devices { room } {
-    for changes in [each(0..=70), 10 * each(0..=7)] { _ = save_for_changes(load().map, changes, 0) }
-  }
-
-  plug_back(0)
-  expect loaded_version() >= 1
-}
-
-test "a dropped save that turns out to be whole can be kept after all, and is then marked" {
-  save_for_one_mark(saved(map_of(1)))
-  io.save("shards/1/2.back-to-1", "")
-  expect load().number == 2 and not done_saves(saved_files()).has(2)
-  save_for_images(load().map, 1)
-  expect load().number == 2 and done_saves(saved_files()).has(2)
-}
-
-test "no image is dropped until every device says so, since another may be away next time" {
-  // An old loss makes a save that misses an image look unsafe.
-  var map = small_map()
-  for shard in 0..device_count { map.mark_lost(shard) }
-  for shard in 0..device_count { map.mark_replaced(shard) }
-  for n in 0..12 { map.put("key {n}", "version 1") }
-  store_unmarked(map, 1)
-  for device in 0..device_count { mark_done(device, 1) }
-  save_for_one_mark(map)
-
-  with Disk = Devices { room: room_for_two_images(map) } {
-    for (device, changes) in [(0, each(0..=70)), (1, 10 * each(0..=7))] {
-      unplug(device)
-      _ = save_for_changes(load().map, changes, 0, accept_loss: true)
-      plug_back(device)
-      expect loaded_version() == 1
-      if load().number > 2 { return }  // It was saved in the outage, so it can't spare a device.
-    }
-  }
-}
-
-test "a kept save is marked on every device before the finished one is removed from any" {
-  _ = saved(map_of(1))
-  unplug(3)
-  save(map_of(2).copy_onto(2))
-  plug_back(3)
-
-  // Save 3 is on devices 1 and 2, and an old loss makes it look the worse for a missing image.
-  var map = small_map()
-  for shard in [0, 3] { map.mark_lost(shard) }
-  expect map.rebuild(100) and map.lost_stripes().size == 1
-  store_unmarked(map, 3)
-
-  _ = save_for_changes(map, each(0..=max_changes), 0, accept_loss: true)
-  kill_device(1)
-  expect load().number >= 2
-}
-
-// Save 2 loads, but needs all three of the other devices. Save 1 has an image on device 3 too.
-fn unplug_after_unfinished_save() {
-  _ = saved(map_of(1))
-  var map = map_of(2)
-  if each(false, true) { map.mark_lost(3) }
-  store_unmarked(map, 2, 3)
-  unplug(3)
-  expect loaded_version() == 2
-}
-
-test "a power cut in an outage doesn't take back an unfinished save that has loaded" {
-  unplug_after_unfinished_save()
-  with Disk = Devices { room: each(room_for_two_images(map_of(1)), 1_000_000) } {
-    _ = save_for_changes(load().map, each(0..=max_changes), 0)
-    expect loaded_version() == 2
-    save(load().map)
-  }
-}
-
-test "given room, the finished save before the one that loads is kept for a device's return" {
-  unplug_after_unfinished_save()
-  var map = load().map
-  expect map.rebuild(100)
-  _ = save_for_changes(map, each(0..=max_changes), 0)
-  plug_back(3)
-  kill_device(each(0..3))
-  expect loaded_version() >= 1
-}
+// Says whether loading would take a save as finished. It's here since demo/tests/ can't see inside.
+pub fn is_marked_done(number: Int) -> Bool { done_saves(saved_files()).has(number) }
 
 // The rest of this file runs random histories of writes, saves, power cuts and failed devices.
 
