@@ -7,9 +7,13 @@ import ../../paritymap { Incomplete, Opened, ParityMap }
 import ../storage/storage { device_count, folder_of, load, save }
 import ./helpers/devices { Devices, has_device, plug_back, plug_in, unplug }
 import ./helpers/maps { answer, images_of, room_for_two_images, shards_of, small_map }
-import ./helpers/saves { max_changes, save_for_changes }
+import ./helpers/saves { save_for_changes }
 
 with Fs, Disk, FileInfo, FileControl = FakeDisk.new(), Log = FakeLog.new()
+
+// Random cuts come before this many changes. That's past the end of all but the longest saves, and
+// a higher limit would only let more saves finish. Other tests cut long saves at every point.
+const max_cut = 90
 
 // A map, and what a plain one would hold after the same calls.
 type State { map: ParityMap, entries: Map<Text, Text>, lost_shards: Set<Int> }
@@ -169,7 +173,7 @@ fn History.save(edit self) {
 
 fn History.save_until_power_cut(edit self) {
   is_finished = with Disk = @devices_for_save() {
-    save_for_changes(@state.map, @rng.below(max_changes - 20), @rng.below(100), accept_loss: true)
+    save_for_changes(@state.map, @rng.below(max_cut), @rng.below(100), accept_loss: true)
   }
 
   if is_finished { @note_finished_save() } else { @saves.push(@state) }

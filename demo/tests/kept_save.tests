@@ -7,7 +7,7 @@ import ../storage/storage { device_count, is_marked_done, load, save }
 import ./helpers/devices { Devices, kill_device, plug_back, unplug }
 import ./helpers/maps { check_flock, flock, map_of, room_for_two_images, small_map }
 import ./helpers/saves {
-  loaded_version, max_changes, save_for_changes, save_for_images, saved, store_unmarked,
+  each_cut, loaded_version, save_for_changes, save_for_images, saved, store_unmarked,
 }
 
 with Fs, Disk, FileInfo, FileControl = FakeDisk.new(), Log = FakeLog.new()
@@ -22,7 +22,7 @@ test "a save whose only mark is on a device that's away outlasts a power cut in 
   save_for_one_mark(saved(flock()))
   unplug(0)
   with Disk = Devices { room: each(130_000, 1_000_000) } {
-    _ = save_for_changes(load().map, each(0..=max_changes), 0)
+    _ = save_for_changes(load().map, each_cut(), 0)
   }
 
   plug_back(0)
@@ -41,7 +41,7 @@ test "a dropped save's mark costs no entry when it comes back on a device that w
   expect load().number == 1
 
   with Disk = Devices { room } {
-    for changes in [each(0..=70), 10 * each(0..=7)] { _ = save_for_changes(load().map, changes, 0) }
+    for step in [1, 10] { _ = save_for_changes(load().map, each_cut(step), 0) }
   }
 
   plug_back(0)
@@ -67,9 +67,9 @@ test "no image is dropped until every device says so, since another may be away 
   save_for_one_mark(map)
 
   with Disk = Devices { room: room_for_two_images(map) } {
-    for (device, changes) in [(0, each(0..=70)), (1, 10 * each(0..=7))] {
+    for (device, step) in [(0, 1), (1, 10)] {
       unplug(device)
-      _ = save_for_changes(load().map, changes, 0, accept_loss: true)
+      _ = save_for_changes(load().map, each_cut(step), 0, accept_loss: true)
       plug_back(device)
       expect loaded_version() == 1
       if load().number > 2 { return }  // It was saved in the outage, so it can't spare a device.
@@ -89,7 +89,7 @@ test "a kept save is marked on every device before the finished one is removed f
   expect map.rebuild(100) and map.lost_stripes().size == 1
   store_unmarked(map, 3)
 
-  _ = save_for_changes(map, each(0..=max_changes), 0, accept_loss: true)
+  _ = save_for_changes(map, each_cut(), 0, accept_loss: true)
   kill_device(1)
   expect load().number >= 2
 }
@@ -107,7 +107,7 @@ fn unplug_after_unfinished_save() {
 test "a power cut in an outage doesn't take back an unfinished save that has loaded" {
   unplug_after_unfinished_save()
   with Disk = Devices { room: each(room_for_two_images(map_of(1)), 1_000_000) } {
-    _ = save_for_changes(load().map, each(0..=max_changes), 0)
+    _ = save_for_changes(load().map, each_cut(), 0)
     expect loaded_version() == 2
     save(load().map)
   }
@@ -117,7 +117,7 @@ test "given room, the finished save before the one that loads is kept for a devi
   unplug_after_unfinished_save()
   var map = load().map
   expect map.rebuild(100)
-  _ = save_for_changes(map, each(0..=max_changes), 0)
+  _ = save_for_changes(map, each_cut(), 0)
   plug_back(3)
   kill_device(each(0..3))
   expect loaded_version() >= 1

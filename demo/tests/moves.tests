@@ -6,7 +6,7 @@ import ../../paritymap { ParityMap }
 import ../storage/storage { device_count, folder_of, load, save }
 import ./helpers/devices { kill_device, plug_in, stored_images, unplug }
 import ./helpers/maps { flock, map_of, shards_of }
-import ./helpers/saves { loaded_version, save_for_changes, saved }
+import ./helpers/saves { each_cut, loaded_version, save_for_changes, saved }
 
 with Fs, Disk, FileInfo, FileControl = FakeDisk.new(), Log = FakeLog.new()
 
@@ -37,7 +37,7 @@ test "any device can be given up, by numbering it last before the move" {
 test "a power cut during a move, and then a dead device, cost nothing" {
   (before, after) = each((2, 4), (3, 4), (4, 3), (4, 2))
   _ = saved_on(before)
-  is_finished = save_for_changes(load().map.copy_onto(after), each(0..=60), 0)
+  is_finished = save_for_changes(load().map.copy_onto(after), each_cut(), 0)
   kill_device(each(0..device_count))
   expect loaded_version() == 1
   expect shards_of(load().map) == after or (shards_of(load().map) == before and not is_finished)

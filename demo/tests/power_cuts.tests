@@ -6,7 +6,7 @@ import ../../paritymap { ParityMap }
 import ../storage/storage { device_count, folder_of, load, save }
 import ./helpers/devices { kill_device, plug_in, stored_images }
 import ./helpers/maps { answer, answers, map_of, small_map }
-import ./helpers/saves { loaded_version, save_for_changes, save_for_images, saved }
+import ./helpers/saves { each_cut, loaded_version, save_for_changes, save_for_images, saved }
 
 with Fs, Disk, FileInfo, FileControl = FakeDisk.new(), Log = FakeLog.new()
 
@@ -25,7 +25,8 @@ test "two power cuts during saves, and then a dead device, cost no finished save
   save(map_of(1))
   var last_finished = 1
   for version in 2..=3 {
-    max_syncs = if version == 2 { 32 } else { 48 }  // The later save has to make room too.
+    // These reach each save's end, as is checked below. The later one has to make room too.
+    max_syncs = if version == 2 { 32 } else { 48 }
     syncs = each(0..=max_syncs)
     is_finished = save_for_syncs(version, syncs)
     if is_finished { last_finished = version }
@@ -39,7 +40,7 @@ test "two power cuts during saves, and then a dead device, cost no finished save
 
 test "a finished save clears away all that a power cut left" {
   map = saved(small_map())
-  _ = save_for_changes(map, each(0..=60), each(0..3))
+  _ = save_for_changes(map, each_cut(), each(0..3))
   save(map)
   expect Fs.files.size == device_count
 }
@@ -147,6 +148,6 @@ test "whichever devices have died, a power cut costs no more than they did" {
   }
 
   if dead.size <= 2 { _ = map.rebuild(each(0, 3, 100)) }
-  _ = save_for_changes(map, each(0..=60), 0, accept_loss: dead.size > 1)
+  _ = save_for_changes(map, each_cut(), 0, accept_loss: dead.size > 1)
   expect load().map.size == map.size
 }

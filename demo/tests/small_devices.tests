@@ -6,7 +6,9 @@ import system { FakeDisk, FakeLog }
 import ../storage/storage { device_count, folder_of, load, save }
 import ./helpers/devices { Devices, images_on, kill_device, plug_in, renumber, stored_images }
 import ./helpers/maps { check_flock, flock, room_for_two_images, small_map }
-import ./helpers/saves { max_changes, save_for_changes, save_for_images, saved, store_unmarked }
+import ./helpers/saves {
+  each_cut, max_changes, save_for_changes, save_for_images, saved, store_unmarked,
+}
 
 with Fs, Disk, FileInfo, FileControl = FakeDisk.new(), Log = FakeLog.new()
 
@@ -56,10 +58,12 @@ test "a save says that the disk is full if it's a lost shard's device that has n
   check_flock(load().map)
 }
 
-fn check_power_cuts(entries: Int, room: Int, cuts: [Int]) {
+// One save is interrupted for each of `steps`, which says how far apart its cuts are.
+fn check_power_cuts(entries: Int, room: Int, steps: [Int]) {
   with Disk = Devices { room } {
     _ = saved(flock(entries))
-    for changes in cuts {
+    for step in steps {
+      changes = each_cut(step)
       _ = save_for_changes(load().map, changes, changes % 3)
       opened = load()
       expect opened.lost_shards.is_empty()
@@ -74,19 +78,19 @@ fn check_power_cuts(entries: Int, room: Int, cuts: [Int]) {
 
 test "with room for two images, a save finishes after a power cut at any point of the last two" {
   set_time_limit(120s)
-  check_power_cuts(12, room_for_two_images(flock(12)), [each(0..=66), each(0..=max_changes)])
+  check_power_cuts(12, room_for_two_images(flock(12)), steps: [1, 1])
 }
 
 test "on small devices, a save of 1,200 entries finishes after power cuts in the last two" {
   set_time_limit(120s)
-  check_power_cuts(1200, 130_000, [6 * each(0..=11), 10 * each(0..=max_changes / 10)])
+  check_power_cuts(1200, 130_000, steps: [6, 10])
 }
 
 test "with room for two images, the first save finishes after three power cuts" {
   map = flock(12)
   for device in 0..device_count { plug_in(device) }
   with Disk = Devices { room: room_for_two_images(map) } {
-    for _ in 0..3 { _ = save_for_changes(map, 10 * each(2..=7), 0) }
+    for _ in 0..3 { _ = save_for_changes(map, each_cut(step: 10), 0) }
     save(map)
   }
 
@@ -97,6 +101,7 @@ test "power cuts leave a device with two images at most, and few files" (seed: u
   var rng = random.new(seed)
   map = saved(small_map())
   for _ in 0..40 {
+    // Most of these cuts come before the save's end, since one that finishes clears the files away.
     _ = save_for_changes(map, rng.below(70), rng.below(100))
     for device in 0..device_count {
       expect images_on(device).size <= 2 and io.list_names(folder_of(device)).size <= 8

@@ -32,8 +32,20 @@ pub fn store_unmarked(map: ParityMap, number: Int, images: Int = device_count) {
   })
 }
 
-// No save in these tests makes more changes to the disk, so cuts up to here are at every point.
+// The most changes to the disk that a save makes in these tests, and the most if it finds the files
+// of just one save, and so has no room to make. `save_for_changes` checks both.
 pub const max_changes = 110
+const max_changes_after_one_save = 66
+
+fn max_changes_of_next_save() -> Int {
+  paths = Fs.files.keys().filter(path => path.starts_with("shards/"))
+  numbers = paths.map(path => (path.cut_last('/').1 else never).cut('.').0.to_int())
+  if numbers.all(number => number == numbers[0]) { max_changes_after_one_save } else { max_changes }
+}
+
+// Runs the test for every point at which the next save can be cut, or for every `step`th. They go
+// from before its first change to after its last.
+pub fn each_cut(step: Int = 1) -> Int { step * each(0..=max_changes_of_next_save().ceil_div(step)) }
 
 // Cuts the power after some changes to the disk, and says whether the save had finished by then.
 pub fn save_for_changes(
@@ -42,9 +54,12 @@ pub fn save_for_changes(
   seed: Int,
   accept_loss: Bool = false,
 ) -> Bool {
+  is_after_end = changes >= max_changes_of_next_save()
+  changes_before = Fs.changes_tried
   Fs.power_loss_after = changes
   var is_finished = true
   save(map, accept_loss) catch io.Error(_) { is_finished = false }
+  if is_after_end { expect Fs.changes_tried - changes_before <= changes }
   Fs.restart(seed)
   is_finished
 }
