@@ -155,8 +155,8 @@ The limits are these:
   But until a save has finished by these steps, nothing says which of them were finished. So an old
   save on a device that was away wins if it misses fewer shards, and can if both miss one.
 - **A full device in an outage** gives up the last finished save for an unfinished one that loads in
-  its place. If a device then comes back and another dies before a save finishes, that can cost
-  entries which the finished save had. Until a device is full, it keeps both.
+  its place. If another device dies before a save finishes, that can cost entries which the
+  finished save had, even if the first has come back. Until a device is full, it keeps both.
 - **The first save** has none to fall back on, so make it while the map is empty if that matters.
 
 ### Moving to more devices or to fewer

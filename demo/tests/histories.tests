@@ -3,9 +3,9 @@
 import io
 import random
 import system { FakeDisk, FakeLog }
-import ../../paritymap { Incomplete, Opened, ParityMap }
+import ../../paritymap { CannotOpen, Incomplete, Opened, ParityMap }
 import ../storage/storage { device_count, folder_of, load, save }
-import ./helpers/devices { Devices, has_device, plug_back, plug_in, unplug }
+import ./helpers/devices { Devices, has_device, number_of, plug_back, plug_in, unplug }
 import ./helpers/maps { answer, images_of, room_for_two_images, shards_of, small_map }
 import ./helpers/saves { save_for_changes }
 
@@ -23,6 +23,7 @@ type History {
   state: State,
   // The last finished save, and each that was begun after it.
   saves: List<State> = [],
+  finished_number: Int = 0,
   // The devices that have failed since a protected map was last saved.
   failures: Int = 0,
   // The number and the label of each device that has failed and could come back.
@@ -144,8 +145,17 @@ fn History.add_devices(self) {
   }
 }
 
+// The numbers of the images whose paths begin and end so.
+fn image_numbers(folder: Str, suffix: Str = "") -> List<Int> {
+  Fs.files.filter_map((path, bytes) => {
+    is_match = path.starts_with(folder) and path.ends_with(suffix) and not bytes.is_empty()
+    if is_match { number_of(path) } else { none }
+  })
+}
+
 fn History.note_finished_save(edit self) {
   @saves = [@state]
+  @finished_number = image_numbers("shards/").max() else never
   if @state.map.unprotected_stripes() == 0 and @live_shards() >= 2 { @failures = 0 }
 }
 
@@ -258,7 +268,15 @@ test "no power cuts cost an entry on devices that have room for just two images"
   history.run_with_one_failure()
 }
 
-// One device never fails, so every finished save still has a sound image.
+// A full device gives up the last finished save for a later one that loads, and marks that as done.
+// If that one's devices then fail, neither has an image left, and no rule says what loads.
+fn History.has_lost_kept_save(self) -> Bool {
+  @has_small_devices
+    and image_numbers("shards/").all(number => number < @finished_number)
+    and image_numbers("away/", ".done").any(number => number > @finished_number)
+}
+
+// One device never fails, so unless it fills up, every finished save still has a sound image.
 fn History.run_with_steady_device(edit self, first_number: Int) {
   var steady = first_number
   for _ in 0..80 {
@@ -270,6 +288,7 @@ fn History.run_with_steady_device(edit self, first_number: Int) {
     }
 
     if is_cut or @rng.chance(0.2) {
+      if @has_lost_kept_save() { return }
       steady = @shuffle_devices()[steady]
       @load()
     }
@@ -297,11 +316,21 @@ test "no old save replaces a finished one when the devices come up in any order"
   history.run_with_steady_device(steady)
 }
 
-test "no old save replaces a finished one on devices with room for just two images" (seed: u32) {
+fn run_on_small_devices(seed: u32) -> History {
   var history = History { ..History.new(seed), has_small_devices: true }
   history.has_shuffles = history.rng.chance(0.5)
   steady = history.rng.below(device_count)
   history.run_with_steady_device(steady)
+  history
+}
+
+test "no old save replaces a finished one on devices with room for just two images" (seed: u32) {
+  _ = run_on_small_devices(seed)
+}
+
+test "a history can leave no image, if a device fills up and the kept save's device then fails" {
+  expect run_on_small_devices(976668961).has_lost_kept_save()
+  expect load() fails CannotOpen.no_image(_)
 }
 
 fn History.plug_back_last(edit self) {

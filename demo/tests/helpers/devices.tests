@@ -33,6 +33,9 @@ pub fn images_on(device: Int) -> List<Text> {
   io.list(folder_of(device)).filter(entry => entry.stat.size > 0).map(entry => entry.name)
 }
 
+// The save number that a file's name begins with. A half-written file has none.
+pub fn number_of(path: Str) -> Int? { path.cut_last('/').1?.cut('.').0.to_int() }
+
 // The images on every device, without the empty files and the half-written ones.
 pub fn stored_images() -> List<List<u8>> {
   Fs.files.filter_map((path, bytes) => {

@@ -4,7 +4,7 @@ import io
 import system { FakeDisk }
 import ../../../paritymap { ParityMap }
 import ../../storage/storage { device_count, load, save }
-import ./devices { plug_in, stored_images }
+import ./devices { number_of, plug_in, stored_images }
 
 with Fs, Disk, FileInfo, FileControl = FakeDisk.new()
 
@@ -39,7 +39,7 @@ const max_changes_after_one_save = 66
 
 fn max_changes_of_next_save() -> Int {
   paths = Fs.files.keys().filter(path => path.starts_with("shards/"))
-  numbers = paths.map(path => (path.cut_last('/').1 else never).cut('.').0.to_int())
+  numbers = paths.map(path => number_of(path))
   if numbers.all(number => number == numbers[0]) { max_changes_after_one_save } else { max_changes }
 }
 
