@@ -1,68 +1,58 @@
 import random
 
-fn dozen_key(n: Int) -> Text { "k{n.zero_pad(2)}" }
-
-fn dozen_value(n: Int) -> Text { "val{n.zero_pad(2)}" }
-
-fn dozen(shard_count: ShardCount = 3, take hash: fn([u8]) -> u64 = default_hash) -> ParityMap {
-  var map = ParityMap.new(shard_count, 8, hash)
-  for n in 0..12 { map.put(dozen_key(n), dozen_value(n)) }
-  map
-}
-
-fn check_dozen(map: ParityMap) {
-  expect map.size == 12 and map.get("k12") is none
-  for n in 0..12 { expect map.text_at(dozen_key(n)) == dozen_value(n) }
-}
-
 test "a copy on more shards is protected at once, and the original is as it was" {
-  original = dozen()
-  expect original.usage().stripes == 6 and original.usage().parity_bytes == 48
+  original = filled(3, 12)
+  expect original.usage().stripes == 6 and original.usage().parity_bytes == 120
   images = original.images(1)
 
   var copied = original.copy_onto(5)
-  check_dozen(copied)
-  expect copied.usage()
-    == Usage { stripes: 3, entry_bytes: 96, parity_bytes: 24, bytes_by_shard: [24, 24, 24, 24, 24] }
+  check_filled(copied, 12)
+  expect copied.usage() == Usage {
+    stripes: 3,
+    entry_bytes: 240,
+    parity_bytes: 60,
+    bytes_by_shard: [60, 60, 60, 60, 60],
+  }
+
   expect copied.unprotected_stripes() == 0 and copied.rebuild(0)
 
   copied.mark_lost(each(0..5))
-  check_dozen(copied)
+  check_filled(copied, 12)
   expect original.images(1) == images
 }
 
 test "a copy's width is 8 unless one is given, whatever the original's was" {
-  two = dozen().copy_onto(2)
+  two = filled(3, 12).copy_onto(2)
   seven = two.copy_onto(7, 3)
   nine = seven.copy_onto(9)
-  expect two.usage().stripes == 12 and two.usage().parity_bytes == 96
-  expect seven.usage().stripes == 4 and seven.usage().parity_bytes == 32
-  expect nine.usage().stripes == 2 and nine.usage().parity_bytes == 16
-  for map in [two, seven, nine] { check_dozen(map) }
+  expect two.usage().stripes == 12 and two.usage().parity_bytes == 240
+  expect seven.usage().stripes == 4 and seven.usage().parity_bytes == 80
+  expect nine.usage().stripes == 2 and nine.usage().parity_bytes == 40
+  for map in [two, seven, nine] { check_filled(map, 12) }
 
   expect filled(3, 8).copy_onto(20).usage().stripes == 1
   expect filled(3, 9).copy_onto(20).usage().stripes == 2
-  expect dozen().copy_onto(20, Int.max_value()).usage().stripes == 1
+  expect filled(3, 12).copy_onto(20, Int.max_value()).usage().stripes == 1
 }
 
 test "a copy that's made in an outage has every shard, and leaves the outage as it was" {
   (shard_count, lost, unprotected) = each((3, 1, 6), (2, 0, 12))
-  var original = dozen(shard_count)
+  var original = filled(shard_count, 12)
   original.mark_lost(lost)
 
   copied = original.copy_onto(3)
-  check_dozen(copied)
-  expect copied.usage().bytes_by_shard == [48, 48, 48] and copied.unprotected_stripes() == 0
+  check_filled(copied, 12)
+  expect copied.usage().bytes_by_shard == [120, 120, 120] and copied.unprotected_stripes() == 0
   expect original.unprotected_stripes() == unprotected
   expect original.usage().bytes_by_shard[lost] == 0
 }
 
 test "a shape that no map can have is refused" {
   shard_count = each(1, 0, -1, Int.min_value(), (1 << 48) + 1, Int.max_value())
-  expect dozen().copy_onto(shard_count) fails BadShape { shard_count, max_width: 8 }
+  expect filled(3, 12).copy_onto(shard_count) fails BadShape { shard_count, max_width: 8 }
 
   max_width = each(0, -1, Int.min_value())
-  expect dozen().copy_onto(5, max_width) fails BadShape { shard_count: 5, max_width }
+  expect filled(3, 12).copy_onto(5, max_width) fails BadShape { shard_count: 5, max_width }
   expect BadShape { shard_count: 5, max_width: 0 }.text()
     == "a copy needs 2 to 1,000,000 shards and a width of 1 or more, not 5 and 0"
 }
@@ -84,20 +74,20 @@ test "an empty map gives an empty copy, even with all of its shards lost" {
 }
 
 test "a copy and its original are independent" {
-  var original = dozen(), copied = original.copy_onto(5)
-  copied.put("k00", "new")
-  expect original.remove("k01")
-  expect original.text_at("k00") == "val00" and copied.text_at("k01") == "val01"
-  expect copied.text_at("k00") == "new" and original.get("k01") is none
+  var original = filled(3, 12), copied = original.copy_onto(5)
+  copied.put(key_of(0), "new")
+  expect original.remove(key_of(1))
+  expect original.get(key_of(0)) == value_of(0) and copied.get(key_of(1)) == value_of(1)
+  expect copied.get(key_of(0))?.utf8() == "new" and original.get(key_of(1)) is none
 }
 
 test "a copy keeps the hash, and its save takes the place of the original's" {
-  original = dozen(3, weak_hash)
+  original = filled(3, 12, hash: weak_hash)
   images = original.images(1) + original.copy_onto(5).images(2)[..4]
   opened = ParityMap.open("birds", images, weak_hash)
   expect opened.number == 2 and opened.lost_shards == [4]
   expect opened.set_aside == List.filled_by(3, input => SetAside { input, reason: :older(1) })
-  check_dozen(opened.map)
+  check_filled(opened.map, 12)
   expect ParityMap.open("birds", images) fails :wrong_hash
 }
 

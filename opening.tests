@@ -7,7 +7,7 @@ fn all_but(images: [List<u8>], left_out: Int) -> List<List<u8>> {
 }
 
 fn check_birds(map: ParityMap) {
-  expect map.size == 3 and map.text_at("gull") == "grey" and map.text_at("") == ""
+  expect map.size == 3 and map.get("gull")?.utf8() == "grey" and map.get("")?.utf8() == ""
   expect map.get("skua") == some([0, 0, 0]) and map.get("tern") is none
 }
 
@@ -37,7 +37,7 @@ test "all of the images open in any order, and any four give every entry, save a
 }
 
 fn check_only_a_is_left(map: ParityMap) {
-  expect map.size == 1 and map.text_at("a") == "1" and map.get("c") is none
+  expect map.size == 1 and map.get("a")?.utf8() == "1" and map.get("c") is none
   expect map.get("b") fails PossiblyLost { stripe: 0 }
   expect map.lost_stripes() == [LostStripe { stripe: 0, shards: [2] }]
   expect map.each((_, _) => {}) fails Incomplete { lost_stripes: 1 }
@@ -63,14 +63,16 @@ test "the highest number wins, however few images have it" {
   second = map.images(2)
 
   mixed = ParityMap.open("birds", [second[0], first[1], second[2]])
-  expect mixed.number == 2 and mixed.map.text_at("a") == "9" and mixed.map.text_at("b") == "2"
+  expect mixed.number == 2
+    and mixed.map.get("a")?.utf8() == "9"
+    and mixed.map.get("b")?.utf8() == "2"
   expect mixed.lost_shards == [1] and mixed.set_aside == [SetAside { input: 1, reason: :older(1) }]
 
   torn = ParityMap.open("birds", first + [second[2]])
-  expect torn.number == 2 and torn.map.text_at("b") == "2"
+  expect torn.number == 2 and torn.map.get("b")?.utf8() == "2"
   expect torn.set_aside == List.filled_by(3, input => SetAside { input, reason: :older(1) })
   expect torn.map.get("a") fails PossiblyLost { .. }
-  expect ParityMap.open("birds", first).map.text_at("a") == "1"
+  expect ParityMap.open("birds", first).map.get("a")?.utf8() == "1"
 }
 
 fn check_damaged(sound: [List<u8>], shard: Size, take damaged: List<u8>) {
@@ -79,7 +81,7 @@ fn check_damaged(sound: [List<u8>], shard: Size, take damaged: List<u8>) {
   opened = ParityMap.open("birds", images)
   expect opened.set_aside == [SetAside { input: shard, reason: :damaged }]
   expect opened.lost_shards == [shard]
-  expect opened.map.text_at("a") == "1" and opened.map.text_at("b") == "2"
+  expect opened.map.get("a")?.utf8() == "1" and opened.map.get("b")?.utf8() == "2"
 }
 
 test "an image with a flipped bit, or a wrong length, is set aside as damaged" {
@@ -113,7 +115,7 @@ test "two states under one number are refused, and another map's image is set as
 
   opened = ParityMap.open("birds", second + [small_map().images(9, "fish")[0]])
   expect opened.set_aside == [SetAside { input: 3, reason: :foreign }]
-  expect opened.number == 2 and opened.map.text_at("a") == "7"
+  expect opened.number == 2 and opened.map.get("a")?.utf8() == "7"
 }
 
 test "two states are told apart when they have the same bookkeeping" {
@@ -131,19 +133,12 @@ test "two saves of an unchanged map under one number open together in any mix" {
   opened =
     ParityMap.open("birds", [saves[each(0, 1)][0], saves[each(0, 1)][1], saves[each(0, 1)][2]])
   expect opened.lost_shards.is_empty() and opened.set_aside.is_empty()
-  expect opened.map.text_at("a") == "1" and opened.map.text_at("b") == "2"
-}
-
-fn long_key(n: Int) -> Text { "key {n.zero_pad(12)}" }
-
-fn long_value(n: Int) -> List<u8> {
-  var rng = random.new(n)
-  rng.bytes(100)
+  expect opened.map.get("a")?.utf8() == "1" and opened.map.get("b")?.utf8() == "2"
 }
 
 test "a save in the middle of a rebuild opens where it left off" {
   var saved = ParityMap.new(5)
-  for n in 0..1000 { saved.put(long_key(n), long_value(n)) }
+  for n in 0..1000 { saved.put(key_of(n, 16), value_of(n, 100)) }
   saved.mark_lost(3)
   expect not saved.rebuild(10) and saved.saved_shards() == [0, 1, 2, 4]
 
@@ -153,7 +148,7 @@ test "a save in the middle of a rebuild opens where it left off" {
   expect opened.map.unprotected_stripes() == saved.unprotected_stripes()
   while not opened.map.rebuild(100) {}
   opened.map.mark_lost(each(0, 1, 2, 4))
-  for n in 0..1000 { expect opened.map.get(long_key(n)) == long_value(n) }
+  for n in 0..1000 { expect opened.map.get(key_of(n, 16)) == value_of(n, 100) }
 
   for shard in 0..5 { opened.map.mark_lost(shard) }
   expect opened.map.images(2) fails NoLiveShard {}
@@ -166,7 +161,7 @@ test "a map with its own hash opens only with that hash" {
   images = each(all, all_but(all, 0), all_but(all, 1), all_but(all, 2))
   expect ParityMap.open("birds", images) fails :wrong_hash
   opened = ParityMap.open("birds", images, last_byte)
-  expect opened.map.text_at("a") == "1" and opened.map.text_at("b") == "2"
+  expect opened.map.get("a")?.utf8() == "1" and opened.map.get("b")?.utf8() == "2"
 }
 
 fn wrong_for_b(key: [u8]) -> u64 {
@@ -245,7 +240,7 @@ test "a forged outline that no map could have is refused" {
   for outline in outlines { expect open_forged(outline, [], [], "") fails :inconsistent }
 }
 
-test "so are forged stripes" {
+test "forged stripes that no map could have are refused" {
   one = [3, 0, 0, 0, 2, 2, 1]
   two = [3, 0, 0, 0, 2, 2, 2]
   here = [2, 1, 1]
@@ -283,7 +278,7 @@ test "with any one byte of its bookkeeping forged, a map is refused or takes eve
       opened.map.put("a", "new")
       while not opened.map.rebuild(1) {}
       again = ParityMap.open("birds", opened.map.images(2)[1..], last_byte)
-      expect again.map.text_at("a") == "new" and again.map.size == opened.map.size
+      expect again.map.get("a")?.utf8() == "new" and again.map.size == opened.map.size
     }
   }
 }
@@ -359,8 +354,8 @@ fn mix_of(saves: [Save], edit rng: random.Rng) -> List<Input> {
   inputs
 }
 
-// Opens the inputs, and checks all that comes of it against the ticket's rules. It returns the
-// winning save's trial, with the opened map in place of its own.
+// Opens the inputs, and checks which save wins, what's set aside, which shards are lost and what
+// the map holds. It returns the winning save's trial, with the opened map in place of its own.
 fn open_mix(saves: [Save], inputs: [Input]) -> Trial? {
   images = inputs.map(input => input.bytes)
   numbers = inputs.filter_map(input => if input.origin is :sound(n, _) { n } else { none })
@@ -416,7 +411,7 @@ test "any mix of images opens as one save, less the shards it lacks" (
   run_with_saves(setup.trial(), seed)
 }
 
-test "so does a mix of the images of a wide map" (setup: WideSetup, seed: u32) {
+test "any mix of a wide map's images opens as one save" (setup: WideSetup, seed: u32) {
   run_with_saves(setup.trial(), seed)
 }
 

@@ -1,13 +1,36 @@
+// The tests of the module's parts use the helpers at the top of this file too.
+
 import random
 
-fn key_of(n: Int) -> List<u8> { copy "key {n.zero_pad(4)}".bytes }
+fn key_of(n: Int, size: Size = 8) -> List<u8> { copy "key {n.zero_pad(size - 4)}".bytes }
 
-fn value_of(n: Int) -> List<u8> { copy "value {n.zero_pad(6)}".bytes }
+fn value_of(n: Int, size: Size = 12) -> List<u8> {
+  var rng = random.new(n)
+  rng.bytes(size)
+}
 
 // Each entry takes 20 bytes.
-fn filled(shard_count: ShardCount, entries: Int, max_width: Width = 8) -> ParityMap {
-  var map = ParityMap.new(shard_count, max_width)
+fn filled(
+  shard_count: ShardCount,
+  entries: Int,
+  max_width: Width = 8,
+  take hash: fn([u8]) -> u64 = default_hash,
+) -> ParityMap {
+  var map = ParityMap.new(shard_count, max_width, hash)
   for n in 0..entries { map.put(key_of(n), value_of(n)) }
+  map
+}
+
+// The map should have just the entries that `filled` gives it.
+fn check_filled(map: ParityMap, entries: Int) {
+  expect map.size == entries and map.get(key_of(entries)) is none
+  for n in 0..entries { expect map.get(key_of(n)) == value_of(n) }
+}
+
+// It has one stripe, with its parity on shard 0 and keys 0 to 2 on shards 1 to 3.
+fn after_losing(shards: [Int]) -> ParityMap {
+  var map = filled(5, 3)
+  for shard in shards { map.mark_lost(shard) }
   map
 }
 
@@ -18,8 +41,6 @@ fn small_map(take hash: fn([u8]) -> u64 = default_hash) -> ParityMap {
   map.put("b", "2")
   map
 }
-
-fn ParityMap.text_at(self, key: [u8]) -> Text? { @get(key)?.utf8_lossy() }
 
 fn ParityMap.images(self, number: Int, name: [u8] = "birds") -> List<List<u8>> {
   var images = List<List<u8>>()
@@ -32,6 +53,9 @@ fn ParityMap.saved_shards(self) -> List<Size> {
   @save("birds", 1, (shard, _) => shards.push(shard))
   shards
 }
+
+// A failure for a closure to end with.
+data Stop {}
 
 test "a key can be stored, replaced and removed" {
   var map = ParityMap.new(3)
@@ -72,7 +96,7 @@ test "a stripe holds eight entries unless the caller says otherwise" {
   map.put(key_of(24), value_of(24))
   expect map.usage().stripes == 4
   map.mark_lost(each(0..12))
-  for n in 0..25 { expect map.get(key_of(n)) == value_of(n) }
+  check_filled(map, 25)
 }
 
 test "long entries don't share a stripe with short ones" {
@@ -94,7 +118,7 @@ test "removals leave no more stripes than the entries need" {
   for n in 0..100 by 4 { expect map.get(key_of(n)) == value_of(n) }
 }
 
-test "so do values that change their length" {
+test "values that change their length leave no more stripes than the entries need" {
   var map = filled(5, 100)
   for n in 0..100 by 2 { map.put(key_of(n), "") }
   expect map.usage().stripes == 13 + 13
@@ -106,8 +130,7 @@ test "every entry is read through the gap that any one shard leaves" {
   map.mark_lost(shard)
   map.mark_lost(shard)
   expect map.usage().bytes_by_shard[shard] == 0 and map.lost_stripes().is_empty()
-  for n in 0..50 { expect map.get(key_of(n)) == value_of(n) }
-  expect map.get(key_of(50)) is none and map.size == 50
+  check_filled(map, 50)
 }
 
 test "what's written while a shard is lost survives the loss of another" {
@@ -116,13 +139,6 @@ test "what's written while a shard is lost survives the loss of another" {
   for n in 0..30 { map.put(key_of(n), value_of(n + 100)) }
   map.mark_lost(each(1..4))
   for n in 0..30 { expect map.get(key_of(n)) == value_of(n + 100) }
-}
-
-// It has one stripe, with its parity on shard 0 and keys 0 to 2 on shards 1 to 3.
-fn after_losing(shards: [Int]) -> ParityMap {
-  var map = filled(5, 3)
-  for shard in shards { map.mark_lost(shard) }
-  map
 }
 
 test "after two losses, the stripe is reported and its lost keys aren't called absent" {
@@ -215,7 +231,7 @@ test "with a rebuild after each, shards can be lost until one is left" {
 
   map.mark_lost(4)
   expect map.rebuild(1) fails TooFewShards {}
-  for n in 0..60 { expect map.get(key_of(n)) == value_of(n) }
+  check_filled(map, 60)
 }
 
 test "stripes that were narrowed are merged when the shard comes back" {
@@ -283,8 +299,6 @@ test "a listing that would have gaps is refused, unless that's what was asked fo
   map.each_readable((key, _) => keys.push(copy key))
   expect keys == [key_of(1)]
 }
-
-data Stop {}
 
 test "a listing passes on its closure's failure" {
   expect filled(3, 5).each((_, _) => fail Stop {}) fails Stop {}

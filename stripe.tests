@@ -114,7 +114,7 @@ test "pieces that share a shard, or don't match their parity, make no stripe" {
   expect stripe.reassembled([]) is none and stripe.reassembled([3]) is none
 }
 
-test "nor do pieces that give one key twice, even if one has to be recovered" {
+test "pieces that give one key twice make no stripe, even if one has to be recovered" {
   stripe = stripe_of([Pair { key: [1], value: [2] }, Pair { key: [1], value: [3] }])
   expect stripe.reassembled([each(0..4)]) is none
 }
