@@ -127,7 +127,7 @@ fn Trial.copied(self, shards: ShardCount, width: Width) -> Trial? {
 }
 
 test "a copy that's made at any point goes on as a plain map would" (setup: SmallSetup, seed: u32) {
-  var trial = setup.trial(), rng = random.new(seed)
+  var trial = Trial.new(setup), rng = random.new(seed)
   for _ in 0..6 {
     for _ in 0..20 { trial.run(random_step(edit rng, trial.setup.shards)) }
     trial = trial.copied(rng.between(2, 14), rng.between(1, 12)) else continue

@@ -408,18 +408,18 @@ test "any mix of images opens as one save, less the shards it lacks" (
   setup: SmallSetup,
   seed: u32,
 ) {
-  run_with_saves(setup.trial(), seed)
+  run_with_saves(Trial.new(setup), seed)
 }
 
 test "any mix of a wide map's images opens as one save" (setup: WideSetup, seed: u32) {
-  run_with_saves(setup.trial(), seed)
+  run_with_saves(Trial.new(setup), seed)
 }
 
 test "all but any one image of a protected map give all that it could read" (
   setup: SmallSetup,
   seed: u32,
 ) {
-  var trial = setup.trial(), rng = random.new(seed)
+  var trial = Trial.new(setup), rng = random.new(seed)
   for _ in 0..80 { trial.run(random_step(edit rng, setup.shards)) }
   for shard in 0..2 { trial.replace(shard) }
   trial.run(:finish_rebuild)

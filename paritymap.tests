@@ -324,10 +324,6 @@ test "each failure says what went wrong" {
 
 // The rest of this file runs random steps on a map and on a plain model.
 
-type TestShards = Int where 2 <= it <= 6
-type TestWidth = Int where 1 <= it <= 5
-type ManyShards = Int where 9 <= it <= 14
-type GreatWidth = Int where 6 <= it <= 12
 type KeyNumber = Int where 0 <= it < 40
 type ShardPick = Int where 0 <= it < 14
 type FewSteps = Int where -1 <= it <= 4
@@ -342,16 +338,8 @@ type Step =
 
 // With the weak hash, most keys share a fingerprint with others.
 type Setup { shards: ShardCount, width: Width, has_weak_hash: Bool }
-type SmallSetup { shards: TestShards, width: TestWidth, has_weak_hash: Bool }
-type WideSetup { shards: ManyShards, width: GreatWidth, has_weak_hash: Bool }
-
-fn SmallSetup.trial(self) -> Trial {
-  Trial.new(Setup { shards: @shards, width: @width, has_weak_hash: @has_weak_hash })
-}
-
-fn WideSetup.trial(self) -> Trial {
-  Trial.new(Setup { shards: @shards, width: @width, has_weak_hash: @has_weak_hash })
-}
+type SmallSetup = Setup where 2 <= it.shards <= 6 and 1 <= it.width <= 5
+type WideSetup = Setup where 9 <= it.shards <= 14 and 6 <= it.width <= 12
 
 // These have 0 to 10 bytes. Many begin with one another, and some are all zeros, as padding is.
 fn trial_key(n: Int) -> List<u8> { List.filled((n + 3) / 4, u8(n % 4)) }
@@ -529,18 +517,18 @@ fn Trial.check_space(self) {
 }
 
 test "it agrees with a plain map" (setup: SmallSetup, steps: List<Step>) {
-  var trial = setup.trial()
+  var trial = Trial.new(setup)
   for step in steps { trial.run(step) }
 }
 
 // Generated lists are too short to fill many stripes, so this makes longer ones.
 test "it agrees with a plain map on long runs" (setup: SmallSetup, seed: u32) {
-  var trial = setup.trial(), rng = random.new(seed)
+  var trial = Trial.new(setup), rng = random.new(seed)
   for _ in 0..120 { trial.run(random_step(edit rng, setup.shards)) }
 }
 
 test "it agrees with a plain map when wide stripes start out full" (setup: WideSetup, seed: u32) {
-  var trial = setup.trial(), rng = random.new(seed)
+  var trial = Trial.new(setup), rng = random.new(seed)
   for n in 0..40 {
     trial.put(trial_key(n), rng.bytes(rng.between(16, 19) - trial_key(n).size))
   }
