@@ -1,4 +1,5 @@
 import random
+import ./trial { Setup, SmallSetup, Trial, random_step, weak_hash }
 
 test "a copy on more shards is protected at once, and the original is as it was" {
   original = filled(3, 12)
@@ -99,7 +100,7 @@ test "a map that has lost entries for good isn't copied, even after a rebuild" {
   expect original.get(key_of(0)) fails PossiblyLost { stripe: 0 }
 }
 
-// The rest of this file copies maps in the middle of paritymap.tests's random runs.
+// The rest of this file copies maps in the middle of a Trial's random runs.
 
 // Returns a trial that expects of the copy all that it would of a new map with the same entries.
 fn Trial.copied(self, shards: ShardCount, width: Width) -> Trial? {

@@ -1,6 +1,7 @@
 import codec
 import leb128
 import random
+import ./trial { SmallSetup, Trial, WideSetup, random_step, trial_key, weak_hash }
 
 fn all_but(images: [List<u8>], left_out: Int) -> List<List<u8>> {
   images[..left_out] + images[left_out + 1..]
@@ -283,7 +284,7 @@ test "with any one byte of its bookkeeping forged, a map is refused or takes eve
   }
 }
 
-// The rest of this file saves and opens maps in the middle of paritymap.tests's random runs.
+// The rest of this file saves and opens maps in the middle of a Trial's random runs.
 
 fn Trial.open(self, images: [List<u8>]) -> Opened {
   if @setup.has_weak_hash {
