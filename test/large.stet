@@ -2,26 +2,15 @@
 
 import random
 import ../paritymap { ParityMap, ShardCount, Width }
+import ./helpers/checks { Wrong, timed }
 
 data Load { shards: ShardCount, width: Width, entries: Size, max_value_size: Size }
-
-data Wrong { what: Text }
-
-Wrong is Shown {
-  fn text(self) -> Text { @what }
-}
 
 fn key_of(n: Int) -> Text { "key {n}" }
 
 fn Load.value_of(self, n: Int) -> List<u8> {
   var rng = random.new(n)
   rng.bytes(rng.below(@max_value_size + 1))
-}
-
-fn timed<E>(what: Str, work: fn() fails E) fails E {
-  start = Clock.monotonic()
-  work()
-  Console.print("  {what}: {(Clock.monotonic() - start).ms()} ms")
 }
 
 // The map should have just the entries whose numbers are multiples of `step`.
@@ -43,8 +32,7 @@ fn Load.check_listing(self, map: ParityMap) {
 }
 
 fn Load.check_copy(self, map: ParityMap) {
-  var copied = ParityMap.new(2)
-  timed("copy through the gap", () => copied = map.copy_onto(@shards + 2))
+  var copied = timed("copy through the gap", () => map.copy_onto(@shards + 2))
   if not copied.rebuild(0) { fail Wrong { what: "the copy needs a rebuild" } }
   copied.mark_lost(0)
   @check(copied, 1)

@@ -2,15 +2,12 @@
 
 import random
 import ../paritymap { ParityMap }
+import ./helpers/checks { Wrong, timed }
+
+const time_limit = 10s
 
 // The images may take `max_bytes` together.
 data Load { entries: Size, value_size: Size, max_bytes: Size }
-
-data Wrong { what: Text }
-
-Wrong is Shown {
-  fn text(self) -> Text { @what }
-}
 
 // It has 16 bytes.
 fn key_of(n: Int) -> Text { "key {n.zero_pad(12)}" }
@@ -20,18 +17,10 @@ fn Load.value_of(self, n: Int) -> List<u8> {
   rng.bytes(@value_size)
 }
 
-fn check_time(what: Str, start: MonotonicTime) {
-  taken = Clock.monotonic() - start
-  Console.print("  {what}: {taken.ms()} ms")
-  if taken >= 10s { fail Wrong { what: "it took {taken} to {what}" } }
-}
-
 fn Load.images(self) -> List<List<u8>> {
   var map = ParityMap.new(5), images = List<List<u8>>()
   for n in 0..@entries { map.put(key_of(n), @value_of(n)) }
-  start = Clock.monotonic()
-  map.save("birds", 1, (_, image) => images.push(copy image))
-  check_time("save", start)
+  timed("save", time_limit, () => map.save("birds", 1, (_, image) => images.push(copy image)))
   images
 }
 
@@ -43,9 +32,7 @@ fn Load.run(self) {
   if total > @max_bytes { fail Wrong { what: "the images take {total} bytes" } }
 
   images.remove(2)
-  start = Clock.monotonic()
-  opened = ParityMap.open("birds", images)
-  check_time("open", start)
+  opened = timed("open", time_limit, () => ParityMap.open("birds", images))
   if opened.lost_shards != [2] or opened.map.size != @entries {
     fail Wrong { what: "{opened.map.size} entries opened, without shards {opened.lost_shards}" }
   }

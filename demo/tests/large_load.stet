@@ -1,8 +1,9 @@
 // Times the loading of many unfinished saves from real files. test/large_load.sh runs it.
 
 import io
-import ../../demo/storage/storage { device_count, folder_of, load, save }
 import ../../paritymap { ParityMap }
+import ../../test/helpers/checks { Wrong, timed }
+import ../storage/storage { device_count, folder_of, load, save }
 
 fn key_of(n: Int) -> Text { "key {n.zero_pad(12)}" }
 
@@ -21,15 +22,14 @@ fn main() {
     })
   }
 
-  start = Clock.monotonic()
-  opened = load()
-  taken = Clock.monotonic() - start
-  Log.line("loading took {taken}")
-
-  var right = 0
-  for n in 0..1000 {
-    right += Int(opened.map.get(key_of(n)) == n.zero_pad(100).bytes)
+  opened = timed("load", limit: 2s, work: () => load())
+  if opened.number != 401 or opened.lost_shards != [3] {
+    fail Wrong { what: "save {opened.number} loaded, without shards {opened.lost_shards}" }
   }
 
-  Console.print("save {opened.number}, {right} entries, {opened.lost_shards}, fast: {taken < 2s}")
+  for n in 0..1000 {
+    if opened.map.get(key_of(n)) != n.zero_pad(100).bytes {
+      fail Wrong { what: "entry {n} is wrong" }
+    }
+  }
 }
