@@ -117,7 +117,7 @@ pub fn read_index_order(edit books: Cursor, edit index: Index) fails Malformed |
   }
 }
 
-// Where a piece was at the save.
+// The shard that a piece was on at the save, and whether the piece was already lost by then.
 data Place { shard: Size, is_lost: Bool }
 
 fn read_place(edit books: Cursor, shard_count: Size) -> Place {

@@ -45,8 +45,7 @@ pub fn ParityMap.copy_onto(self, shard_count: Int, max_width: Int = default_widt
     fail BadShape { shard_count, max_width }
   }
 
-  lost_stripes = @lost_stripes().size
-  if lost_stripes > 0 { fail Incomplete { lost_stripes } }
+  @check_complete()
 
   var map = ParityMap.new(shard_count, min(max_width, shard_count - 1), @hash)
   spec empty = map

@@ -39,7 +39,8 @@ PossiblyLost is Shown {
   fn text(self) -> Text { "the key may have been lost with stripe {@stripe}" }
 }
 
-// A listing would leave out the entries that these stripes lost.
+// This many stripes have lost entries for good, so whatever needs every entry, as a listing or a
+// copy does, would leave those out.
 pub data Incomplete { lost_stripes: Size }
 
 Incomplete is Shown {
@@ -125,10 +126,10 @@ pub type ParityMap {
     }
   }
 
-// A member of a stripe.
-data Place { id: StripeId, at: Size }
+// Picks out one member, by its stripe and its position there.
+data MemberRef { id: StripeId, at: Size }
 
-type Lookup = found(Place) | absent | possibly_lost(StripeId)
+type Lookup = found(MemberRef) | absent | possibly_lost(StripeId)
 
 // A wider stripe spends less on parity, but is slower to recover and likelier to be hit by two
 // losses. A stripe never has more than `shard_count - 1` entries, whatever `max_width` is.
@@ -192,7 +193,7 @@ pub fn ParityMap.put(edit self, key: [u8], value: [u8]) fails TooFewShards {
   if @tally.width() == 0 { fail TooFewShards {} }
 
   fingerprint = @hash(key)
-  replaced = if @find(key, fingerprint) is :found(place) { some(@detach(place)) } else { none }
+  replaced = if @find(key, fingerprint) is :found(member) { some(@detach(member)) } else { none }
   @attach(Entry.of(fingerprint, key, value))
   if replaced is some(entry) { @fill_gap_left_by(entry) }
 }
@@ -214,8 +215,8 @@ pub fn ParityMap.remove(edit self, key: [u8]) -> Bool fails PossiblyLost {
   claim if (old self).is_protected() and (old self).is_compact() { @is_compact() }
   claim never panics except [add_to_count, sorted.SortedMap.count_one_more]
 
-  place = @locate(key) else return false
-  @fill_gap_left_by(@detach(place))
+  member = @locate(key) else return false
+  @fill_gap_left_by(@detach(member))
   true
 }
 
@@ -238,8 +239,7 @@ pub fn ParityMap.each<E>(self, visit: fn([u8], [u8]) fails E) fails Incomplete |
     lost_stripes == @stripes.values().count(stripe => stripe.is_unrecoverable())
   }
 
-  lost_stripes = @lost_stripes().size
-  if lost_stripes > 0 { fail Incomplete { lost_stripes } }
+  @check_complete()
   @each_readable(visit)
 }
 
@@ -397,7 +397,7 @@ pub fn ParityMap.rebuild(edit self, max_steps: Int) -> Bool fails TooFewShards {
       @repair(@tally.damaged.key_at(@tally.damaged.size - 1))
     } else if @tally.thin.any_to_empty(@tally.width()) is some(thinnest) {
       prove thinnest == listing_of(thinnest.id, @stripes[thinnest.id])
-      @move(Place { id: thinnest.id, at: 0 })
+      @move(MemberRef { id: thinnest.id, at: 0 })
     } else {
       return true
     }
@@ -479,36 +479,46 @@ fn ParityMap.check_shard(self, shard: Int) fails NoSuchShard {
   if not 0 <= shard < @tally.shards.count() { fail NoSuchShard { shard } }
 }
 
-fn ParityMap.locate(self, key: [u8]) -> Place? fails PossiblyLost {
+fn ParityMap.check_complete(self) fails Incomplete {
+  claim fails == not @is_recoverable()
+  claim if fails Incomplete { lost_stripes } {
+    lost_stripes == @stripes.values().count(stripe => stripe.is_unrecoverable())
+  }
+
+  lost_stripes = @lost_stripes().size
+  if lost_stripes > 0 { fail Incomplete { lost_stripes } }
+}
+
+fn ParityMap.locate(self, key: [u8]) -> MemberRef? fails PossiblyLost {
   claim fails == @is_in_doubt(key)
   claim if fails PossiblyLost { stripe } { @may_have_lost(stripe, key) and not @is_recoverable() }
   claim if succeeds {
-    if result is some(place) {
-      @has_key_at(place, key) and @is_readable(key)
+    if result is some(member) {
+      @has_key_at(member, key) and @is_readable(key)
     } else {
       @stored(key) is none
     }
   }
 
   match @find(key, @hash(key)) {
-    :found(place) => place
+    :found(member) => member
     :absent => none
     :possibly_lost(stripe) => fail PossiblyLost { stripe }
   }
 }
 
 // This is apart from `get` so that an importer's release can prove its guards (slow/import.sh).
-fn ParityMap.value_at(self, place: Place) -> List<u8> {
-  proved require @can_read(place)
+fn ParityMap.value_at(self, member: MemberRef) -> List<u8> {
+  proved require @can_read(member)
 
-  @stripes[place.id].value(place.at)
+  @stripes[member.id].value(member.at)
 }
 
 // An entry that can be read wins over a lost one, since that's either another key's or older.
 fn ParityMap.find(self, key: [u8], fingerprint: u64) -> Lookup {
   proved require fingerprint == @hash(key)
   claim match result {
-    :found(place) => @has_key_at(place, key)
+    :found(member) => @has_key_at(member, key)
     :absent => @stored(key) is none and not @is_readable(key) and not @is_in_doubt(key)
     :possibly_lost(id) => not @is_readable(key) and @may_have_lost(id, key)
   }
@@ -558,7 +568,7 @@ fn ParityMap.find(self, key: [u8], fingerprint: u64) -> Lookup {
       if not stripe.can_read(at) {
         otherwise = :possibly_lost(id)
       } else if stripe.has_key_at(at, key) {
-        return :found(Place { id, at })
+        return :found(MemberRef { id, at })
       }
     }
   }
@@ -615,17 +625,17 @@ fn ParityMap.attach(edit self, take entry: Entry) {
   )
 }
 
-fn ParityMap.detach(edit self, place: Place) -> Entry {
-  proved require @can_read(place)
-  claim result == (old @stripes)[place.id].written[place.at] and result.is_known
+fn ParityMap.detach(edit self, member: MemberRef) -> Entry {
+  proved require @can_read(member)
+  claim result == (old @stripes)[member.id].written[member.at] and result.is_known
   claim (old self).is_readable(result.key()) and result.fingerprint == @hash(result.key())
   claim (old self).stored(result.key()) == result.value() and @stored(result.key()) is none
   claim not @is_readable(result.key()) and keeps_others(old self, self, result.key())
-  spec was = listing_of(place.id, (old @stripes)[place.id])
+  spec was = listing_of(member.id, (old @stripes)[member.id])
   claim length_class(result.bytes.size) == was.class and @size == old @size - 1
   claim @progress()
     >= (old self).progress()
-      - if (old @stripes)[place.id].is_whole() { 2 * was.members - 1 } else { 0 }
+      - if (old @stripes)[member.id].is_whole() { 2 * was.members - 1 } else { 0 }
   claim every other: Listing {
     if other != was and (old @tally).thin.has(other) { @tally.thin.has(other) }
   }
@@ -639,29 +649,29 @@ fn ParityMap.detach(edit self, place: Place) -> Entry {
     thin.after_taking_one(old @tally.thin, @tally.thin, was, @tally.width())
   }
 
-  prove @size >= @stripes[place.id].readable_members() >= 1
-  edit stripe = @stripes[place.id]
-  @tally.remove(place.id, stripe)
-  entry = stripe.remove(place.at)
+  prove @size >= @stripes[member.id].readable_members() >= 1
+  edit stripe = @stripes[member.id]
+  @tally.remove(member.id, stripe)
+  entry = stripe.remove(member.at)
   if stripe.members.is_empty() {
-    @stripes.swap_remove(place.id)
+    @stripes.swap_remove(member.id)
   } else {
-    @tally.add(place.id, stripe)
+    @tally.add(member.id, stripe)
   }
 
   // These steps keep the search short, for importers who have to prove it again.
-  spec weight_left = if @stripes.get(place.id) is some(rest) { rest.weight() } else { 0 }
+  spec weight_left = if @stripes.get(member.id) is some(rest) { rest.weight() } else { 0 }
   prove weight_left
-    >= (old @stripes)[place.id].weight()
-      - if (old @stripes)[place.id].is_whole() { 2 * was.members - 1 } else { 0 }
+    >= (old @stripes)[member.id].weight()
+      - if (old @stripes)[member.id].is_whole() { 2 * was.members - 1 } else { 0 }
   prove @stripes.values().sum(each => each.weight())
-    == (old self).progress() - (old @stripes)[place.id].weight() + weight_left
+    == (old self).progress() - (old @stripes)[member.id].weight() + weight_left
   prove every fingerprint: u64 {
-    (old @stripes)[place.id].count_with(fingerprint) - Int(fingerprint == entry.fingerprint)
-      == if @stripes.get(place.id) is some(rest) { rest.count_with(fingerprint) } else { 0 }
+    (old @stripes)[member.id].count_with(fingerprint) - Int(fingerprint == entry.fingerprint)
+      == if @stripes.get(member.id) is some(rest) { rest.count_with(fingerprint) } else { 0 }
   }
 
-  @index.remove(entry.fingerprint, place.id)
+  @index.remove(entry.fingerprint, member.id)
   @size -= 1
   @contents = proof_only(@contents.without(entry.key()))
   entry
@@ -694,7 +704,7 @@ fn ParityMap.fill_gap_left_by(edit self, entry: Entry) {
   }
 
   thinnest = @tally.thin.to_empty(length_class(entry.bytes.size), @tally.width()) else return
-  @move(Place { id: thinnest.id, at: 0 })
+  @move(MemberRef { id: thinnest.id, at: 0 })
 }
 
 // Takes one step toward protecting a damaged stripe's entries.
@@ -706,7 +716,7 @@ fn ParityMap.repair(edit self, id: StripeId) {
   edit stripe = @stripes[id]
   if stripe.is_unrecoverable() {
     // The survivors leave, and the stripe stays behind as the record of what was lost.
-    @move(Place { id, at: stripe.held_member() else never })
+    @move(MemberRef { id, at: stripe.held_member() else never })
   } else if @tally.shards.emptiest_outside(stripe) is some(shard) {
     @tally.remove(id, stripe)
     stripe.restore(shard)
@@ -714,15 +724,15 @@ fn ParityMap.repair(edit self, id: StripeId) {
   } else {
     // It's on every live shard, so it has to get narrower. If the parity is what's lost, any
     // member will do, and the next step puts the parity on that member's shard.
-    @move(Place { id, at: stripe.lost_member() else 0 })
+    @move(MemberRef { id, at: stripe.lost_member() else 0 })
   }
 }
 
-fn ParityMap.move(edit self, place: Place) {
-  proved require @can_read(place) and @live_shards() >= 2
+fn ParityMap.move(edit self, member: MemberRef) {
+  proved require @can_read(member) and @live_shards() >= 2
   claim keeps_all(old self, self)
-  spec was = listing_of(place.id, (old @stripes)[place.id])
-  claim if not (old @stripes)[place.id].is_whole()
+  spec was = listing_of(member.id, (old @stripes)[member.id])
+  claim if not (old @stripes)[member.id].is_whole()
       or (old @tally).thin.can_merge(was, @tally.width()) {
     @progress() > (old self).progress()
   }
@@ -733,5 +743,5 @@ fn ParityMap.move(edit self, place: Place) {
     @is_compact()
   }
 
-  @attach(@detach(place))
+  @attach(@detach(member))
 }

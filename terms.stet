@@ -79,19 +79,19 @@ spec fn ParityMap.is_nearly_compact(self, changed: Size) -> Bool {
   }
 }
 
-spec fn ParityMap.can_read(self, place: Place) -> Bool {
-  @stripes.get(place.id) is some(stripe)
-    and place.at < stripe.members.size
-    and stripe.can_read(place.at)
+spec fn ParityMap.can_read(self, member: MemberRef) -> Bool {
+  @stripes.get(member.id) is some(stripe)
+    and member.at < stripe.members.size
+    and stripe.can_read(member.at)
 }
 
-spec fn ParityMap.has_key_at(self, place: Place, key: [u8]) -> Bool {
-  @stripes.get(place.id) is some(stripe)
-    and place.at < stripe.members.size
-    and stripe.can_read(place.at)
-    and stripe.written[place.at].key() == key
+spec fn ParityMap.has_key_at(self, member: MemberRef, key: [u8]) -> Bool {
+  @stripes.get(member.id) is some(stripe)
+    and member.at < stripe.members.size
+    and stripe.can_read(member.at)
+    and stripe.written[member.at].key() == key
     and stripe.has_readable(key)
-    and stripe.holds(key, stripe.written[place.at].value())
+    and stripe.holds(key, stripe.written[member.at].value())
 }
 
 // Whether a saved stripe can join the map, and leave all of the map's claims true.
