@@ -33,8 +33,8 @@ pub fn ParityMap.copy_onto(self, shard_count: Int, max_width: Int = default_widt
   }
 
   claim if succeeds {
-    result.lost_shards().size == shard_count
-      and not result.lost_shards().has(true)
+    result.lost_flags().size == shard_count
+      and not result.lost_flags().has(true)
       and result.max_width() == min(max_width, shard_count - 1)
   }
 

@@ -37,7 +37,7 @@ pub fn ParityMap.open(
 fn assemble(chosen: choice.Choice, take hash: fn([u8]) -> u64) -> Opened {
   // A shard is lost, and is said to be, just when it has no winning image.
   claim if succeeds {
-    every shard, is_lost in result.map.lost_shards() {
+    every shard, is_lost in result.map.lost_flags() {
       is_lost == not chosen.winners.any(winner => winner.shard == shard)
         and is_lost == result.lost_shards.has(shard)
     }
@@ -63,8 +63,8 @@ fn assemble(chosen: choice.Choice, take hash: fn([u8]) -> u64) -> Opened {
   var map = ParityMap.new(pieces.size, outline.max_width, hash), lost_shards = List<Size>()
   map.next_id = outline.next_id
   for shard, unread in pieces {
-    invariant map.stripes.is_empty() and map.lost_shards().size == pieces.size
-    invariant every other, is_lost in map.lost_shards() {
+    invariant map.stripes.is_empty() and map.lost_flags().size == pieces.size
+    invariant every other, is_lost in map.lost_flags() {
       is_lost == (other < shard and pieces[other] is none)
     }
 
@@ -78,11 +78,11 @@ fn assemble(chosen: choice.Choice, take hash: fn([u8]) -> u64) -> Opened {
     }
   }
 
-  spec is_lost_at_start = map.lost_shards()
+  spec is_lost_at_start = map.lost_flags()
   for _ in 0..outline.stripe_count {
-    invariant map.lost_shards() == is_lost_at_start
-    invariant map.lost_shards().size == pieces.size
-    invariant every shard, is_lost in map.lost_shards() { is_lost == (pieces[shard] is none) }
+    invariant map.lost_flags() == is_lost_at_start
+    invariant map.lost_flags().size == pieces.size
+    invariant every shard, is_lost in map.lost_flags() { is_lost == (pieces[shard] is none) }
 
     (id, stripe) = take bookkeeping.read_stripe(edit books, edit pieces)
     map.check_saved(id, stripe)
@@ -124,8 +124,8 @@ fn ParityMap.check_saved(self, id: StripeId, stripe: Stripe) fails CannotOpen {
 }
 
 fn ParityMap.adopt(edit self, id: StripeId, take stripe: Stripe) {
-  proved require @can_adopt(id, stripe) and stripe.avoids(@lost_shards())
-  claim @lost_shards() == (old self).lost_shards()
+  proved require @can_adopt(id, stripe) and stripe.avoids(@lost_flags())
+  claim @lost_flags() == (old self).lost_flags()
 
   for at, member in stripe.members {
     invariant every fingerprint: u64 {

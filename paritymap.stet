@@ -144,7 +144,7 @@ pub fn ParityMap.new(
   claim every key: List<u8> { result.stored(key) is none }
   claim result.is_protected() and result.is_recoverable() and result.is_compact()
   claim result.size == 0 and result.max_width() == min(max_width, shard_count - 1)
-  claim result.lost_shards().size == shard_count and not result.lost_shards().has(true)
+  claim result.lost_flags().size == shard_count and not result.lost_flags().has(true)
   claim never panics
 
   ParityMap {
@@ -301,9 +301,9 @@ fn hand_over<E>(key: [u8], value: [u8], visit: fn([u8], [u8]) fails E) fails E {
 // Erases everything on a shard, and stops using it until `mark_replaced`. Shards are numbered
 // from 0. It looks at every stripe.
 pub fn ParityMap.mark_lost(edit self, shard: Int) fails NoSuchShard {
-  claim fails == not 0 <= shard < (old self).lost_shards().size
+  claim fails == not 0 <= shard < (old self).lost_flags().size
   claim if succeeds {
-    @lost_shards() == (old self).lost_shards().with_item_at(shard, true)
+    @lost_flags() == (old self).lost_flags().with_item_at(shard, true)
       and every _, stripe in @stripes { not stripe.has_piece_on(shard) }
   } else {
     identical(self, old self)
@@ -339,9 +339,9 @@ pub fn ParityMap.mark_lost(edit self, shard: Int) fails NoSuchShard {
 // Says that an empty shard has taken the place of a lost one. It does nothing to a shard that isn't
 // lost.
 pub fn ParityMap.mark_replaced(edit self, shard: Int) fails NoSuchShard {
-  claim fails == not 0 <= shard < (old self).lost_shards().size
+  claim fails == not 0 <= shard < (old self).lost_flags().size
   claim if succeeds {
-    @lost_shards() == (old self).lost_shards().with_item_at(shard, false)
+    @lost_flags() == (old self).lost_flags().with_item_at(shard, false)
   } else {
     identical(self, old self)
   }
@@ -356,7 +356,7 @@ pub fn ParityMap.mark_replaced(edit self, shard: Int) fails NoSuchShard {
 
 // Says whether a shard is marked as lost. One that the map doesn't have isn't.
 pub fn ParityMap.is_lost(self, shard: Int) -> Bool {
-  claim result == (0 <= shard < @lost_shards().size and @lost_shards()[shard])
+  claim result == (0 <= shard < @lost_flags().size and @lost_flags()[shard])
   claim never panics
 
   @tally.shards.is_lost.get(shard) == true
@@ -453,7 +453,7 @@ pub fn ParityMap.usage(self) -> Usage {
   claim result.stripes == @stripes.size
   claim result.entry_bytes == @stripes.values().sum(stripe => stripe.member_bytes())
   claim result.parity_bytes == @stripes.values().sum(stripe => stripe.parity_size())
-  claim result.bytes_by_shard.size == @lost_shards().size
+  claim result.bytes_by_shard.size == @lost_flags().size
   claim every shard, bytes in result.bytes_by_shard {
     bytes == @stripes.values().sum(stripe => stripe.bytes_on(shard))
   }
@@ -680,7 +680,7 @@ fn ParityMap.detach(edit self, member: MemberRef) -> Entry {
 fn ParityMap.erase(edit self, id: StripeId, shard: Size) {
   proved require @stripes.has(id)
   claim identical(@contents, old @contents) and identical(@homes, old @homes)
-  claim @lost_shards() == (old self).lost_shards()
+  claim @lost_flags() == (old self).lost_flags()
   claim @stripes.has(id) and is_erased((old @stripes)[id], @stripes[id], shard)
   claim every other: StripeId {
     other == id or identical(@stripes.get(other), (old @stripes).get(other))

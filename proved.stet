@@ -51,7 +51,7 @@ pub fn put_during_rebuild(
   steps: Int,
   loss: Int,
 ) -> List<u8>? {
-  claim if (old map).live_shards() >= 2 and 0 <= loss < (old map).lost_shards().size {
+  claim if (old map).live_shards() >= 2 and 0 <= loss < (old map).lost_flags().size {
     succeeds and result == value
   }
 

@@ -46,9 +46,13 @@ pub spec fn ParityMap.is_protected(self) -> Bool {
 }
 
 // Says for each shard whether it's marked as lost.
-pub spec fn ParityMap.lost_shards(self) -> [Bool] { @tally.shards.is_lost }
+internal spec fn ParityMap.lost_flags(self) -> [Bool] { @tally.shards.is_lost }
 
-pub spec fn ParityMap.live_shards(self) -> Int { @lost_shards().count(is_lost => not is_lost) }
+// The same flags, by the name that importers' claims use. `Opened.lost_shards` isn't like this: it
+// lists the shards' numbers.
+pub spec fn ParityMap.lost_shards(self) -> [Bool] { @lost_flags() }
+
+pub spec fn ParityMap.live_shards(self) -> Int { @lost_flags().count(is_lost => not is_lost) }
 
 // The most entries that a stripe may have while every shard is live.
 pub spec fn ParityMap.max_width(self) -> Int { @tally.max_width }
@@ -120,7 +124,7 @@ spec fn loses_nothing(before: ParityMap, after: ParityMap) -> Bool {
 }
 
 spec fn keeps_all(before: ParityMap, after: ParityMap) -> Bool {
-  after.lost_shards() == before.lost_shards()
+  after.lost_flags() == before.lost_flags()
     and after.max_width() == before.max_width()
     and after.size == before.size
     and is_as_safe(before, after)
@@ -128,7 +132,7 @@ spec fn keeps_all(before: ParityMap, after: ParityMap) -> Bool {
 }
 
 spec fn keeps_others(before: ParityMap, after: ParityMap, changed: [u8]) -> Bool {
-  after.lost_shards() == before.lost_shards()
+  after.lost_flags() == before.lost_flags()
     and after.max_width() == before.max_width()
     and is_as_safe(before, after)
     and every key: List<u8> { key == changed or keeps(before, after, key) }
@@ -147,7 +151,7 @@ spec fn is_as_safe(before: ParityMap, after: ParityMap) -> Bool {
 
 // Whether it has the same shape, and is no more in need of a rebuild.
 spec fn stays_sound(before: ParityMap, after: ParityMap) -> Bool {
-  after.lost_shards() == before.lost_shards()
+  after.lost_flags() == before.lost_flags()
     and after.max_width() == before.max_width()
     and is_as_safe(before, after)
     and (after.is_compact() or not before.is_compact())

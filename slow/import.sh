@@ -52,6 +52,13 @@ fn images_of(map: ParityMap) -> List<List<u8>> {
   images
 }
 
+// An importer's own claims can use the package's terms.
+fn lose_first(edit map: ParityMap) {
+  claim if succeeds { map.lost_shards() == (old map).lost_shards().with_item_at(0, true) }
+
+  map.mark_lost(0)
+}
+
 fn main() {
   use_every_call(ParityMap.new(4))
   use_every_call(ParityMap.new(4, 8, poor_hash))
@@ -62,6 +69,7 @@ fn main() {
   opened.map.mark_replaced(2)
   use_every_call(opened.map)
   _ = ParityMap.open("birds", images_of(map)) catch e { Console.print("{e}") }
+  lose_first(edit map)
 }
 STET
 
