@@ -1,6 +1,6 @@
 #!/bin/sh
-# Adds the package to a new program, runs README.md's programs there, and then releases and runs one
-# that makes every call. Run it from the project's top.
+# Adds the package to a new program, and runs README.md's programs and the saving program there.
+# Then it releases and runs one that makes every call. Run it from the project's top.
 #
 # An importer's release proves the package's guards again, with its own hash and closures and
 # without proofs/found, so it can fail where the package's own proofs pass.
@@ -22,6 +22,17 @@ for example in tmp/*.example; do
   stet run > tmp/printed
   diff "$example.output" tmp/printed
 done
+
+# The saving program is copied as README.md says, and the demo then runs on it.
+cp -r "$package/demo/storage" src/storage
+sed -i 's|^import ../../paritymap|import local/paritymap|' src/storage/storage.stet
+sed 's|^import ../paritymap|import local/paritymap|' "$package/demo/files.stet" > src/main.stet
+cp package.stet tmp/package.saved
+stet needs --fix
+test "$(stet run)" = "save 1 opened without shards [1]
+grey"
+rm -r src/storage shards
+mv tmp/package.saved package.stet
 
 cat > src/main.stet <<'STET'
 must only panic explicitly
